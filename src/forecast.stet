@@ -24,9 +24,9 @@ const twilight_is_full = -600
 const moonlight_begins = 0
 const moonlight_is_full = 3000
 
-pub fn Hour.scores(self, weights: Weights) -> List<Percent> {
-  @grids.scores(light(@sun, @moon, @lit), weights)
-}
+pub fn Hour.scores(self, weights: Weights) -> List<Percent> { @grids.scores(@light(), weights) }
+
+pub fn Hour.light(self) -> Light { light(@sun, @moon, @lit) }
 
 pub fn light(sun: Height?, moon: Height?, lit: Percent) -> Light {
   Light {

@@ -36,7 +36,11 @@ pub fn cell_score(cell: Cell, light: Light, weights: Weights) -> Percent {
   hindered(points, weights.aurora, 100 - known_or(cell.aurora, 0))
 }
 
-pub fn is_missing(reading: u8) -> Bool { reading > 100 }
+pub fn Cell.has_gap(self) -> Bool {
+  [@low, @middle, @high, @glow, @aurora].any(reading => is_missing(reading))
+}
+
+fn is_missing(reading: u8) -> Bool { reading > 100 }
 
 fn known_or(reading: u8, cautious: Percent) -> Percent {
   if is_missing(reading) { cautious } else { reading }

@@ -1,0 +1,145 @@
+// Finds the best time to visit one stop.
+import ./forecast { Forecast, Hour }
+import ./night { Minute }
+import ./plan { Plan, Stop }
+import ./score { Percent }
+
+// `points` adds up the stop's score over each minute of the stay.
+pub data Visit { arrive: Minute, points: Int }
+
+// The best visit that a stop allows, or why it allows none.
+pub type Verdict = visit(Visit) | road_closed | too_far | not_dark
+
+// A stop's sky in one hour.
+pub data Sky { score: Percent, is_dark: Bool, has_gap: Bool }
+
+// Whether the bus may go to the stop, and arrive at that minute.
+pub spec fn is_allowed(plan: Plan, forecast: Forecast, stop: Stop, arrive: Int) -> Bool {
+  stop.road == :open
+    and arrive - stop.drive_minutes >= plan.tour.depart.minute
+    and arrive + plan.tour.stay_minutes + stop.drive_minutes <= plan.tour.return_by.minute
+    and every minute in arrive..arrive + plan.tour.stay_minutes {
+      is_dark_at(plan, forecast, stop, minute)
+    }
+}
+
+// What a stay that begins at that minute is worth.
+pub spec fn worth(plan: Plan, forecast: Forecast, stop: Stop, arrive: Int) -> Int {
+  points_until(plan, forecast, stop, arrive + plan.tour.stay_minutes)
+    - points_until(plan, forecast, stop, arrive)
+}
+
+// The sum of the stop's scores in each minute from noon to `end`.
+spec fn points_until(plan: Plan, forecast: Forecast, stop: Stop, end: Int) -> Int {
+  if end <= 0 { return 0 }
+  points_until(plan, forecast, stop, end - 1) + score_at(plan, forecast, stop, end - 1)
+}
+
+spec fn is_dark_at(plan: Plan, forecast: Forecast, stop: Stop, minute: Int) -> Bool {
+  some(some(hour)) = forecast.hours.get(minute / 60) else return false
+  some(sun) = hour.sun else return false
+  some(glow) = hour.grids.glow.get(place(forecast, stop)) else return false
+  sun <= plan.limits.max_sun and glow <= plan.limits.max_glow
+}
+
+spec fn score_at(plan: Plan, forecast: Forecast, stop: Stop, minute: Int) -> Int {
+  some(some(hour)) = forecast.hours.get(minute / 60) else return 0
+  at = place(forecast, stop)
+  if not (0 <= at < hour.grids.size()) { return 0 }
+  score.cell_score(hour.grids.cell(at), hour.light(), plan.weights)
+}
+
+spec fn place(forecast: Forecast, stop: Stop) -> Int {
+  (stop.row - 1) * forecast.columns + stop.column - 1
+}
+
+// Whether a verdict has the best of the allowed visits that begin before `end`, and the earliest if
+// several tie, or else there are none.
+pub spec fn is_best_before(
+  plan: Plan,
+  forecast: Forecast,
+  stop: Stop,
+  verdict: Verdict,
+  end: Int,
+) -> Bool {
+  if verdict is :visit(visit) {
+    visit.arrive < end
+      and is_allowed(plan, forecast, stop, visit.arrive)
+      and visit.points == worth(plan, forecast, stop, visit.arrive)
+      and every other in 0..end {
+        if is_allowed(plan, forecast, stop, other) {
+          worth(plan, forecast, stop, other) <= visit.points - Int(other < visit.arrive)
+        }
+      }
+  } else {
+    every arrive in 0..end { not is_allowed(plan, forecast, stop, arrive) }
+  }
+}
+
+// The stop's sky in each hour of the night.
+pub fn skies(plan: Plan, forecast: Forecast, stop: Stop) -> List<Sky> {
+  require stop.is_on(forecast)
+  claim result.size == night.hours
+  claim every minute in 0..60 * night.hours {
+    result[minute / 60].score == score_at(plan, forecast, stop, minute)
+      and result[minute / 60].is_dark == is_dark_at(plan, forecast, stop, minute)
+  }
+
+  at = stop.cell_index(forecast)
+  forecast.hours.map(slot => match slot {
+    some(hour) => sky(plan, hour, at)
+    none => Sky { score: 0, is_dark: false, has_gap: true }
+  })
+}
+
+fn sky(plan: Plan, hour: Hour, at: Size) -> Sky {
+  require at < hour.grids.size()
+
+  cell = hour.grids.cell(at)
+  is_night = hour.sun is some(sun) and sun <= plan.limits.max_sun
+  Sky {
+    score: score.cell_score(cell, hour.light(), plan.weights),
+    // A missing glow is above every limit.
+    is_dark: is_night and cell.glow <= plan.limits.max_glow,
+    has_gap: cell.has_gap() or hour.sun is none or hour.moon is none,
+  }
+}
+
+pub fn best_visit(plan: Plan, forecast: Forecast, stop: Stop) -> Verdict {
+  require stop.is_on(forecast)
+  claim is_best_before(plan, forecast, stop, result, 60 * night.hours)
+
+  if stop.road is :closed { return :road_closed }
+  stay = plan.tour.stay_minutes
+  first_arrival = plan.tour.depart.minute + stop.drive_minutes
+  last_leaving = plan.tour.return_by.minute - stop.drive_minutes
+  if first_arrival + stay > last_leaving { return :too_far }
+
+  // A stay slides through the night. It begins at `arrive`, and its last minute is `minute`.
+  hours = skies(plan, forecast, stop)
+  var best = Verdict.not_dark, arrive = first_arrival, points = 0
+  for minute in first_arrival..last_leaving {
+    invariant first_arrival <= arrive <= minute and minute - arrive < stay
+    invariant every dark in arrive..minute { is_dark_at(plan, forecast, stop, dark) }
+    invariant points
+      == points_until(plan, forecast, stop, minute) - points_until(plan, forecast, stop, arrive)
+    invariant is_best_before(plan, forecast, stop, best, arrive)
+
+    if not hours[minute / 60].is_dark {
+      (arrive, points) = (minute + 1, 0)
+      continue
+    }
+
+    points += hours[minute / 60].score
+    if minute + 1 - arrive == stay {
+      if not (best is :visit(visit) and visit.points >= points) {
+        best = :visit(Visit { arrive, points })
+      }
+
+      points -= hours[arrive / 60].score
+      arrive += 1
+    }
+  }
+
+  best
+}
