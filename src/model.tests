@@ -1,4 +1,6 @@
 // The plain version that tests compare the program with. It calls none of the program's code.
+import ./forecast { Forecast, Hour }
+import ./plan { Plan, Stop }
 import ./score { Cell, Light, Weights }
 
 pub fn score_of(cell: Cell, light: Light, weights: Weights) -> Int {
@@ -22,3 +24,63 @@ pub fn score_of(cell: Cell, light: Light, weights: Weights) -> Int {
 }
 
 fn nearest_hundreds(n: Int) -> Int { n / 100 + Int(n % 100 >= 50) }
+
+// A stop's position, the minute of arrival, and the sum of the stay's scores in each minute.
+pub type Trip = (Int, Int, Int)
+
+// Tries every stop at every minute, and returns the best two at different stops.
+pub fn choices(plan: Plan, forecast: Forecast) -> List<Trip> {
+  var trips = List<Trip>()
+  for index, stop in plan.stops {
+    if stop.road != :open { continue }
+    for leave in plan.tour.depart.minute..plan.tour.return_by.minute {
+      if leave + 2 * stop.drive_minutes + plan.tour.stay_minutes > plan.tour.return_by.minute {
+        break
+      }
+
+      arrive = leave + stop.drive_minutes
+      points = points_of_stay(plan, forecast, stop, arrive) else continue
+      if points >= Int(plan.limits.min_score) * plan.tour.stay_minutes {
+        trips.push((index, arrive, points))
+      }
+    }
+  }
+
+  trips.sort_by(trip => (-trip.2, plan.stops[trip.0].drive_minutes, trip.0, trip.1))
+  first = trips.first() else return []
+  second = trips.first_where(trip => trip.0 != first.0) else return [first]
+  [first, second]
+}
+
+// Returns none if any of the stay isn't dark enough.
+fn points_of_stay(plan: Plan, forecast: Forecast, stop: Stop, arrive: Int) -> Int? {
+  at = (stop.row - 1) * forecast.columns + (stop.column - 1)
+  var points = 0
+  for n, slot in forecast.hours {
+    minutes = min(arrive + plan.tour.stay_minutes, 60 * n + 60) - max(arrive, 60 * n)
+    if minutes <= 0 { continue }
+    hour = try slot
+    grids = hour.grids
+    if (try hour.sun) > plan.limits.max_sun or grids.glow[at] > plan.limits.max_glow { return none }
+    cell = Cell {
+      low: grids.low[at],
+      middle: grids.middle[at],
+      high: grids.high[at],
+      glow: grids.glow[at],
+      aurora: grids.aurora[at],
+    }
+
+    points += minutes * score_of(cell, light_of(hour), plan.weights)
+  }
+
+  points
+}
+
+fn light_of(hour: Hour) -> Light {
+  sun = hour.sun?.units else 9000
+  moon = hour.moon?.units else 9000
+  var twilight: u8 = 0, moonlight: u8 = 0
+  while twilight < 100 and -1800 + 12 * Int(twilight) < sun { twilight += 1 }
+  while moonlight < hour.lit and 3000 * Int(moonlight) < moon * Int(hour.lit) { moonlight += 1 }
+  Light { twilight, moon: moonlight }
+}

@@ -1,0 +1,108 @@
+// Chooses the first and second stops, or advises canceling.
+import ./forecast { Forecast }
+import ./plan { Plan }
+import ./visits { Verdict, Visit }
+
+// `stop` is a position in the plan's stops.
+pub data Choice { stop: Size, visit: Visit }
+
+// There's a verdict for each stop. With no first choice, the advice is to cancel.
+pub data Advice { verdicts: List<Verdict>, first: Choice?, second: Choice? }
+
+pub fn advise(plan: Plan, forecast: Forecast) -> Advice {
+  require every stop in plan.stops { stop.is_on(forecast) }
+  claim result.verdicts.size == plan.stops.size
+  claim is_best(plan, forecast, result.first, none)
+  claim is_best(plan, forecast, result.second, result.first?.stop)
+  claim if result.first is none { result.second is none }
+  claim is_harmless(plan, forecast, result.first) and is_harmless(plan, forecast, result.second)
+
+  verdicts = plan.stops.map(stop => visits.best_visit(plan, forecast, stop))
+  first = best_choice(plan, verdicts, none)
+  second = best_choice(plan, verdicts, first?.stop)
+  Advice { verdicts, first, second }
+}
+
+// Whether the choice is an allowed visit that reaches the minimum score, and no allowed visit is
+// worth more. If there's no choice, none may reach the minimum. The stop `taken` is left out.
+spec fn is_best(plan: Plan, forecast: Forecast, choice: Choice?, taken: Size?) -> Bool {
+  needed = plan.limits.min_score * plan.tour.stay_minutes
+  some(Choice { stop, visit }) = choice else return none_beats(plan, forecast, needed - 1, taken)
+  stop < plan.stops.size
+    and stop != taken
+    and visits.is_allowed(plan, forecast, plan.stops[stop], visit.arrive)
+    and visit.points == visits.worth(plan, forecast, plan.stops[stop], visit.arrive)
+    and visit.points >= needed
+    and none_beats(plan, forecast, visit.points, taken)
+}
+
+spec fn none_beats(plan: Plan, forecast: Forecast, points: Int, taken: Size?) -> Bool {
+  every index, stop in plan.stops {
+    every arrive: Int {
+      if index != taken and visits.is_allowed(plan, forecast, stop, arrive) {
+        visits.worth(plan, forecast, stop, arrive) <= points
+      }
+    }
+  }
+}
+
+// Whatever the operator's limits are, the road isn't closed, the bus isn't late, the sun isn't up,
+// and there's something to see.
+spec fn is_harmless(plan: Plan, forecast: Forecast, choice: Choice?) -> Bool {
+  some(Choice { stop, visit }) = choice else return true
+  some(place) = plan.stops.get(stop) else return false
+  leaving = visit.arrive + plan.tour.stay_minutes
+  place.road != :closed
+    and leaving + place.drive_minutes <= plan.tour.return_by.minute
+    and visit.points > 0
+    and every minute in visit.arrive..leaving {
+      forecast.hours.get(minute / 60) is some(some(hour)) and hour.sun is some(sun) and sun <= 0
+    }
+}
+
+// A tie goes to the shorter drive, and then to the stop that's listed first.
+fn best_choice(plan: Plan, verdicts: [Verdict], taken: Size?) -> Choice? {
+  require verdicts.size == plan.stops.size
+  claim leads(plan, verdicts, verdicts.size, result, taken)
+
+  var best: Choice? = none
+  for stop, verdict in verdicts {
+    invariant leads(plan, verdicts, stop, best, taken)
+
+    :visit(visit) = verdict else continue
+    if stop == taken or not is_good_enough(plan, visit) { continue }
+    choice = Choice { stop, visit }
+    if best is some(leader) and rank(plan, leader) >= rank(plan, choice) { continue }
+    best = choice
+  }
+
+  best
+}
+
+// Whether `best` is the best of the first `count` verdicts that are good enough.
+spec fn leads(plan: Plan, verdicts: [Verdict], count: Int, best: Choice?, taken: Size?) -> Bool {
+  require 0 <= count <= verdicts.size
+
+  needed = plan.limits.min_score * plan.tour.stay_minutes
+  most = if best is some(choice) { choice.visit.points } else { needed - 1 }
+  is_eligible = if best is some(Choice { stop, visit }) {
+    stop < count and stop != taken and verdicts[stop] == :visit(visit) and most >= needed
+  } else {
+    true
+  }
+
+  is_eligible and every stop in 0..count {
+    if stop != taken and verdicts[stop] is :visit(visit) { visit.points <= most }
+  }
+}
+
+fn rank(plan: Plan, choice: Choice) -> (Int, Int) {
+  (choice.visit.points, -plan.stops[choice.stop].drive_minutes)
+}
+
+pub fn is_good_enough(plan: Plan, visit: Visit) -> Bool {
+  average_score(plan, visit) >= plan.limits.min_score
+}
+
+// Rounds down, so a visit never seems to reach a minimum that it misses.
+pub fn average_score(plan: Plan, visit: Visit) -> Int { visit.points / plan.tour.stay_minutes }

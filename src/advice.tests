@@ -1,0 +1,101 @@
+import random
+import ./forecast { Height, Hour }
+import ./grids { Grid, Grids }
+import ./model
+import ./night { Time }
+import ./plan { Limits, Stop, Tour }
+import ./samples { evening, hour, plan_with, stop }
+import ./score { Weights }
+
+// The positions of the chosen stops, when the row of cells has these scores all night.
+fn chosen(stops: [Stop], scores: [u8]) -> (Size?, Size?) {
+  advice = advise(plan_with(stops), evening(scores.size, List.filled(6, hour(scores))))
+  (advice.first?.stop, advice.second?.stop)
+}
+
+test "the two best stops are chosen, in order" {
+  expect chosen([stop(1, 10), stop(2, 20), stop(3, 30)], [40, 50, 60]) == (2, 1)
+}
+
+test "a tie goes to the shorter drive, and then to the first in the list" {
+  expect chosen([stop(1, 30), stop(2, 20), stop(3, 20)], [50, 50, 50]) == (1, 2)
+}
+
+test "a stop that's closed or too far is passed over" {
+  stops = [Stop { ..stop(1, 10), road: :closed }, stop(2, 200), stop(3, 30)]
+  expect chosen(stops, [100, 100, 40]) == (2, none)
+}
+
+test "each choice has to reach the minimum score" {
+  expect chosen([stop(1, 10), stop(2, 10)], [29, 30]) == (1, none)
+  expect chosen([stop(1, 10), stop(2, 10)], [29, 29]) == (none, none)
+}
+
+test "with no stops, the trip is canceled" { expect chosen([], [100]) == (none, none) }
+
+fn any_grid(edit rng: random.Rng, least: Int) -> Grid {
+  Frozen.of(List.filled_by(6, _ => if rng.below(30) == 0 {
+    255
+  } else {
+    u8(least + 10 * rng.below(4))
+  }))
+}
+
+fn any_height(edit rng: random.Rng, highest: Int) -> Height? {
+  if rng.below(15) == 0 { return none }
+  Height.of(forecast.Degrees.units(100 * highest - rng.below(4000)))
+}
+
+fn any_hour(edit rng: random.Rng) -> Hour? {
+  if rng.below(15) == 0 { return none }
+  grids = Grids {
+    low: any_grid(edit rng, 0),
+    middle: any_grid(edit rng, 0),
+    high: any_grid(edit rng, 0),
+    glow: any_grid(edit rng, 0),
+    aurora: any_grid(edit rng, 70),
+  }
+
+  Hour {
+    sun: any_height(edit rng, -8),
+    moon: any_height(edit rng, 35),
+    lit: u8(rng.below(101)),
+    grids,
+  }
+}
+
+fn any_plan(edit rng: random.Rng, weights: Weights) -> Plan {
+  depart = rng.below(1439)
+  return_by = min(depart + 1 + rng.below(420), 1439)
+  Plan {
+    weights,
+    limits: Limits {
+      min_score: u8(1 + rng.below(70)),
+      max_sun: -12,
+      max_glow: u8(20 + 10 * rng.below(2)),
+    },
+    tour: Tour {
+      depart: Time { minute: depart },
+      return_by: Time { minute: return_by },
+      stay_minutes: 1 + rng.below(130),
+    },
+    stops: List.filled_by(2 + rng.below(4), n => Stop {
+      name: "Stop {n}",
+      column: 1 + rng.below(3),
+      row: 1 + rng.below(2),
+      drive_minutes: 17 * rng.below(4),
+      road: if rng.below(5) == 0 { :closed } else { :open },
+    }),
+  }
+}
+
+test "the advice matches a search of every stop and minute" (seed: u32, weights: Weights) {
+  var rng = random.new(seed)
+  tonight = Forecast { columns: 3, rows: 2, hours: List.filled_by(24, _ => any_hour(edit rng)) }
+  trial = any_plan(edit rng, weights)
+  advice = advise(trial, tonight)
+  trips = [advice.first, advice.second].filter_map(
+    slot => slot.map(choice => (Int(choice.stop), Int(choice.visit.arrive), choice.visit.points))
+  )
+  expect trips == model.choices(trial, tonight)
+}
