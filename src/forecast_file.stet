@@ -87,7 +87,7 @@ fn Reader.grid(self, section: Section, layer: Layer) -> Grid? {
   section.layers.get(layer) else @all_night.get(layer)
 }
 
-fn Reader.invalid(self, message: Str) -> Invalid { Invalid { line: @line, message } }
+fn Reader.invalid(self, message: Str) -> Invalid { Invalid { line: max(@line, 1), message } }
 
 fn Reader.hour_line(self, words: [Str]) -> HourLine {
   (time, sun, moon, lit) = match words {
