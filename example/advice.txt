@@ -1,3 +1,36 @@
+┌ 20:00 ─────────────────────────┐ ┌ 21:00 ─────────────────────────┐
+│······░░░░░░······░░░░░░x ░░░░▒▒│ │░░░░▒▒▒▒▒▒▒▒▒▒▒▒▒▒░░░░░░x ░░▒▒▒▒│
+│  ················1 ░░░░░░░░░░░░│ │░░░░░░▒▒▒▒░░▒▒▒▒░░1 ░░░░░░░░▒▒▒▒│
+│    ··················░░░░░░░░░░│ │····░░░░░░░░░░░░░░░░░░░░░░░░░░▒▒│
+│      ················2 ░░░░░░░░│ │······░░░░······░░░░░░2 ░░░░░░▒▒│
+│          o     ··············o │ │  ········o ······░░░░░░░░░░░░o │
+│  o               ··············│ │  o ··············░░░░··░░░░░░░░│
+│                    ············│ │              ············░░░░░░│
+│          o                 ····│ │          o     ············░░░░│
+└────────────────────────────────┘ └────────────────────────────────┘
+┌ 22:00 ─────────────────────────┐ ┌ 23:00 ─────────────────────────┐
+│▒▒▓▓▓▓▓▓▓▓▓▓▓▓▓▓▓▓▓▓▓▓▒▒x ▒▒▒▒▒▒│ │░░▒▒▒▒▓▓████████████████x ▓▓▓▓▓▓│
+│▒▒▓▓▓▓▓▓▓▓▓▓▓▓▓▓▓▓1 ▒▒▒▒▒▒░░▒▒▒▒│ │··░░▒▒▓▓██████████1 ██▓▓▓▓▓▓▓▓▒▒│
+│░░▒▒▓▓▓▓▒▒▓▓▒▒▓▓▓▓▒▒▒▒▒▒░░░░░░░░│ │··░░▒▒▒▒▓▓▓▓▓▓▓▓████▓▓▓▓▓▓▒▒▒▒▒▒│
+│··░░▒▒▒▒▒▒░░░░▒▒▒▒▒▒▒▒2 ░░░░░░░░│ │····░░▒▒▓▓▒▒▒▒▓▓▓▓▓▓▓▓2 ▓▓▒▒▒▒░░│
+│  ····░░░░o ··░░▒▒▒▒▒▒░░░░░░░░o │ │  ··░░░░▒▒o ░░▒▒▓▓▓▓▓▓▓▓▒▒▒▒░░o │
+│  o ··░░░░····░░▒▒▒▒▒▒░░░░░░░░░░│ │  o ····░░░░░░▒▒▓▓▓▓▓▓▓▓▒▒▒▒░░░░│
+│    ········░░░░░░▒▒░░░░░░░░░░▒▒│ │        ··░░▒▒▓▓▓▓▓▓▓▓▒▒▒▒▒▒▒▒░░│
+│      ····o ··░░░░░░░░░░░░░░▒▒▒▒│ │          o ▒▒▓▓▓▓▓▓▒▒▒▒▒▒▒▒▒▒▒▒│
+└────────────────────────────────┘ └────────────────────────────────┘
+┌ 00:00 ─────────────────────────┐ ┌ 01:00 ─────────────────────────┐
+│    ··░░▒▒▓▓████████████x ██▓▓▓▓│ │        ····░░▒▒▒▒▓▓▓▓▓▓x ▓▓▓▓▓▓│
+│    ··░░░░▒▒▓▓████1 ████▓▓▓▓▓▓▓▓│ │          ··░░░░▒▒1 ▓▓▓▓▓▓▓▓▓▓▓▓│
+│      ··░░▒▒▓▓▓▓▓▓▓▓▓▓▓▓▓▓▓▓▓▓▓▓│ │          ····░░▒▒▒▒▓▓▓▓▓▓▒▒▒▒▒▒│
+│      ··░░░░░░▒▒▓▓▓▓▓▓2 ▓▓▓▓▓▓▒▒│ │            ····░░▒▒▒▒2 ▒▒▒▒▒▒▒▒│
+│      ····o ··░░▓▓▓▓▓▓▓▓▓▓▓▓▒▒o │ │          o ····░░▒▒▒▒▒▒▒▒▒▒▒▒o │
+│  o     ······░░▓▓▓▓▓▓▓▓▓▓▓▓▒▒▒▒│ │  o           ··░░░░▒▒▒▒▒▒▒▒▒▒▒▒│
+│        ····░░▒▒▓▓▓▓▓▓▓▓▓▓▓▓▒▒▒▒│ │              ····░░░░▒▒▒▒▒▒▒▒▒▒│
+│          o ░░▒▒▒▒▓▓▒▒▒▒▒▒▒▒▒▒▒▒│ │          o   ····░░░░░░▒▒▒▒▒▒▒▒│
+└────────────────────────────────┘ └────────────────────────────────┘
+Score  ·· 1-19  ░░ 20-39  ▒▒ 40-59  ▓▓ 60-79  ██ 80-100
+Stops  1 first choice  2 second choice  o other  x road closed
+
 Stop         20:00  21:00  22:00  23:00  00:00  01:00  Best visit
 Grótta        (0)    (7)   (22)   (40)   (17)    (0)   not dark for long enough
 Garðskagi      0      0      0 *    0      0      0    0 from 20:55, too low

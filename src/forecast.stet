@@ -13,7 +13,7 @@ pub data Hour { sun: Height?, moon: Height?, lit: Percent, grids: Grids }
 
 // hours[n] begins n hours after noon, and is none if the forecast doesn't cover it.
 pub data Forecast { columns: Size, rows: Size, hours: List<Hour?> }
-  where hours.size == night.hours and every slot in hours {
+  where columns >= 1 and rows >= 1 and hours.size == night.hours and every slot in hours {
     if slot is some(hour) { hour.grids.size() == columns * rows }
   }
 

@@ -7,6 +7,7 @@ import system
 import ./advice
 import ./forecast { Forecast }
 import ./forecast_file
+import ./maps
 import ./plan { Plan }
 import ./report
 
@@ -14,6 +15,7 @@ import ./report
 data Options {
   plan: cli.File,            // the weights, limits, tour times and stops, as JSON
   forecast: cli.FileOrDash,  // the hourly grids, or - for standard input
+  width: maps.Width = 80,    // fit the maps in N columns
 }
 
 Options is cli.Cli { plan as "PLAN", forecast as "FORECAST" }
@@ -56,6 +58,8 @@ fn run(options: Options) {
 
   advised = advice.advise(tour, tonight)
   io.with_stdout(add => {
+    add(maps.draw(tour, tonight, advised, options.width))
+    add("\n")
     add(report.stop_table(tour, tonight, advised))
     add("\n")
     add(report.decision(tour, advised))
