@@ -8,6 +8,7 @@ import ./advice
 import ./forecast { Forecast }
 import ./forecast_file
 import ./maps
+import ./night
 import ./plan { Plan }
 import ./report
 
@@ -16,6 +17,7 @@ data Options {
   plan: cli.File,            // the weights, limits, tour times and stops, as JSON
   forecast: cli.FileOrDash,  // the hourly grids, or - for standard input
   width: maps.Width = 80,    // fit the maps in N columns
+  scores: Bool,              // print every cell's score, in place of the maps and the advice
 }
 
 Options is cli.Cli { plan as "PLAN", forecast as "FORECAST" }
@@ -54,15 +56,33 @@ fn read_forecast(file: cli.FileOrDash) -> Forecast {
 fn run(options: Options) {
   tour = read_plan(options.plan)
   tonight = read_forecast(options.forecast)
-  tour.check_stops_are_on(tonight) catch e { fail bad_stop(e) }
 
+  if options.scores {
+    print_scores(tour, tonight)
+  } else {
+    print_advice(tour, tonight, options.width)
+  }
+}
+
+fn print_advice(tour: Plan, tonight: Forecast, width: maps.Width) {
+  tour.check_stops_are_on(tonight) catch e { fail bad_stop(e) }
   advised = advice.advise(tour, tonight)
   io.with_stdout(add => {
-    add(maps.draw(tour, tonight, advised, options.width))
+    add(maps.draw(tour, tonight, advised, width))
     add("\n")
     add(report.stop_table(tour, tonight, advised))
     add("\n")
     add(report.decision(tour, advised))
+  })
+}
+
+fn print_scores(tour: Plan, tonight: Forecast) {
+  io.with_stdout(add => {
+    for n, slot in tonight.hours {
+      some(hour) = slot else continue
+      add("hour {night.clock(60 * n)}\n")
+      add(report.score_grid(hour.scores(tour.weights), tonight.columns))
+    }
   })
 }
 

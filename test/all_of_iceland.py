@@ -1,0 +1,90 @@
+#!/usr/bin/env python3
+# Runs the built program, $PROGRAM, on all of Iceland in 750 m cells, and compares every score from
+# the real vector instructions with a plain version that's written from README.md.
+import json
+import math
+import os
+import random
+import subprocess
+import time
+from fractions import Fraction
+
+COLUMNS, ROWS = 701, 500
+LAYERS = ["low", "middle", "high", "glow", "aurora"]
+WEIGHTS = dict(twilight=90, moon=35, low=85, middle=60, high=25, glow=45, aurora=70)
+HOURS = [(f"{(18 + n) % 24:02}:00", -7 - 3 * n, 40 - 5 * n) for n in range(12)]
+LIT = 63
+MISSING = 101
+
+rng = random.Random(1)
+to_reading = bytes(byte % (MISSING + 1) for byte in range(256))
+words = [str(n) for n in range(MISSING)] + ["?"]
+
+
+def nearest(hundredths):
+    return (hundredths + 50) // 100
+
+
+def hindered(points, name, amount):
+    return nearest(points * (100 - nearest(WEIGHTS[name] * amount)))
+
+
+def amount_of(name, reading):
+    if reading == MISSING:
+        return 100
+    return 100 - reading if name == "aurora" else reading
+
+
+def plain_scores(sun, moon, grids):
+    twilight = math.ceil(100 * min(max(Fraction(sun + 18, 12), 0), 1))
+    moonlight = math.ceil(LIT * min(max(Fraction(moon, 30), 0), 1))
+    scores = [hindered(hindered(100, "twilight", twilight), "moon", moonlight)] * (COLUMNS * ROWS)
+    for name in LAYERS:
+        left = [
+            [hindered(points, name, amount_of(name, reading)) for reading in range(MISSING + 1)]
+            for points in range(101)
+        ]
+        scores = [left[points][reading] for points, reading in zip(scores, grids[name])]
+    return scores
+
+
+def rows_of(cells):
+    return (cells[at : at + COLUMNS] for at in range(0, len(cells), COLUMNS))
+
+
+def run(*options):
+    start = time.monotonic()
+    command = [os.environ["PROGRAM"], "plan.json", "forecast.txt", *options]
+    output = subprocess.run(command, check=True, capture_output=True, encoding="utf-8").stdout
+    print(f"{' '.join(command[1:])}: {time.monotonic() - start:.2f} s")
+    return output
+
+
+expected = {}
+with open("forecast.txt", "w") as file:
+    for clock, sun, moon in HOURS:
+        grids = {name: rng.randbytes(COLUMNS * ROWS).translate(to_reading) for name in LAYERS}
+        file.write(f"hour {clock} sun {sun} moon {moon} lit {LIT}\n")
+        for name in LAYERS:
+            file.write(f"{name}\n")
+            file.writelines(" ".join([words[n] for n in row]) + "\n" for row in rows_of(grids[name]))
+        expected[clock] = plain_scores(sun, moon, grids)
+    file.write("end\n")
+
+stops = [
+    dict(name=f"Stop {n}", column=1 + n % COLUMNS, row=1 + n % ROWS, drive_minutes=n % 200, road="open")
+    for n in range(1000)
+]
+with open("plan.json", "w") as file:
+    limits = dict(min_score=20, max_sun=-12, max_glow=50)
+    tour = dict(depart="19:00", return_by="04:00", stay_minutes=90)
+    json.dump(dict(weights=WEIGHTS, limits=limits, tour=tour, stops=stops), file)
+
+printed = {}
+for section in run("--scores").split("hour ")[1:]:
+    clock, *scores = section.split()
+    printed[clock] = list(map(int, scores))
+assert printed == expected, "the scores differ from the plain version's"
+
+advice = run()
+assert advice.count("┌") == len(HOURS) and "\nGO\nFirst choice:  Stop " in advice
