@@ -66,7 +66,7 @@ pub proof fn more_cloud_never_improves_a_score(
   require cloudier.glow == clearer.glow, cloudier.aurora == clearer.aurora
   claim cell_score(cloudier, light, weights) <= cell_score(clearer, light, weights)
 
-  worse_cell_scores_no_more(clearer, cloudier, light, weights)
+  worse_sky_scores_no_more(clearer, cloudier, light, light, weights)
 }
 
 pub proof fn a_gap_never_improves_a_score(real: Cell, gappy: Cell, light: Light, weights: Weights) {
@@ -77,7 +77,19 @@ pub proof fn a_gap_never_improves_a_score(real: Cell, gappy: Cell, light: Light,
   require gappy.aurora == real.aurora or gappy.aurora == missing
   claim cell_score(gappy, light, weights) <= cell_score(real, light, weights)
 
-  worse_cell_scores_no_more(real, gappy, light, weights)
+  worse_sky_scores_no_more(real, gappy, light, light, weights)
+}
+
+pub proof fn more_light_never_improves_a_score(
+  cell: Cell,
+  darker: Light,
+  brighter: Light,
+  weights: Weights,
+) {
+  require brighter.twilight >= darker.twilight, brighter.moon >= darker.moon
+  claim cell_score(cell, brighter, weights) <= cell_score(cell, darker, weights)
+
+  worse_sky_scores_no_more(cell, cell, darker, brighter, weights)
 }
 
 // Rounding can't leave a point where there's nothing to see.
@@ -86,16 +98,24 @@ pub proof fn nothing_to_see_scores_nothing(cell: Cell, light: Light, weights: We
   claim cell_score(cell, light, weights) == 0
 }
 
-proof fn worse_cell_scores_no_more(better: Cell, worse: Cell, light: Light, weights: Weights) {
+proof fn worse_sky_scores_no_more(
+  better: Cell,
+  worse: Cell,
+  darker: Light,
+  brighter: Light,
+  weights: Weights,
+) {
+  require brighter.twilight >= darker.twilight, brighter.moon >= darker.moon
   require known_or(worse.low, 100) >= known_or(better.low, 100)
   require known_or(worse.middle, 100) >= known_or(better.middle, 100)
   require known_or(worse.high, 100) >= known_or(better.high, 100)
   require known_or(worse.glow, 100) >= known_or(better.glow, 100)
   require known_or(worse.aurora, 0) <= known_or(better.aurora, 0)
-  claim cell_score(worse, light, weights) <= cell_score(better, light, weights)
+  claim cell_score(worse, brighter, weights) <= cell_score(better, darker, weights)
 
-  spec start = hindered(hindered(100, weights.twilight, light.twilight), weights.moon, light.moon)
-  spec low = both((start, start), weights.low, known_or(worse.low, 100), known_or(better.low, 100))
+  spec twilight = both((100, 100), weights.twilight, brighter.twilight, darker.twilight)
+  spec moon = both(twilight, weights.moon, brighter.moon, darker.moon)
+  spec low = both(moon, weights.low, known_or(worse.low, 100), known_or(better.low, 100))
   spec middle = both(low, weights.middle, known_or(worse.middle, 100), known_or(better.middle, 100))
   spec high = both(middle, weights.high, known_or(worse.high, 100), known_or(better.high, 100))
   spec glow = both(high, weights.glow, known_or(worse.glow, 100), known_or(better.glow, 100))
