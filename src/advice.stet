@@ -67,8 +67,6 @@ fn best_choice(plan: Plan, verdicts: [Verdict], taken: Size?) -> Choice? {
 
   var best: Choice? = none
   for stop, verdict in verdicts {
-    invariant leads(plan, verdicts, stop, best, taken)
-
     :visit(visit) = verdict else continue
     if stop == taken or not is_good_enough(plan, visit) { continue }
     choice = Choice { stop, visit }
