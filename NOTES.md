@@ -15,3 +15,13 @@ SPEC.md leaves these open. Each has the answer that the program gives today.
 5. The bus is always back on time.
 6. The first choice is the best visit that we could make, and the second is the best at another stop.
 7. We're told to cancel only if no visit is both possible and good enough.
+
+## Other rules
+- Of equally good times, the earliest is chosen. Of equally good stops, it's the one with the shorter drive, and then the one that's listed first. Averages are compared before they're rounded.
+- The bus leaves just in time to arrive, and may be back at exactly `return_by`.
+- No stay touches an hour that the forecast leaves out, or whose sun height or glow at that stop is missing, whatever the weights and limits are.
+- A `?` in an hour's own grid stays missing, even if an all-night grid has that cell.
+- A stop that's listed twice, or is outside the grid, is an error. `--scores` doesn't use the stops, so it accepts one that's outside.
+- A plan with no stops gives CANCEL. A forecast with no hours or no grids is an error.
+- The table's `*` doesn't mark a missing `lit`.
+- A grid that's too large for `--width`, across or down, is drawn as averages of square blocks. The advice always uses the stop's own cell.
