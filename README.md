@@ -27,7 +27,7 @@ A JSON file like [example/plan.json](example/plan.json), in which every field is
 A night runs from noon to noon, so 01:30 is after 20:00.
 
 ## The forecast
-A text file like [example/forecast.txt](example/forecast.txt). This one has two hours and 3 by 2 cells.
+A text file like [example/forecast.txt](example/forecast.txt). This one has two hours and 3 by 2 cells. It scores poorly, because it leaves some grids out.
 
     glow        # A grid before the first hour serves each hour that lacks its own.
     0 20 90

@@ -55,6 +55,8 @@ test "bad input gives no advice" with scenarios {
     write_file("plan", example_plan.replace("01:30", "late"))
     expect run_command("plan sky")
       == refused(`plan: "tour.return_by": must be a time from 00:00 to 23:59`)
+    write_file("plan", example_plan.replace("Háifoss", "Grótta"))
+    expect run_command("plan sky") == refused("plan: Grótta is listed twice")
     expect run_command("plan").exit_code == 2
   })
 }
