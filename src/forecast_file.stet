@@ -1,4 +1,4 @@
-// Reads a forecast, a line at a time. README.md describes the format.
+// Reads a forecast, a few lines at a time. README.md describes the format.
 import ./forecast { Degrees, Forecast, Height, Hour }
 import ./grids { Grid, Grids }
 import ./night { Time }
@@ -27,11 +27,37 @@ pub type Reader {
   sections: List<Section> = [],
   open: OpenGrid? = none,
   has_ended: Bool = false,
+  readings: List<u8> = [],  // Space for one row.
 }
 
 pub fn Reader.new() -> Reader { Reader {} }
 
-pub fn Reader.add_line(edit self, whole_line: [u8]) {
+// Takes whole lines. Only the forecast's last may be without its line break.
+pub fn Reader.add_lines(edit self, text: [u8]) {
+  var at = 0
+  while at < text.size {
+    if @add_usual_row(text, at) is some(end) {
+      at = end + 1
+    } else {
+      line = text[at..].cut('\n').0
+      @add_line(line)
+      at += line.size + 1
+    }
+  }
+}
+
+// Reads the line at `at` in place, if it's a faultless row, and returns where it ends.
+fn Reader.add_usual_row(edit self, text: [u8], at: Size) -> Size? {
+  edit grid = @open else return none
+  found = try row.read_usual(text, at, edit @readings)
+  if found.count != @columns { return none }
+  @line += 1
+  grid.rows += 1
+  grid.cells.extend(@readings[..found.count])
+  found.end
+}
+
+fn Reader.add_line(edit self, whole_line: [u8]) {
   @line += 1
   line = whole_line.cut('#').0.trim()
   first = line.first() else return
@@ -148,6 +174,7 @@ fn Reader.add_row(edit self, line: [u8]) {
   }
 
   @columns = found
+  @readings.grow_to(found + row.spare_cells, 0)
 }
 
 fn Reader.close_grid(edit self) {

@@ -3,7 +3,7 @@ import ./score { Cell }
 // A ";" stands for a line break.
 fn read(text: Str) -> Forecast {
   var reader = Reader.new()
-  for line in text.split(';') { reader.add_line(line) }
+  reader.add_lines(text.replace(";", "\n"))
   reader.finish()
 }
 

@@ -1,5 +1,5 @@
-// Reads the plan and the forecast, and prints the advice. Only this module uses files or the
-// terminal.
+// Reads the plan and the forecast, and prints the advice. Only this module and source.stet use
+// files or the terminal.
 import cli
 import io
 import json
@@ -11,6 +11,7 @@ import ./maps
 import ./night
 import ./plan { Plan }
 import ./report
+import ./source
 
 // Scores tonight's sky, and says where and when the bus should stop, or advises canceling.
 data Options {
@@ -39,11 +40,7 @@ fn read_plan(file: cli.File) -> Plan {
 }
 
 fn read_forecast(file: cli.FileOrDash) -> Forecast {
-  var reader = forecast_file.Reader.new()
-  {
-    io.reader_or_stdin(file.path()).each_line(line => reader.add_line(line))
-    reader.finish()
-  } catch e {
+  source.read(file.path()) catch e {
     fail match e {
       io.Error(error) => BadInput { message: "{error}" }
       forecast_file.Invalid(invalid) => BadInput {

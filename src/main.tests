@@ -35,6 +35,13 @@ test "files from Windows give the same advice" with scenarios {
   })
 }
 
+test "a line may be longer than a read, and the last needs no line break" with scenarios {
+  with_example(() => {
+    sky = "#{"-".repeat(200_000)}\n{example_forecast.trim_end()}"
+    expect run_command("plan -", input: sky) == run_command("plan sky")
+  })
+}
+
 test "advice to cancel isn't a failure" with scenarios {
   with_example(() => {
     write_file("plan", example_plan.replace(`"open"`, `"closed"`))

@@ -1,4 +1,4 @@
-// Reads one row of a grid, such as "0 35 ? 100". Most of a run's time is spent here.
+// Reads one row of a grid, such as "0 35 ? 100".
 import masks
 import ./score
 
@@ -8,7 +8,14 @@ pub data BadReading { word: Text }
 pub fn read(line: [u8], edit cells: List<u8>) {
   tested claim same as read_by_words
 
-  if not read_by_blocks(line, edit cells) { read_by_words(line, edit cells) }
+  size_before = cells.size
+  cells.grow_by(line.size / 2 + spare_cells, 0)
+  if read_usual(line, 0, edit cells[size_before..]) is some(row) and row.end == line.size {
+    cells.truncate(size_before + row.count)
+  } else {
+    cells.truncate(size_before)
+    read_by_words(line, edit cells)
+  }
 }
 
 fn read_by_words(line: [u8], edit cells: List<u8>) {
@@ -23,58 +30,222 @@ fn reading(word: [u8]) -> u8? {
   if number <= 100 { u8(number) } else { none }
 }
 
-const block_size = 64
+// A row of `count` readings, whose line ends at `end`.
+pub data Row { count: Size, end: Size }
 
-// What `judge` says of a byte, if it isn't the end of a reading.
-const nothing: u8 = 254
-const unusual: u8 = 253
+// `read_usual` needs room for this many cells after the row's own, and leaves rubbish in them.
+pub const spare_cells = 128
 
-// Judges 64 bytes at once, and keeps the readings that end among them. If it meets anything
-// unusual, such as a mistake or "007", it returns false and leaves `cells` as they were.
-simd fn read_by_blocks(line: [u8], edit cells: List<u8>) -> Bool {
-  // The spaces give every byte of every block two neighbors before it and one after.
-  size = line.size.round_up(block_size)
-  var text = List.filled(size + 3, u8(' '))
-  text[2..2 + line.size].copy_from(line)
+// A block is two vectors of text. Its window also has the two bytes before it, and the one after.
+const block_size = 128
+const window_size = block_size + 3
 
-  size_before = cells.size
-  for at in 0..size by block_size {
-    window = text[at..at + block_size + 3]
-    var judged = [nothing; block_size]
-    for k in 0..block_size {
-      judged[k] = judge(window[k], window[k + 1], window[k + 2], window[k + 3])
+// Reads the line that begins at `from` into the start of `cells`. It returns none if it runs out of
+// room or meets anything unusual, such as a comment, a mistake or "007".
+pub simd fn read_usual(text: [u8], from: Size, edit cells: [u8]) -> Row? {
+  require from <= text.size
+
+  var at = from, count: Size = 0, edge = [u8(0); window_size]
+  while count + spare_cells <= cells.size {
+    window = if 2 <= at <= text.size - block_size - 1 {
+      text[at - 2..at + block_size + 1]
+    } else {
+      copy_edge(text, at, edit edge)
+      edge[..]
     }
 
-    if masks.bitmask_x64(k => judged[k] == unusual) != 0 {
-      cells.truncate(size_before)
-      return false
+    front = judge_vector(window[..67])
+    back = judge_vector(window[64..])
+    edit out = cells[count..count + spare_cells]
+    usual = masks.bitmask_x64(k => is_usual(max(front[k], back[k]), window[k + 2] | window[k + 66]))
+    if usual == u64.max_value() {
+      count += pack(at_word_ends(front, window[3..67]), at_word_ends(back, window[67..]), edit out)
+      at += block_size
+      continue
     }
 
-    var ends = masks.bitmask_x64(k => judged[k] != nothing)
-    while ends != 0 {
-      cells.push(judged[masks.first_set_bit(ends)])
-      ends = masks.clear_first_set_bit(ends)
-    }
+    // A line break is unusual too, so this is where a row ends.
+    in_front = usual_bytes(front, window[2..66])
+    in_back = if in_front == 64 { usual_bytes(back, window[66..130]) } else { 0 }
+    if window[2 + in_front + in_back] != '\n' { return none }
+    count += pack(
+      first_of(at_word_ends(front, window[3..67]), u8(in_front)),
+      first_of(at_word_ends(back, window[67..]), u8(in_back)),
+      edit out,
+    )
+
+    return Row { count, end: at + in_front + in_back }
   }
 
-  true
+  none
 }
 
-// Returns the reading that ends at `byte`, or `nothing` or `unusual`. It has no branches, so `&`
-// and `|` stand for `and` and `or`, and its sums wrap in the lanes where they aren't used.
-inline fn judge(second_last: u8, last: u8, byte: u8, next: u8) -> u8 {
-  (hundreds, tens, ones) = (second_last -% '0', last -% '0', byte -% '0')
-
-  // The only usual run of three digits is 100, which also rules out any run of four.
-  is_third_digit = (hundreds < 10) & (tens < 10) & (ones < 10)
-  is_hundred = (hundreds == 1) & (tens == 0) & (ones == 0)
-  is_gap = (byte == '?') & is_blank(last) & is_blank(next)
-  is_usual = is_hundred | ((ones < 10) & (not is_third_digit)) | is_gap | is_blank(byte)
-
-  number = ones +% (if tens < 10 { tens *% 10 } else { 0 }) +% (if is_hundred { 100 } else { 0 })
-  value = if is_gap { score.missing } else { number }
-  ended = if is_blank(next) & (not is_blank(byte)) { value } else { nothing }
-  if is_usual { ended } else { unusual }
+// Copies a window that sticks out of the text, with line breaks for what isn't there.
+fn copy_edge(text: [u8], at: Size, edit window: [u8; window_size]) {
+  (start, end) = (max(at - 2, 0), min(at + block_size + 1, text.size))
+  window.fill('\n')
+  window[start + 2 - at..end + 2 - at].copy_from(text[start..end])
 }
 
-inline fn is_blank(byte: u8) -> Bool { (byte == ' ') | (byte == '\t') }
+// Each byte of text gets a code, for the word as far as that byte. A blank's is `hole`, and a
+// reading's is the reading plus 2, which wraps around to 1 for a missing one. Any other is unusual.
+type Codes = [u8; 64]
+
+const hole: u8 = 0
+const code_offset: u8 = 2
+const unusual: u8 = 255
+
+// What a byte is worth as the last of a word, and one and two places before the last. The tables
+// only cover bytes below 64, which is as many as one instruction can look up.
+const as_ones: [u8; 64] = table_of(byte => match byte {
+  '0'..='9' => byte - '0' + code_offset
+  '?' => score.missing +% code_offset
+  ' ' | '\t' | '\r' => hole
+  else => unusual
+})
+
+const as_tens: [u8; 64] = table_of(byte => match byte {
+  '0'..='9' => 10 * (byte - '0') + code_offset
+  else => unusual
+})
+
+// The only usual run of three digits is 100, which also rules out any run of four.
+const as_hundreds: [u8; 64] = table_of(byte => match byte {
+  '1' => 100
+  0..=' ' => 0
+  else => unusual
+})
+
+fn table_of(worth: fn(u8) -> u8) -> [u8; 64] {
+  var worths = [u8(0); 64]
+  for byte in 0..64 { worths[byte] = worth(u8(byte)) }
+  worths
+}
+
+// From here on there are no branches, so `&` stands for `and`.
+inline fn judge_vector(window: [u8]) -> Codes {
+  require window.size == 67
+
+  var codes = [hole; 64]
+  for k in 0..64 { codes[k] = judge(window[k], window[k + 1], window[k + 2]) }
+  codes
+}
+
+inline fn judge(second_last: u8, last: u8, byte: u8) -> u8 {
+  alone = as_ones[Int(byte & 63)]
+  (tens, hundreds) = (as_tens[Int(last & 63)], as_hundreds[Int(second_last & 63)])
+
+  // As a reading, "?" is above 100, so it's unusual unless it's alone.
+  joined = (alone -% code_offset).saturating_add(tens).saturating_add(hundreds)
+  if (last > ' ') & (byte > ' ') { joined } else { alone }
+}
+
+inline fn is_usual(code: u8, byte: u8) -> Bool { (code <= 100 + code_offset) & (byte < 64) }
+
+// How many bytes come before the first unusual one.
+inline fn usual_bytes(codes: Codes, bytes: [u8]) -> Int {
+  require bytes.size == 64
+
+  masks.first_set_bit(~masks.bitmask_x64(k => is_usual(codes[k], bytes[k])))
+}
+
+// Keeps the codes of whole words. `next` has the byte after each.
+inline fn at_word_ends(codes: Codes, next: [u8]) -> Codes {
+  require next.size == 64
+
+  var kept = [hole; 64]
+  for k in 0..64 {
+    kept[k] = if next[k] <= ' ' { codes[k] } else { hole }
+  }
+
+  kept
+}
+
+inline fn first_of(codes: Codes, count: u8) -> Codes {
+  var kept = [hole; 64]
+  for k in 0..64 {
+    kept[k] = if u8(k) < count { codes[k] } else { hole }
+  }
+
+  kept
+}
+
+// Writes the readings at the start of `out`, without the holes, and returns how many there are.
+inline fn pack(front: Codes, back: Codes, edit out: [u8]) -> Int {
+  require out.size == spare_cells
+
+  slots = halve(front, back)
+  groups = close_up(slots)
+
+  // Eight bytes are quicker to fetch from memory than from the middle of a vector.
+  for k in 0..64 { out[64 + k] = groups[k] -% code_offset }
+  filled = masks.bitmask_x64(k => slots[k] != hole)
+  for group in 0..8 {
+    before = (filled & ((u64(1) << (8 * group)) - 1)).count_ones()
+    out.store_le64(before, out.load_le64(64 + 8 * group))
+  }
+
+  filled.count_ones()
+}
+
+// At most one word ends in each pair of bytes, so a pair needs just one slot. No sum here is ever
+// clamped. The clamps and the products spell out the two instructions that add and narrow the
+// pairs.
+inline fn halve(front: Codes, back: Codes) -> Codes {
+  var pairs = [i16(0); 64], slots = [hole; 64]
+  for k in 0..32 { pairs[k] = pair_sum(front, 2 * k) }
+  for k in 0..32 { pairs[32 + k] = pair_sum(back, 2 * k) }
+  for k in 0..64 { slots[k] = u8(pairs[k].clamp(0, 255)) }
+  slots
+}
+
+const all_ones: [i8; 64] = [1; 64]
+
+inline fn pair_sum(codes: Codes, at: Int) -> i16 {
+  sum = i32(codes[at]) * i32(all_ones[at]) + i32(codes[at + 1]) * i32(all_ones[at + 1])
+  i16(sum.clamp(-32768, 32767))
+}
+
+// For each hole in a group of eight, how many bits to rotate its half by, and the whole group.
+const half_turns: [i8; 64] = in_each_group([0, 0, 8, 8, -8, -8, 0, 0])
+const group_turns: [i8; 64] = in_each_group([-8, -8, -8, -8, 0, 0, 0, 0])
+
+fn in_each_group(pattern: [i8; 8]) -> [i8; 64] {
+  var row = [i8(0); 64]
+  for k in 0..64 { row[k] = pattern[k % 8] }
+  row
+}
+
+// Moves the codes in each group of eight to its start, in order. Neighboring parts push their codes
+// together, which leaves one run that a rotation can move: first single slots, then pairs, and then
+// halves.
+//
+//     a_ _b c_ _d  ->  _a b_ _c d_  ->  __ab cd__  ->  abcd____
+inline fn close_up(slots: Codes) -> Codes {
+  var holes = [u8(0); 64], moved = [hole; 64], turns = [u8(0); 64]
+  for k in 0..64 { holes[k] = u8(1).saturating_sub(slots[k]) }
+  for k in 0..32 {
+    pair = slots.load_le16(2 * k)
+    inner_slot: u16 = if k % 2 == 0 { 0xff00 } else { 0x00ff }
+    moved.store_le16(2 * k, if pair & inner_slot == 0 { pair.rotate_left(8) } else { pair })
+  }
+
+  for k in 0..16 {
+    half = moved.load_le32(4 * k)
+    moved.store_le32(4 * k, half.rotate_left(Int(dot_product(holes, half_turns, 4 * k))))
+    turns.store_le32(4 * k, u32.wrap(dot_product(holes, group_turns, 4 * k)))
+  }
+
+  for k in 0..8 {
+    moved.store_le64(8 * k, moved.load_le64(8 * k).rotate_left(Int.wrap(turns.load_le64(8 * k))))
+  }
+
+  moved
+}
+
+inline fn dot_product(a: [u8; 64], b: [i8; 64], at: Int) -> i32 {
+  i32(a[at]) * i32(b[at])
+    + i32(a[at + 1]) * i32(b[at + 1])
+    + i32(a[at + 2]) * i32(b[at + 2])
+    + i32(a[at + 3]) * i32(b[at + 3])
+}
