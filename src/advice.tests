@@ -1,11 +1,11 @@
 import random
-import ./forecast { Height, Hour }
-import ./grids { Grid, Grids }
-import ./model
+import ./forecast { Height }
+import ./model { WholeHour, WholeNight }
 import ./night { Time }
 import ./plan { Limits, Stop, Tour }
 import ./samples { evening, hour, plan_with, stop }
-import ./score { Weights }
+import ./score { Cell, Weights }
+import ./survey { Request }
 
 // The positions of the chosen stops, when the row of cells has these scores all night.
 fn chosen(stops: [Stop], scores: [u8]) -> (Size?, Size?) {
@@ -33,12 +33,8 @@ test "each choice has to reach the minimum score" {
 
 test "with no stops, the trip is canceled" { expect chosen([], [100]) == (none, none) }
 
-fn any_grid(edit rng: random.Rng, least: Int) -> Grid {
-  Frozen.of(List.filled_by(6, _ => if rng.below(30) == 0 {
-    255
-  } else {
-    u8(least + 10 * rng.below(4))
-  }))
+fn any_reading(edit rng: random.Rng, least: Int) -> u8 {
+  if rng.below(30) == 0 { 255 } else { u8(least + 10 * rng.below(4)) }
 }
 
 fn any_height(edit rng: random.Rng, highest: Int) -> Height? {
@@ -46,21 +42,21 @@ fn any_height(edit rng: random.Rng, highest: Int) -> Height? {
   Height.of(forecast.Degrees.units(100 * highest - rng.below(4000)))
 }
 
-fn any_hour(edit rng: random.Rng) -> Hour? {
+fn any_hour(edit rng: random.Rng) -> WholeHour? {
   if rng.below(15) == 0 { return none }
-  grids = Grids {
-    low: any_grid(edit rng, 0),
-    middle: any_grid(edit rng, 0),
-    high: any_grid(edit rng, 0),
-    glow: any_grid(edit rng, 0),
-    aurora: any_grid(edit rng, 70),
-  }
+  cells = List.filled_by(6, _ => Cell {
+    low: any_reading(edit rng, 0),
+    middle: any_reading(edit rng, 0),
+    high: any_reading(edit rng, 0),
+    glow: any_reading(edit rng, 0),
+    aurora: any_reading(edit rng, 70),
+  })
 
-  Hour {
+  WholeHour {
     sun: any_height(edit rng, -8),
     moon: any_height(edit rng, 35),
     lit: u8(rng.below(101)),
-    grids,
+    cells,
   }
 }
 
@@ -91,9 +87,10 @@ fn any_plan(edit rng: random.Rng, weights: Weights) -> Plan {
 
 test "the advice matches a search of every stop and minute" (seed: u32, weights: Weights) {
   var rng = random.new(seed)
-  tonight = Forecast { columns: 3, rows: 2, hours: List.filled_by(24, _ => any_hour(edit rng)) }
+  tonight = WholeNight { columns: 3, rows: 2, hours: List.filled_by(24, _ => any_hour(edit rng)) }
   trial = any_plan(edit rng, weights)
-  advice = advise(trial, tonight)
+  request = Request { weights, places: trial.stops.map(stop => stop.place()), most_tiles: 1 }
+  advice = advise(trial, model.summary(tonight, request))
   trips = [advice.first, advice.second].filter_map(
     slot => slot.map(choice => (Int(choice.stop), Int(choice.visit.arrive), choice.visit.points))
   )

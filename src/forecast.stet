@@ -1,7 +1,7 @@
-// A night's forecast, and the light that the sun and the moon add to each hour.
-import ./grids { Grids }
+// What's kept of a night's forecast, and the light that the sun and the moon add to each hour.
 import ./night
-import ./score { Light, Percent, Weights }
+import ./score { Cell, Light, Percent }
+import ./tiles { Layout, Side }
 
 pub type Degrees = Decimal(2)
 
@@ -9,13 +9,21 @@ pub type Degrees = Decimal(2)
 pub type Height = Degrees where -90 <= it <= 90
 
 // A height is none if it's missing. `lit` is the share of the moon's face that the sun lights.
-pub data Hour { sun: Height?, moon: Height?, lit: Percent, grids: Grids }
+// `cells` has the readings at the forecast's places, and `tiles` the map's scores, row by row.
+pub data Hour { sun: Height?, moon: Height?, lit: Percent, cells: List<Cell>, tiles: List<Percent> }
 
-// hours[n] begins n hours after noon, and is none if the forecast doesn't cover it.
-pub data Forecast { columns: Size, rows: Size, hours: List<Hour?> }
-  where columns >= 1 and rows >= 1 and hours.size == night.hours and every slot in hours {
-    if slot is some(hour) { hour.grids.size() == columns * rows }
-  }
+// Columns and rows count from 1, at the top left.
+pub data Place { column: Side, row: Side }
+
+// hours[n] begins n hours after noon, and is none if the forecast doesn't cover it. `places` has
+// those of the requested places that are on the grid, each with its position in an hour's `cells`.
+pub data Forecast {
+  columns: Side,
+  rows: Side,
+  layout: Layout,
+  places: Map<Place, Size>,
+  hours: List<Hour?>,
+} where hours.size == night.hours
 
 // These are in hundredths of a degree. Twilight begins at the end of astronomical night, and hides
 // the whole aurora from the start of civil twilight.
@@ -23,8 +31,6 @@ const twilight_begins = -1800
 const twilight_is_full = -600
 const moonlight_begins = 0
 const moonlight_is_full = 3000
-
-pub fn Hour.scores(self, weights: Weights) -> List<Percent> { @grids.scores(@light(), weights) }
 
 pub fn Hour.light(self) -> Light { light(@sun, @moon, @lit) }
 

@@ -1,36 +1,34 @@
 // Reads a forecast, a few lines at a time. README.md describes the format.
-import ./forecast { Degrees, Forecast, Height, Hour }
-import ./grids { Grid, Grids }
+import ./forecast { Degrees, Forecast, Height }
+import ./grids { Layer }
 import ./night { Time }
 import ./row
 import ./score { Percent }
+import ./survey { Heading, Survey }
 
 pub data Invalid { line: Int, message: Text }
 
-type Layer = low | middle | high | glow | aurora
-
-// The grids that follow an "hour" line, or that come before the first.
-type Layers = Map<Layer, Grid>
-
-data HourLine { start: Time, sun: Height?, moon: Height?, lit: Percent }
-data Section { heading: HourLine, layers: Layers = Map() }
-
 // The grid whose rows are being read. `line` is where its name is.
-data OpenGrid { layer: Layer, line: Int, rows: Size = 0, cells: List<u8> = [] }
+data OpenGrid { layer: Layer, line: Int, rows: Size = 0 }
+
+// Rows go to the survey in batches of about this many readings, which stay in the nearest cache.
+const batch_size = 8192
 
 // The first row of the first grid sets `columns`, and the end of that grid sets `rows`.
 pub type Reader {
+  survey: Survey,
   line: Int = 0,
   columns: Size? = none,
   rows: Size? = none,
-  all_night: Layers = Map(),
-  sections: List<Section> = [],
+  hour: Time? = none,
+  layers: List<Layer> = [],  // The grids since the last "hour" line, or else since the start.
   open: OpenGrid? = none,
   has_ended: Bool = false,
-  readings: List<u8> = [],  // Space for one row.
+  batch: List<u8> = [],  // The first `batched` are readings, and the rest is room for more.
+  batched: Size = 0,
 }
 
-pub fn Reader.new() -> Reader { Reader {} }
+pub fn Reader.new(take survey: Survey) -> Reader { Reader { survey } }
 
 // Takes whole lines. Only the forecast's last may be without its line break.
 pub fn Reader.add_lines(edit self, text: [u8]) {
@@ -48,12 +46,11 @@ pub fn Reader.add_lines(edit self, text: [u8]) {
 
 // Reads the line at `at` in place, if it's a faultless row, and returns where it ends.
 fn Reader.add_usual_row(edit self, text: [u8], at: Size) -> Size? {
-  edit grid = @open else return none
-  found = try row.read_usual(text, at, edit @readings)
+  if @open is none { return none }
+  found = try row.read_usual(text, at, edit @batch[@batched..])
   if found.count != @columns { return none }
   @line += 1
-  grid.rows += 1
-  grid.cells.extend(@readings[..found.count])
+  @keep_row(found.count)
   found.end
 }
 
@@ -77,45 +74,20 @@ fn Reader.add_line(edit self, whole_line: [u8]) {
   }
 }
 
-pub fn Reader.finish(self) -> Forecast {
+pub fn Reader.finish(take self) -> Forecast {
   // Without this, a download that was cut short could turn a cloud cover of 100 into 10.
   if not @has_ended {
     fail @invalid(`there's no "end" line, so the forecast may be cut short`)
   }
 
-  if @sections.is_empty() { fail @invalid("the forecast has no hours") }
-  (some(columns), some(rows)) = (@columns, @rows) else fail @invalid("the forecast has no grids")
-
-  unknown = Frozen.of(List.filled(columns * rows, score.missing))
-  var hours = List.filled_by<Hour?>(night.hours, _ => none)
-  for section in @sections {
-    heading = section.heading
-    grids = Grids {
-      low: @grid(section, :low) else unknown,
-      middle: @grid(section, :middle) else unknown,
-      high: @grid(section, :high) else unknown,
-      glow: @grid(section, :glow) else unknown,
-      aurora: @grid(section, :aurora) else unknown,
-    }
-
-    hours[heading.start.minute / 60] = Hour {
-      sun: heading.sun,
-      moon: heading.moon,
-      lit: heading.lit,
-      grids,
-    }
-  }
-
-  Forecast { columns, rows, hours }
-}
-
-fn Reader.grid(self, section: Section, layer: Layer) -> Grid? {
-  section.layers.get(layer) else @all_night.get(layer)
+  if @hour is none { fail @invalid("the forecast has no hours") }
+  if @rows is none { fail @invalid("the forecast has no grids") }
+  (take @survey).finish() else panic("the survey has had a grid")
 }
 
 fn Reader.invalid(self, message: Str) -> Invalid { Invalid { line: max(@line, 1), message } }
 
-fn Reader.hour_line(self, words: [Str]) -> HourLine {
+fn Reader.hour_line(self, words: [Str]) -> Heading {
   (time, sun, moon, lit) = match words {
     [_, t, "sun", s, "moon", m] => (t, s, m, "?")
     [_, t, "sun", s, "moon", m, "lit", l] => (t, s, m, l)
@@ -124,7 +96,7 @@ fn Reader.hour_line(self, words: [Str]) -> HourLine {
 
   start = Time.read(time) else fail @invalid("{time} isn't a time from 00:00 to 23:00")
   if start.minute % 60 != 0 { fail @invalid("{time} isn't on the hour") }
-  HourLine { start, sun: @height(sun), moon: @height(moon), lit: @lit_share(lit) }
+  Heading { start, sun: @height(sun), moon: @height(moon), lit: @lit_share(lit) }
 }
 
 fn Reader.height(self, word: Str) -> Height? {
@@ -141,44 +113,64 @@ fn Reader.lit_share(self, word: Str) -> Percent {
 
 fn not_a_percentage(word: Str) -> Text { "{word} isn't a whole number from 0 to 100, or ?" }
 
-fn Reader.add_hour(edit self, heading: HourLine) {
-  if @sections.last() is some(last) and heading.start.minute <= last.heading.start.minute {
-    fail @invalid("{heading.start} isn't after {last.heading.start} in a night from noon to noon")
+fn Reader.add_hour(edit self, heading: Heading) {
+  if @hour is some(last) and heading.start.minute <= last.minute {
+    fail @invalid("{heading.start} isn't after {last} in a night from noon to noon")
   }
 
-  @sections.push(Section { heading })
-}
-
-fn Reader.layers(self) -> edit Layers {
-  if @sections.is_empty() { @all_night } else { @sections[@sections.size - 1].layers }
+  @hour = heading.start
+  @layers.clear()
+  @survey.start_hour(heading)
 }
 
 fn Reader.open_grid(edit self, layer: Layer) {
-  if @layers().has(layer) {
+  if @layers.has(layer) {
     fail @invalid("this is a second {layer.name} grid for the same time")
   }
 
+  @layers.push(layer)
   @open = OpenGrid { layer, line: @line }
+  @survey.start_grid(layer)
 }
 
 fn Reader.add_row(edit self, line: [u8]) {
-  edit grid = @open else fail @invalid("expected the name of a grid before its rows")
-  size_before = grid.cells.size
-  row.read(line, edit grid.cells) catch e { fail @invalid(not_a_percentage(e.word)) }
-  grid.rows += 1
+  if @open is none { fail @invalid("expected the name of a grid before its rows") }
+  var readings = List<u8>()
+  row.read(line, edit readings) catch e { fail @invalid(not_a_percentage(e.word)) }
 
-  found = grid.cells.size - size_before
+  found = readings.size
   expected = @columns else found
   if found != expected {
     fail @invalid("the row's length is {found}, but the first's is {expected}")
   }
 
   @columns = found
-  @readings.grow_to(found + row.spare_cells, 0)
+  @batch.grow_to(batch_size + found + row.spare_cells, 0)
+  @batch[@batched..][..found].copy_from(readings)
+  @keep_row(found)
+}
+
+// Counts the row that has just been put after the batch.
+inline fn Reader.keep_row(edit self, length: Size) {
+  edit grid = @open else panic("a row has a grid")
+  grid.rows += 1
+
+  // A grid that's too tall is refused at its end, when its height is known.
+  if @rows is some(rows) and grid.rows > rows { return }
+  @batched += length
+
+  // The survey is quickest with whole vectors, so the odd readings wait for the next batch.
+  if @batched >= batch_size { @pass_on(@batched.round_down(64)) }
+}
+
+fn Reader.pass_on(edit self, count: Size) {
+  @survey.add(@batch[..count])
+  @batch.copy_items(count, 0, @batched - count)
+  @batched -= count
 }
 
 fn Reader.close_grid(edit self) {
-  OpenGrid { layer, line, rows, cells } = @open.take() else return
+  OpenGrid { layer, line, rows } = @open.take() else return
   if rows == 0 {
     fail Invalid { line, message: "the {layer.name} grid has no rows" }
   }
@@ -189,5 +181,6 @@ fn Reader.close_grid(edit self) {
   }
 
   @rows = rows
-  @layers().put(layer, Frozen.of(cells))
+  @pass_on(@batched)
+  @survey.end_grid(layer, @columns else panic("a row has been read"), rows)
 }

@@ -1,9 +1,21 @@
+import random
+import ./forecast { Hour, Place }
+import ./generated
+import ./plain_file
+import ./samples
 import ./score { Cell }
+import ./survey { Request }
 
 // A ";" stands for a line break.
 fn read(text: Str) -> Forecast {
-  var reader = Reader.new()
-  reader.add_lines(text.replace(";", "\n"))
+  weights = samples.plan_with([]).weights
+  request = Request { weights, places: samples.every_place(3, 2), most_tiles: 9 }
+  read_text(text.replace(";", "\n"), request)
+}
+
+fn read_text(text: [u8], request: Request) -> Forecast {
+  var reader = Reader.new(Survey.new(request))
+  reader.add_lines(text)
   reader.finish()
 }
 
@@ -23,14 +35,13 @@ test "an hour has its heights and its five grids, in any order" {
   expect read(text).hours.count(slot => slot is not none) == 1
   hour = hour_of(text, 13)
   expect hour.sun == -24.5 and hour.moon == 12 and hour.lit == 60
-  expect hour.grids.cell(4) == Cell { low: 15, middle: 255, high: 35, glow: 45, aurora: 5 }
+  expect hour.cells[4] == Cell { low: 15, middle: 255, high: 35, glow: 45, aurora: 5 }
 }
 
 test "a grid before the first hour serves each hour that lacks its own" {
   text = "glow;7;{heading};glow;9;low;1;hour 22:00 sun -20 moon 5;end"
-  expect hour_of(text, 9).grids.cell(0)
-    == Cell { low: 1, middle: 255, high: 255, glow: 9, aurora: 255 }
-  expect hour_of(text, 10).grids.cell(0)
+  expect hour_of(text, 9).cells[0] == Cell { low: 1, middle: 255, high: 255, glow: 9, aurora: 255 }
+  expect hour_of(text, 10).cells[0]
     == Cell { low: 255, middle: 255, high: 255, glow: 7, aurora: 255 }
 }
 
@@ -60,4 +71,32 @@ test refusal {
   "{heading} lit 101"                 => "1: 101 isn't a whole number from 0 to 100, or ?"
   "{heading};{heading}"               => "2: 21:00 isn't after 21:00 in a night from noon to noon"
   "hour 09:00 sun 0 moon 0;{heading}" => "2: 21:00 isn't after 09:00 in a night from noon to noon"
+}
+
+fn expect_plain_outcome(text: [u8], request: Request) {
+  expect plain_file.outcome(() => read_text(text, request))
+    == plain_file.outcome(() => plain_file.read(text, request))
+}
+
+test "any forecast is read as the plain version reads it" (seed: u32) {
+  var rng = random.new(seed)
+  text = generated.forecast(edit rng, 1 + rng.below(70), 1 + rng.below(4))
+  expect_plain_outcome(text, generated.request(edit rng))
+}
+
+test "any forecast with a mistake is refused as the plain version refuses it" (seed: u32) {
+  var rng = random.new(seed)
+  text = generated.forecast(edit rng, 1 + rng.below(4), 1 + rng.below(3))
+  expect_plain_outcome(generated.damaged(edit rng, text), generated.request(edit rng))
+}
+
+test "grids of several batches are read as the plain version reads them" {
+  (columns, rows) = each((batch_size + 3, 2), (301, 57), (1, batch_size + 65))
+  var rng = random.new(columns)
+  grids = ["glow", "low", "aurora"].map(name => generated.grid(edit rng, name, columns, rows))
+  text = "{grids[0]}{heading}\n{grids[1]}{grids[2]}end"
+  places =
+    List.filled_by(50, _ => Place { column: 1 + rng.below(columns), row: 1 + rng.below(rows) })
+  request = Request { ..generated.request(edit rng), places }
+  expect read_text(text, request) == plain_file.read(text, request)
 }

@@ -1,19 +1,15 @@
 import random
 import ./model
-
-fn grids_of(cells: [Cell]) -> Grids {
-  Grids {
-    low: Frozen.of(cells.map(cell => cell.low)),
-    middle: Frozen.of(cells.map(cell => cell.middle)),
-    high: Frozen.of(cells.map(cell => cell.high)),
-    glow: Frozen.of(cells.map(cell => cell.glow)),
-    aurora: Frozen.of(cells.map(cell => cell.aurora)),
-  }
-}
+import ./score { Light }
 
 fn expect_plain_scores(cells: [Cell], light: Light, weights: Weights) {
-  expect grids_of(cells).scores(light, weights).map(points => Int(points))
-    == cells.map(cell => model.score_of(cell, light, weights))
+  var points = List.filled(cells.size, score.sky_score(light, weights))
+  hinder(edit points, cells.map(cell => cell.low), Layer.low.shares(weights))
+  hinder(edit points, cells.map(cell => cell.middle), Layer.middle.shares(weights))
+  hinder(edit points, cells.map(cell => cell.high), Layer.high.shares(weights))
+  hinder(edit points, cells.map(cell => cell.glow), Layer.glow.shares(weights))
+  hinder(edit points, cells.map(cell => cell.aurora), Layer.aurora.shares(weights))
+  expect points.map(left => Int(left)) == cells.map(cell => model.score_of(cell, light, weights))
 }
 
 test "any bytes score as in the plain version" (cells: List<Cell>, light: Light, weights: Weights) {

@@ -12,6 +12,7 @@ import ./night
 import ./plan { Plan }
 import ./report
 import ./source
+import ./survey { Request }
 
 // Scores tonight's sky, and says where and when the bus should stop, or advises canceling.
 data Options {
@@ -39,8 +40,8 @@ fn read_plan(file: cli.File) -> Plan {
   }
 }
 
-fn read_forecast(file: cli.FileOrDash) -> Forecast {
-  source.read(file.path()) catch e {
+fn read_forecast(file: cli.FileOrDash, request: Request) -> Forecast {
+  source.read(file.path(), request) catch e {
     fail match e {
       io.Error(error) => BadInput { message: "{error}" }
       forecast_file.Invalid(invalid) => BadInput {
@@ -52,12 +53,18 @@ fn read_forecast(file: cli.FileOrDash) -> Forecast {
 
 fn run(options: Options) {
   tour = read_plan(options.plan)
-  tonight = read_forecast(options.forecast)
-
   if options.scores {
-    print_scores(tour, tonight)
+    // With a tile for each cell, the maps are the scores themselves.
+    request = Request { weights: tour.weights, places: [], most_tiles: Int.max_value() }
+    print_scores(read_forecast(options.forecast, request))
   } else {
-    print_advice(tour, tonight, options.width)
+    request = Request {
+      weights: tour.weights,
+      places: tour.stops.map(stop => stop.place()),
+      most_tiles: maps.most_tiles(options.width),
+    }
+
+    print_advice(tour, read_forecast(options.forecast, request), options.width)
   }
 }
 
@@ -73,12 +80,12 @@ fn print_advice(tour: Plan, tonight: Forecast, width: maps.Width) {
   })
 }
 
-fn print_scores(tour: Plan, tonight: Forecast) {
+fn print_scores(tonight: Forecast) {
   io.with_stdout(add => {
     for n, slot in tonight.hours {
       some(hour) = slot else continue
       add("hour {night.clock(60 * n)}\n")
-      add(report.score_grid(hour.scores(tour.weights), tonight.columns))
+      add(report.score_grid(hour.tiles, tonight.columns))
     }
   })
 }

@@ -1,9 +1,10 @@
 // Draws each hour's scores as a map.
 import ./advice { Advice }
-import ./forecast { Forecast, Hour }
+import ./forecast { Forecast }
 import ./night { clock }
-import ./plan { Plan, Positive }
+import ./plan { Plan }
 import ./score { Percent }
+import ./tiles { Layout }
 
 // The width of the terminal, which needs room for one map's frame and title.
 pub type Width = Int where it >= 20
@@ -24,30 +25,23 @@ table shade(points: Int) -> Str {
   else    => "██"
 }
 
-// A map has `columns` by `rows` tiles, and each stands for a square of `scale` by `scale` cells.
-data Layout { scale: Positive, columns: Size, rows: Size }
-
-fn layout_for(forecast: Forecast, width: Width) -> Layout {
-  most_tiles = (width - 2) / 2
-  scale = max(forecast.columns, forecast.rows).ceil_div(most_tiles)
-  Layout { scale, columns: forecast.columns.ceil_div(scale), rows: forecast.rows.ceil_div(scale) }
-}
+// How many tiles fit across a map, inside its frame.
+pub fn most_tiles(width: Width) -> Int { (width - 2) / 2 }
 
 // The characters between the sides of the frame.
-fn Layout.inner_width(self) -> Size { max(2 * @columns, title_width) }
+fn inner_width(layout: Layout) -> Size { max(2 * layout.columns, title_width) }
 
 // The maps go side by side, as many as fit.
 pub fn draw(plan: Plan, forecast: Forecast, advised: Advice, width: Width) -> Text {
-  layout = layout_for(forecast, width)
+  layout = forecast.layout
   marks = stop_marks(plan, advised, layout)
   var maps = List<List<Text>>()
   for n, slot in forecast.hours {
     some(hour) = slot else continue
-    tiles = averages(hour.scores(plan.weights), forecast, layout)
-    maps.push(framed(clock(60 * n), tiles, marks, layout))
+    maps.push(framed(clock(60 * n), hour.tiles, marks, layout))
   }
 
-  map_width = layout.inner_width() + 2
+  map_width = inner_width(layout) + 2
   var page = ""
   for band in maps.chunks(1 + (width - map_width) / (gap.size + map_width)) {
     for line in 0..layout.rows + 2 { page.add("{band.map(map => map[line]).join(gap)}\n") }
@@ -61,32 +55,16 @@ pub fn draw(plan: Plan, forecast: Forecast, advised: Advice, width: Width) -> Te
   page
 }
 
-// Each tile's average score, rounded down. Tiles at the right and the bottom may have fewer cells.
-fn averages(scores: [Percent], forecast: Forecast, layout: Layout) -> List<Int> {
-  List.filled_by(layout.columns * layout.rows, tile => {
-    left = tile % layout.columns * layout.scale
-    top = tile / layout.columns * layout.scale
-    right = min(left + layout.scale, forecast.columns)
-    bottom = min(top + layout.scale, forecast.rows)
-    var total = 0
-    for row in top..bottom {
-      for points in scores[row * forecast.columns..][left..right] { total += points }
-    }
-
-    total / ((right - left) * (bottom - top))
-  })
-}
-
 // The tiles that have stops. Where stops share a tile, the choices come first, and then open roads.
 fn stop_marks(plan: Plan, advised: Advice, layout: Layout) -> Map<Int, Text> {
   var marks = Map<Int, Text>()
   for stop in plan.stops {
-    tile = layout.tile_of(stop)
+    tile = tile_of(layout, stop)
     if stop.road is :open { marks[tile] = "o " } else if not marks.has(tile) { marks[tile] = "x " }
   }
 
-  first = advised.first.map(choice => layout.tile_of(plan.stops[choice.stop]))
-  second = advised.second.map(choice => layout.tile_of(plan.stops[choice.stop]))
+  first = advised.first.map(choice => tile_of(layout, plan.stops[choice.stop]))
+  second = advised.second.map(choice => tile_of(layout, plan.stops[choice.stop]))
   if second is some(tile) { marks[tile] = "2 " }
   if first is some(tile) {
     marks[tile] = if first == second { "12" } else { "1 " }
@@ -95,17 +73,17 @@ fn stop_marks(plan: Plan, advised: Advice, layout: Layout) -> Map<Int, Text> {
   marks
 }
 
-fn Layout.tile_of(self, stop: plan.Stop) -> Int {
-  (stop.row - 1) / @scale * @columns + (stop.column - 1) / @scale
+fn tile_of(layout: Layout, stop: plan.Stop) -> Int {
+  (stop.row - 1) / layout.scale * layout.columns + (stop.column - 1) / layout.scale
 }
 
-fn framed(title: Str, tiles: [Int], marks: Map<Int, Text>, layout: Layout) -> List<Text> {
-  inner = layout.inner_width()
+fn framed(title: Str, scores: [Percent], marks: Map<Int, Text>, layout: Layout) -> List<Text> {
+  inner = inner_width(layout)
   var lines: List<Text> = ["┌ {title} {"─".repeat(inner - title_width)}┐"]
   for row in 0..layout.rows {
     var line = "│"
     for tile in row * layout.columns..(row + 1) * layout.columns {
-      if marks.get(tile) is some(mark) { line.add(mark) } else { line.add(shade(tiles[tile])) }
+      if marks.get(tile) is some(mark) { line.add(mark) } else { line.add(shade(scores[tile])) }
     }
 
     lines.push("{line}{" ".repeat(inner - 2 * layout.columns)}│")

@@ -26,28 +26,18 @@ test "maps go side by side, and show the stops" {
 }
 
 test "a wide grid is averaged, and neither choice hides the other" {
-  tonight = evening(11, List.filled(2, hour([50, 90, 0, 100, 0, 0, 0, 0, 0, 0, 100])))
+  tonight =
+    evening(11, List.filled(2, hour([50, 90, 0, 100, 0, 0, 0, 0, 0, 0, 100])), 1, most_tiles(20))
   page = drawn([stop(1, 0), stop(2, 0)], tonight, 20)
   expect page.lines()[1] == "│12▒▒      ██│"
   expect page.ends_with("Each tile is the average of 2 by 2 cells.\n")
 }
 
-test "tiles at the edges average just the cells that they have" {
-  tonight = Forecast { ..evening(3, []), rows: 3 }
-  layout = Layout { scale: 2, columns: 2, rows: 2 }
-  expect averages([10, 20, 30, 40, 50, 60, 70, 80, 90], tonight, layout) == [30, 45, 75, 90]
-}
-
 test "a map of any shape fits the width" (across: u8, down: u8, spare: u8) {
   (columns, rows, width) = (Int(across) + 1, Int(down) % 40 + 1, Int(spare) + 20)
   slot = hour(List.filled(columns * rows, u8(50)))
-  tonight = Forecast {
-    columns,
-    rows,
-    hours: List.filled_by(24, n => if n < 3 { slot } else { none }),
-  }
-
-  page = drawn([Stop { ..stop(columns, 0), row: rows }], tonight, width)
+  tonight = evening(columns, List.filled(3, slot), rows, most_tiles(width))
+  page = drawn([Stop { ..stop(columns, 200), row: rows }], tonight, width)
   expect page.count("o ") == 3 + legend.count("o ")
   for line in page.cut_text(legend).0.lines() { expect line.char_count() <= width }
 }

@@ -1,7 +1,62 @@
 // The plain version that tests compare the program with. It calls none of the program's code.
-import ./forecast { Forecast, Hour }
+import ./forecast { Forecast, Height, Hour, Place }
 import ./plan { Plan, Stop }
-import ./score { Cell, Light, Weights }
+import ./score { Cell, Light, Percent, Weights }
+import ./survey { Request }
+import ./tiles { Layout }
+
+// A forecast with every cell of every hour, row by row.
+pub data WholeHour { sun: Height?, moon: Height?, lit: Percent, cells: List<Cell> }
+pub data WholeNight { columns: Size, rows: Size, hours: List<WholeHour?> }
+
+// What the program should keep of a forecast.
+pub fn summary(night: WholeNight, request: Request) -> Forecast {
+  var scale = 1
+  while max(night.columns, night.rows).ceil_div(scale) > request.most_tiles { scale += 1 }
+  layout = Layout {
+    scale,
+    columns: night.columns.ceil_div(scale),
+    rows: night.rows.ceil_div(scale),
+  }
+
+  var places = Map<Place, Size>(), kept = List<Int>()
+  for at in 0..night.columns * night.rows {
+    place = Place { column: at % night.columns + 1, row: at / night.columns + 1 }
+    if request.places.has(place) {
+      places[place] = kept.size
+      kept.push(at)
+    }
+  }
+
+  hours = night.hours.map(slot => slot.map(hour => {
+    light = light_of(hour)
+    scores = hour.cells.map(cell => score_of(cell, light, request.weights))
+    Hour {
+      sun: hour.sun,
+      moon: hour.moon,
+      lit: hour.lit,
+      cells: kept.map(at => hour.cells[at]),
+      tiles: averages(scores, night.columns, scale),
+    }
+  }))
+
+  Forecast { columns: night.columns, rows: night.rows, layout, places, hours }
+}
+
+pub fn averages(scores: [Int], columns: Int, scale: Int) -> List<Percent> {
+  rows = scores.size / columns
+  across = columns.ceil_div(scale)
+  List.filled_by(across * rows.ceil_div(scale), tile => {
+    (left, top) = (tile % across * scale, tile / across * scale)
+    (right, bottom) = (min(left + scale, columns), min(top + scale, rows))
+    var total = 0
+    for row in top..bottom {
+      for column in left..right { total += scores[row * columns + column] }
+    }
+
+    u8(total / ((right - left) * (bottom - top)))
+  })
+}
 
 pub fn score_of(cell: Cell, light: Light, weights: Weights) -> Int {
   hindrances = [
@@ -29,7 +84,7 @@ fn nearest_hundreds(n: Int) -> Int { n / 100 + Int(n % 100 >= 50) }
 pub type Trip = (Int, Int, Int)
 
 // Tries every stop at every minute, and returns the best two at different stops.
-pub fn choices(plan: Plan, forecast: Forecast) -> List<Trip> {
+pub fn choices(plan: Plan, night: WholeNight) -> List<Trip> {
   var trips = List<Trip>()
   for index, stop in plan.stops {
     if stop.road != :open { continue }
@@ -39,7 +94,7 @@ pub fn choices(plan: Plan, forecast: Forecast) -> List<Trip> {
       }
 
       arrive = leave + stop.drive_minutes
-      points = points_of_stay(plan, forecast, stop, arrive) else continue
+      points = points_of_stay(plan, night, stop, arrive) else continue
       if points >= Int(plan.limits.min_score) * plan.tour.stay_minutes {
         trips.push((index, arrive, points))
       }
@@ -53,30 +108,22 @@ pub fn choices(plan: Plan, forecast: Forecast) -> List<Trip> {
 }
 
 // Returns none if any of the stay isn't dark enough.
-fn points_of_stay(plan: Plan, forecast: Forecast, stop: Stop, arrive: Int) -> Int? {
-  at = (stop.row - 1) * forecast.columns + (stop.column - 1)
+fn points_of_stay(plan: Plan, night: WholeNight, stop: Stop, arrive: Int) -> Int? {
+  at = (stop.row - 1) * night.columns + (stop.column - 1)
   var points = 0
-  for n, slot in forecast.hours {
+  for n, slot in night.hours {
     minutes = min(arrive + plan.tour.stay_minutes, 60 * n + 60) - max(arrive, 60 * n)
     if minutes <= 0 { continue }
     hour = try slot
-    grids = hour.grids
-    if (try hour.sun) > plan.limits.max_sun or grids.glow[at] > plan.limits.max_glow { return none }
-    cell = Cell {
-      low: grids.low[at],
-      middle: grids.middle[at],
-      high: grids.high[at],
-      glow: grids.glow[at],
-      aurora: grids.aurora[at],
-    }
-
+    cell = hour.cells[at]
+    if (try hour.sun) > plan.limits.max_sun or cell.glow > plan.limits.max_glow { return none }
     points += minutes * score_of(cell, light_of(hour), plan.weights)
   }
 
   points
 }
 
-fn light_of(hour: Hour) -> Light {
+fn light_of(hour: WholeHour) -> Light {
   sun = hour.sun?.units else 9000
   moon = hour.moon?.units else 9000
   var twilight: u8 = 0, moonlight: u8 = 0

@@ -1,6 +1,6 @@
 // What the operator decides: her weights, her limits, the tour's times and her stops.
 import json { Json }
-import ./forecast { Degrees, Forecast }
+import ./forecast { Degrees, Forecast, Place }
 import ./night { Time }
 import ./score { Percent, Weights }
 
@@ -40,9 +40,10 @@ pub fn read(source: [u8]) -> Plan {
   plan
 }
 
-pub fn Stop.is_on(self, forecast: Forecast) -> Bool {
-  @column <= forecast.columns and @row <= forecast.rows
-}
+pub fn Stop.place(self) -> Place { Place { column: @column, row: @row } }
+
+// The forecast has to have been read with the stop among its requested places.
+pub fn Stop.is_on(self, forecast: Forecast) -> Bool { forecast.places.has(@place()) }
 
 pub fn Plan.check_stops_are_on(self, forecast: Forecast) {
   claim succeeds == every stop in @stops { stop.is_on(forecast) }
@@ -55,10 +56,10 @@ pub fn Plan.check_stops_are_on(self, forecast: Forecast) {
   }
 }
 
-// Where the stop's readings are in each grid.
+// Where the stop's readings are among each hour's cells.
 pub fn Stop.cell_index(self, forecast: Forecast) -> Size {
   require @is_on(forecast)
-  claim result < forecast.columns * forecast.rows
+  claim forecast.places.get(@place()) == result
 
-  (@row - 1) * forecast.columns + @column - 1
+  forecast.places.get(@place()) else panic("the stop is on the grid")
 }

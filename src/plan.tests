@@ -1,3 +1,5 @@
+import ./samples
+
 const sample = """
   \{
     "weights": \{
@@ -47,9 +49,7 @@ test refusal {
   `"row": 2`, `"row": 0`   => `"stops[0].row": must be at least 1`
 }
 
-fn blank_forecast(columns: Size, rows: Size) -> Forecast {
-  Forecast { columns, rows, hours: List.filled_by(night.hours, _ => none) }
-}
+fn blank_forecast(columns: Size, rows: Size) -> Forecast { samples.evening(columns, [], rows) }
 
 test "stops count from the top left, and have to be on the grid" {
   plan = read(sample)

@@ -1,9 +1,10 @@
 // Plans and forecasts for tests.
-import ./forecast { Forecast, Height, Hour }
-import ./grids { Grids }
+import ./forecast { Forecast, Height, Place }
+import ./model { WholeHour, WholeNight }
 import ./night { Time }
 import ./plan { Limits, Plan, Stop, Tour }
-import ./score { Weights }
+import ./score { Cell, Weights }
+import ./survey { Request }
 
 pub fn at(clock: Str) -> Time { Time.read(clock) else panic("that isn't a time") }
 
@@ -22,24 +23,34 @@ pub fn stop(column: Size, drive_minutes: Size) -> Stop {
 }
 
 // One row of cells, which have these scores under the weights of `plan_with`.
-pub fn hour(scores: [u8], sun: Height? = -30, glow: u8 = 0) -> Hour? {
-  clear = Frozen.of(List.filled(scores.size, u8(0)))
-  grids = Grids {
-    low: clear,
-    middle: clear,
-    high: clear,
-    glow: Frozen.of(List.filled(scores.size, glow)),
-    aurora: Frozen.of(copy scores),
-  }
-
-  Hour { sun, moon: -10, lit: 100, grids }
+pub fn hour(scores: [u8], sun: Height? = -30, glow: u8 = 0) -> WholeHour? {
+  cells = scores.map(aurora => Cell { low: 0, middle: 0, high: 0, glow, aurora })
+  WholeHour { sun, moon: -10, lit: 100, cells }
 }
 
-// The first of the hours begins at 20:00.
-pub fn evening(columns: Size, hours: [Hour?]) -> Forecast {
-  Forecast {
+// The first of the hours begins at 20:00. A stop may be in any cell of a small grid, or in the last
+// of a large one.
+pub fn evening(
+  columns: Size,
+  hours: [WholeHour?],
+  rows: Size = 1,
+  most_tiles: Int = 39,
+) -> Forecast {
+  whole = WholeNight {
     columns,
-    rows: 1,
+    rows,
     hours: List.filled_by(24, n => if 8 <= n < 8 + hours.size { hours[n - 8] } else { none }),
   }
+
+  places = if columns * rows <= 100 {
+    every_place(columns, rows)
+  } else {
+    [Place { column: columns, row: rows }]
+  }
+
+  model.summary(whole, Request { weights: plan_with([]).weights, places, most_tiles })
+}
+
+pub fn every_place(columns: Size, rows: Size) -> List<Place> {
+  List.filled_by(columns * rows, at => Place { column: at % columns + 1, row: at / columns + 1 })
 }

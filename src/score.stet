@@ -26,14 +26,17 @@ pub data Light { twilight: Percent, moon: Percent }
 pub data Cell { low: u8, middle: u8, high: u8, glow: u8, aurora: u8 }
 
 pub fn cell_score(cell: Cell, light: Light, weights: Weights) -> Percent {
-  var points: Percent = 100
-  points = hindered(points, weights.twilight, light.twilight)
-  points = hindered(points, weights.moon, light.moon)
+  var points = sky_score(light, weights)
   points = hindered(points, weights.low, known_or(cell.low, 100))
   points = hindered(points, weights.middle, known_or(cell.middle, 100))
   points = hindered(points, weights.high, known_or(cell.high, 100))
   points = hindered(points, weights.glow, known_or(cell.glow, 100))
   hindered(points, weights.aurora, 100 - known_or(cell.aurora, 0))
+}
+
+// The points that every cell has left before its own forecasts count.
+pub fn sky_score(light: Light, weights: Weights) -> Percent {
+  hindered(hindered(100, weights.twilight, light.twilight), weights.moon, light.moon)
 }
 
 pub fn Cell.has_gap(self) -> Bool {

@@ -2,12 +2,13 @@
 import io
 import ./forecast { Forecast }
 import ./forecast_file { Reader }
+import ./survey { Request, Survey }
 
 const byte_order_mark = "\u{feff}"
 
 // With no path, it reads standard input.
-pub fn read(path: Path?) -> Forecast {
-  var input = io.reader_or_stdin(path), reader = Reader.new()
+pub fn read(path: Path?, request: Request) -> Forecast {
+  var input = io.reader_or_stdin(path), reader = Reader.new(Survey.new(request))
   skip_byte_order_mark(edit input)
   while next_lines(edit input) is some(size) {
     reader.add_lines(input.buffered()[..size])

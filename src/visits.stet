@@ -38,19 +38,19 @@ spec fn points_until(plan: Plan, forecast: Forecast, stop: Stop, end: Int) -> In
 spec fn is_dark_at(plan: Plan, forecast: Forecast, stop: Stop, minute: Int) -> Bool {
   some(some(hour)) = forecast.hours.get(minute / 60) else return false
   some(sun) = hour.sun else return false
-  some(glow) = hour.grids.glow.get(place(forecast, stop)) else return false
-  sun <= plan.limits.max_sun and glow <= plan.limits.max_glow
+  some(cell) = hour.cells.get(place(forecast, stop)) else return false
+  sun <= plan.limits.max_sun and cell.glow <= plan.limits.max_glow
 }
 
 spec fn score_at(plan: Plan, forecast: Forecast, stop: Stop, minute: Int) -> Int {
   some(some(hour)) = forecast.hours.get(minute / 60) else return 0
   at = place(forecast, stop)
-  if not (0 <= at < hour.grids.size()) { return 0 }
-  score.cell_score(hour.grids.cell(at), hour.light(), plan.weights)
+  if not (0 <= at < hour.cells.size) { return 0 }
+  score.cell_score(hour.cells[at], hour.light(), plan.weights)
 }
 
 spec fn place(forecast: Forecast, stop: Stop) -> Int {
-  (stop.row - 1) * forecast.columns + stop.column - 1
+  if forecast.places.get(stop.place()) is some(at) { at } else { -1 }
 }
 
 // Whether a verdict has the best of the allowed visits that begin before `end`, and the earliest if
@@ -93,9 +93,9 @@ pub fn skies(plan: Plan, forecast: Forecast, stop: Stop) -> List<Sky> {
 }
 
 fn sky(plan: Plan, hour: Hour, at: Size) -> Sky {
-  require at < hour.grids.size()
+  require at < hour.cells.size
 
-  cell = hour.grids.cell(at)
+  cell = hour.cells[at]
   is_night = hour.sun is some(sun) and sun <= plan.limits.max_sun
   Sky {
     score: score.cell_score(cell, hour.light(), plan.weights),

@@ -1,12 +1,13 @@
+import ./model { WholeHour }
 import ./samples { at, evening, hour, plan_with, stop }
 
-fn verdict(drive_minutes: Size, hours: [Hour?]) -> Verdict {
+fn verdict(drive_minutes: Size, hours: [WholeHour?]) -> Verdict {
   best_visit(plan_with([]), evening(1, hours), stop(1, drive_minutes))
 }
 
 fn visit(clock: Str, points: Int) -> Verdict { :visit(Visit { arrive: at(clock).minute, points }) }
 
-fn scoring(scores: [u8]) -> List<Hour?> { scores.map(points => hour([points])) }
+fn scoring(scores: [u8]) -> List<WholeHour?> { scores.map(points => hour([points])) }
 
 test "the stay covers the best hour and the better of its neighbors" {
   expect verdict(20, scoring([10, 10, 50, 80, 20, 10])) == visit("22:30", 30 * 50 + 60 * 80)

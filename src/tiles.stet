@@ -1,0 +1,50 @@
+// Shrinks an hour's scores to the tiles of a map.
+import ./score { Percent }
+
+pub type Side = Size where it >= 1
+
+// A map has `columns` by `rows` tiles, and each stands for a square of `scale` by `scale` cells.
+pub data Layout { scale: Side, columns: Side, rows: Side }
+
+// The finest layout that has at most `most_tiles` each way.
+pub fn layout_for(columns: Side, rows: Side, most_tiles: Int) -> Layout {
+  require most_tiles >= 1
+
+  scale = max(columns, rows).ceil_div(most_tiles)
+  Layout { scale, columns: columns.ceil_div(scale), rows: rows.ceil_div(scale) }
+}
+
+// This many scores add up to a number that fits in 16 bits.
+const rows_at_once = 655
+
+// Each tile's average score, rounded down. Tiles at the right and the bottom may have fewer cells.
+pub fn averages(scores: [Percent], columns: Side, scale: Side) -> List<Percent> {
+  var tiles = List<Percent>(), column_totals = List.filled(columns, u16(0))
+  var tile_totals = List.filled(columns.ceil_div(scale), 0)
+  for band in scores.chunks(scale * columns) {
+    tile_totals.fill(0)
+    for rows in band.chunks(rows_at_once * columns) {
+      add_up_columns(rows, edit column_totals)
+      for tile, edit total in tile_totals {
+        for part in column_totals.chunk_up_to(tile, scale) { total += part }
+      }
+    }
+
+    for tile, total in tile_totals {
+      tiles.push(u8(total / (band.size / columns * min(scale, columns - tile * scale))))
+    }
+  }
+
+  tiles
+}
+
+// The sums never wrap, since there are at most `rows_at_once` rows.
+simd fn add_up_columns(rows: [Percent], edit totals: [u16]) {
+  require totals.size >= 1, rows.size <= rows_at_once * totals.size
+
+  totals.fill(0)
+  for row in rows.chunks(totals.size) {
+    edit sums = totals[..row.size]
+    for column in 0..row.size { sums[column] = sums[column] +% u16(row[column]) }
+  }
+}
