@@ -25,6 +25,23 @@ pub data Forecast {
   hours: List<Hour?>,
 } where hours.size == night.hours
 
+// Joins the parts of a night, which were read for the same request. Returns none if there are none,
+// or their sizes differ, or their hours are out of order.
+pub fn joined(take parts: List<Forecast>) -> Forecast? {
+  var whole = try parts.pop()
+  while parts.pop() is some(earlier) {
+    if (earlier.columns, earlier.rows) != (whole.columns, whole.rows) { return none }
+    first_later = whole.hours.find_where(slot => slot is not none) else night.hours
+    for n, slot in take earlier.hours {
+      if slot is none { continue }
+      if n >= first_later { return none }
+      whole.hours[n] = slot
+    }
+  }
+
+  whole
+}
+
 // These are in hundredths of a degree. Twilight begins at the end of astronomical night, and hides
 // the whole aurora from the start of civil twilight.
 const twilight_begins = -1800

@@ -169,7 +169,8 @@ fn Reader.pass_on(edit self, count: Size) {
   @batched -= count
 }
 
-fn Reader.close_grid(edit self) {
+// Any line that begins with a letter does this.
+pub fn Reader.close_grid(edit self) {
   OpenGrid { layer, line, rows } = @open.take() else return
   if rows == 0 {
     fail Invalid { line, message: "the {layer.name} grid has no rows" }

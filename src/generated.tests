@@ -26,7 +26,12 @@ pub fn request(edit rng: Rng) -> Request {
 
 // A valid forecast, unless it happens to have no grids.
 pub fn forecast(edit rng: Rng, columns: Size, rows: Size) -> Text {
-  var text = grids(edit rng, columns, rows, 1), hour = rng.below(4)
+  grids(edit rng, columns, rows, 1) + hours(edit rng, columns, rows)
+}
+
+// A forecast from its first hour to its end.
+pub fn hours(edit rng: Rng, columns: Size, rows: Size) -> Text {
+  var text = "", hour = rng.below(4)
   for _ in 0..1 + rng.below(5) {
     text.add(one_of(edit rng, ["", "", "", " ", "# hour\n\n"]))
     text.add("hour {clock(60 * hour)} sun {rng.below(20) - 28} moon {rng.below(40) - 10}\n")

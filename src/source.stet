@@ -1,21 +1,123 @@
 // Fetches a forecast's text from a file or a pipe, and passes it to the reader.
+//
+// A large file is cut into parts at its "hour" lines, and each core reads one. If anything is wrong
+// with it, it's read again from the top, which finds the first mistake and its line.
+import cores
 import io
 import ./forecast { Forecast }
-import ./forecast_file { Reader }
+import ./forecast_file { Invalid, Reader }
 import ./survey { Request, Survey }
 
 const byte_order_mark = "\u{feff}"
 
+// A smaller part wouldn't pay for its thread.
+const least_part_size = 1 << 20
+
 // With no path, it reads standard input.
 pub fn read(path: Path?, request: Request) -> Forecast {
-  var input = io.reader_or_stdin(path), reader = Reader.new(Survey.new(request))
+  opened = if path is some(name) { io.open(name) } else { io.open_stdin() }
+  file = opened else return read_in_order(io.stdin(), request)
+  stat = file.stat()
+  if stat.kind is :file and stat.size >= 2 * least_part_size {
+    parts = min(cores.count(), stat.size / least_part_size)
+    if read_in_parts(file, stat.size, parts, request) is some(tonight) { return tonight }
+  }
+
+  read_in_order(file.reader(), request)
+}
+
+fn read_in_order(take input: io.Reader, request: Request) -> Forecast {
+  var reader = Reader.new(Survey.new(request))
   skip_byte_order_mark(edit input)
+  read_rest(edit input, edit reader)
+  reader.finish()
+}
+
+// Returns none unless the file is faultless, and each part has a grid to show the size.
+fn read_in_parts(file: io.File, size: Size, parts: Int, request: Request) -> Forecast? {
+  require parts >= 1
+
+  // One core reads the all-night grids, which every part needs, while the others look for cuts.
+  share = size / parts
+  found = cores.map(List.filled_by(parts, k => k), k => if k == 0 {
+    read_opening(file, request)
+  } else {
+    Found.cut(hour_line_near(file, k * share, share / 2))
+  }) catch Invalid(_) {
+    return none
+  }
+
+  :opening(opening, first_hour) = found[0] else panic("the first job reads the opening")
+  var starts: List<Size> = [first_hour]
+  for each_found in found {
+    if each_found is :cut(some(at)) and at > starts[starts.size - 1] { starts.push(at) }
+  }
+
+  ranges = List.filled_by(starts.size, k => (starts[k], starts.get(k + 1) else size))
+  forecasts = cores.map(ranges, ((start, end)) => {
+    var input = file.reader(start, max(end - start, 0)), reader = copy opening
+    read_rest(edit input, edit reader)
+    if end < size { reader.add_lines("end") }
+    reader.finish()
+  }) catch Invalid(_) {
+    return none
+  }
+
+  forecast.joined(forecasts)
+}
+
+// A reader that has come to the first "hour" line, or else another such line, with its offset.
+type Found = opening(Reader, Size) | cut(Size?)
+
+fn read_opening(file: io.File, request: Request) -> Found {
+  var input = file.reader(), reader = Reader.new(Survey.new(request))
+  skip_byte_order_mark(edit input)
+  while next_lines(edit input) is some(size) {
+    opening = first_hour_line(input.buffered()[..size]) else size
+    reader.add_lines(input.buffered()[..opening])
+    input.skip(opening)
+    if opening < size { break }
+  }
+
+  reader.close_grid()
+  :opening(reader, input.position())
+}
+
+const probe_size = 1 << 16
+
+// Looks further and further each way from `middle`, as far as `reach`. It may overlook a line that
+// two probes share, which only makes the parts less even.
+fn hour_line_near(file: io.File, middle: Size, reach: Size) -> Size? {
+  var probe = List.filled(probe_size, u8(0))
+  for distance in 0..reach by probe_size {
+    for start in [middle + distance, max(middle - distance - probe_size, 0)] {
+      size = file.read_at(start, edit probe)
+      (partial_line, some(lines)) = probe[..size].cut('\n') else continue
+      if first_hour_line(lines) is some(at) { return start + partial_line.size + 1 + at }
+    }
+  }
+
+  none
+}
+
+// Where the first line that begins with "hour" starts. `text` has to begin at the start of a line.
+fn first_hour_line(text: [u8]) -> Size? {
+  var from: Size = 0
+  while text[from..].find_bytes("hour") is some(offset) {
+    at = from + offset
+    start = (text[..at].find_last('\n') else -1) + 1
+    if text[start..at].trim().is_empty() { return start }
+    from = at + text[at..].find_or_end('\n')
+  }
+
+  none
+}
+
+fn read_rest(edit input: io.Reader, edit reader: Reader) {
   while next_lines(edit input) is some(size) {
     reader.add_lines(input.buffered()[..size])
     input.skip(size)
   }
-
-  reader.finish()
 }
 
 fn skip_byte_order_mark(edit input: io.Reader) {

@@ -88,3 +88,22 @@ assert printed == expected, "the scores differ from the plain version's"
 
 advice = run()
 assert advice.count("┌") == len(HOURS) and "\nGO\nFirst choice:  Stop " in advice
+
+# The file is read in parts, on every core. A pipe and a single core have to give the same advice.
+with open("forecast.txt", "rb") as file:
+    text = file.read()
+from_stdin = [os.environ["PROGRAM"], "plan.json", "-"]
+assert subprocess.run(from_stdin, input=text, capture_output=True).stdout.decode() == advice
+with open("forecast.txt", "rb") as file:
+    one_core = dict(os.environ, STET_CORES="1")
+    outcome = subprocess.run(from_stdin, stdin=file, env=one_core, capture_output=True)
+    assert outcome.stdout.decode() == advice
+
+# A mistake in the last part is named with its line, and no scores come before it.
+with open("forecast.txt", "wb") as file:
+    file.write(text.replace(b"\nend\n", b" 101\nend\n"))
+command = [os.environ["PROGRAM"], "plan.json", "forecast.txt", "--scores"]
+outcome = subprocess.run(command, capture_output=True, encoding="utf-8")
+line = text.count(b"\n") - 1
+assert (outcome.returncode, outcome.stdout) == (2, "")
+assert outcome.stderr.startswith(f"aurora: forecast, line {line}: 101 isn't a whole number")

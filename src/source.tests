@@ -1,0 +1,68 @@
+import random
+import system { FakeDisk }
+import ./generated
+import ./plain_file
+import ./samples
+
+with Fs, Disk, FileInfo, FileControl = FakeDisk.new()
+
+fn in_parts(text: [u8], parts: Int, request: Request) -> Forecast? {
+  io.save("sky", text)
+  read_in_parts(io.open("sky"), text.size, parts, request)
+}
+
+// Comments of about a probe's size before each hour, so that every one of them can be a cut.
+fn spread_out(text: [u8]) -> List<u8> {
+  text.replace("\nhour", "\n#{"-".repeat(probe_size)}\nhour")
+}
+
+fn expect_plain_answer_or_none(text: [u8], parts: Int, request: Request) {
+  tonight = in_parts(text, parts, request) else return
+  expect plain_file.outcome(() => plain_file.read(text, request)) == :accepted(tonight)
+}
+
+test "the parts of any forecast add up to what the plain version reads" (seed: u32) {
+  var rng = random.new(seed)
+  text = generated.grid(edit rng, "glow", 3, 2) + generated.hours(edit rng, 3, 2)
+  request = generated.request(edit rng)
+  expect in_parts(spread_out(text), 1 + rng.below(5), request) == plain_file.read(text, request)
+}
+
+test "no mistake gets through in a part" (seed: u32) {
+  var rng = random.new(seed)
+  text = generated.forecast(edit rng, 2, 2)
+  damaged = spread_out(generated.damaged(edit rng, text))
+  expect_plain_answer_or_none(damaged, 1 + rng.below(5), generated.request(edit rng))
+}
+
+const any_request = Request { weights: samples.plan_with([]).weights, places: [], most_tiles: 9 }
+
+// A forecast that's cut between its two hours. A ";" stands for a line break.
+fn two_parts(first: Str, second: Str) -> Forecast? {
+  padding = "#{"-".repeat(2 * probe_size)};"
+  text = "\u{feff}hour 21:00 sun 0 moon 0;{first};{padding}hour {second};{padding}"
+  in_parts(text.replace(";", "\n"), 2, any_request)
+}
+
+test "parts have to fit together" {
+  expect two_parts("low;1", "22:00 sun 0 moon 0;low;2;end") is not none
+  expect two_parts("low;1", each("21:00", "20:00") + " sun 0 moon 0;low;2;end") is none
+  expect two_parts("low;1", "22:00 sun 0 moon 0;low;" + each("2 2;end", "2;2;end", "2")) is none
+  expect two_parts("low;1;end", "22:00 sun 0 moon 0;low;2;end") is none
+}
+
+test "a cut is found on either side, within reach" {
+  rows = "0\n".repeat(2 * probe_size)
+  io.save("sky", "{rows}hour\n{rows}")
+  file = io.open("sky")
+  middle = rows.size + each(-2 * probe_size + 9, -9, 9, 2 * probe_size - 9)
+  expect hour_line_near(file, middle, 2 * probe_size) == rows.size
+  expect hour_line_near(file, 9, probe_size) is none
+}
+
+test first_hour_line {
+  "hour"                       => 0
+  "1 2\n \thour 21:00\nhour"   => 4
+  "# hour hour\n1 #hour\nhour" => 20
+  "low\n# hour"                => none
+}
