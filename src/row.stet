@@ -34,7 +34,7 @@ fn reading(word: [u8]) -> u8? {
 pub data Row { count: Size, end: Size }
 
 // `read_usual` needs room for this many cells after the row's own, and leaves rubbish in them.
-pub const spare_cells = 128
+pub const spare_cells = 3 * 64
 
 // A block is two vectors of text. Its window also has the two bytes before it, and the one after.
 const block_size = 128
@@ -45,7 +45,10 @@ const window_size = block_size + 3
 pub simd fn read_usual(text: [u8], from: Size, edit cells: [u8]) -> Row? {
   require from <= text.size
 
-  var at = from, count: Size = 0, edge = [u8(0); window_size]
+  // A block's readings wait in `staged` for two turns, since the processor stalls if it has to
+  // fetch part of a vector that it has only just stored.
+  var staged = [[hole; 64]; 2], filled = [u64(0); 2], turn = 0
+  var at: Int = from, count = 0, edge = [u8(0); window_size]
   while count + spare_cells <= cells.size {
     window = if 2 <= at <= text.size - block_size - 1 {
       text[at - 2..at + block_size + 1]
@@ -56,10 +59,16 @@ pub simd fn read_usual(text: [u8], from: Size, edit cells: [u8]) -> Row? {
 
     front = judge_vector(window[..67])
     back = judge_vector(window[64..])
-    edit out = cells[count..count + spare_cells]
+    count += unstage(staged[turn], filled[turn], edit cells[count..count + 64])
     usual = masks.bitmask_x64(k => is_usual(max(front[k], back[k]), window[k + 2] | window[k + 66]))
     if usual == u64.max_value() {
-      count += pack(at_word_ends(front, window[3..67]), at_word_ends(back, window[67..]), edit out)
+      filled[turn] = stage(
+        at_word_ends(front, window[3..67]),
+        at_word_ends(back, window[67..]),
+        edit staged[turn],
+      )
+
+      turn = 1 - turn
       at += block_size
       continue
     }
@@ -68,12 +77,14 @@ pub simd fn read_usual(text: [u8], from: Size, edit cells: [u8]) -> Row? {
     in_front = usual_bytes(front, window[2..66])
     in_back = if in_front == 64 { usual_bytes(back, window[66..130]) } else { 0 }
     if window[2 + in_front + in_back] != '\n' { return none }
-    count += pack(
+    filled[turn] = stage(
       first_of(at_word_ends(front, window[3..67]), u8(in_front)),
       first_of(at_word_ends(back, window[67..]), u8(in_back)),
-      edit out,
+      edit staged[turn],
     )
 
+    count += unstage(staged[1 - turn], filled[1 - turn], edit cells[count..count + 64])
+    count += unstage(staged[turn], filled[turn], edit cells[count..count + 64])
     return Row { count, end: at + in_front + in_back }
   }
 
@@ -137,7 +148,7 @@ inline fn judge(second_last: u8, last: u8, byte: u8) -> u8 {
 
   // As a reading, "?" is above 100, so it's unusual unless it's alone.
   joined = (alone -% code_offset).saturating_add(tens).saturating_add(hundreds)
-  if (last > ' ') & (byte > ' ') { joined } else { alone }
+  if min(last, byte) > ' ' { joined } else { alone }
 }
 
 inline fn is_usual(code: u8, byte: u8) -> Bool { (code <= 100 + code_offset) & (byte < 64) }
@@ -170,19 +181,24 @@ inline fn first_of(codes: Codes, count: u8) -> Codes {
   kept
 }
 
-// Writes the readings at the start of `out`, without the holes, and returns how many there are.
-inline fn pack(front: Codes, back: Codes, edit out: [u8]) -> Int {
-  require out.size == spare_cells
+// Puts a block's readings in eight groups of eight slots, each filled from its start. The result
+// has a byte for each group, with as many bits set as the group has readings.
+inline fn stage(front: Codes, back: Codes, edit groups: [u8]) -> u64 {
+  require groups.size == 64
 
   slots = halve(front, back)
-  groups = close_up(slots)
+  closed = close_up(slots)
+  for k in 0..64 { groups[k] = closed[k] -% code_offset }
+  masks.bitmask_x64(k => slots[k] != hole)
+}
 
-  // Eight bytes are quicker to fetch from memory than from the middle of a vector.
-  for k in 0..64 { out[64 + k] = groups[k] -% code_offset }
-  filled = masks.bitmask_x64(k => slots[k] != hole)
+// Writes each group over the last one's empty slots, and returns how many readings there are.
+inline fn unstage(groups: [u8], filled: u64, edit out: [u8]) -> Int {
+  require groups.size == 64, out.size == 64
+
   for group in 0..8 {
     before = (filled & ((u64(1) << (8 * group)) - 1)).count_ones()
-    out.store_le64(before, out.load_le64(64 + 8 * group))
+    out.store_le64(before, groups.load_le64(8 * group))
   }
 
   filled.count_ones()

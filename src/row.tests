@@ -58,8 +58,9 @@ test "a group of slots may have its holes anywhere" {
 }
 
 test "a row is left to the plain version if there's no room for it" {
-  var cells = List.filled(spare_cells + 63, u8(0))
-  expect read_usual("0 ".repeat(65), 0, edit cells) is none
+  var cells = List.filled(200 + spare_cells, u8(0))
+  expect read_usual("0 ".repeat(200), 0, edit cells) == Row { count: 200, end: 400 }
+  expect read_usual("0 ".repeat(200 + spare_cells + 1), 0, edit cells) is none
 }
 
 test "a long row with one byte changed is read as the plain version reads it" (
