@@ -30,6 +30,8 @@ pub type Reader {
 
 pub fn Reader.new(take survey: Survey) -> Reader { Reader { survey } }
 
+pub fn Reader.assume_order(edit self) { @survey.assume_order() }
+
 // Takes whole lines. Only the forecast's last may be without its line break.
 pub fn Reader.add_lines(edit self, text: [u8]) {
   var at = 0

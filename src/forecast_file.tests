@@ -22,7 +22,7 @@ fn read_text(text: [u8], request: Request) -> Forecast {
 fn hour_of(text: Str, index: Size) -> Hour { read(text).hours[index] else panic("no such hour") }
 
 fn refusal(text: Str) -> Text {
-  _ = read(text) catch e { return "{e.line}: {e.message}" }
+  _ = read(text) catch Invalid(e) { return "{e.line}: {e.message}" }
   "accepted"
 }
 
@@ -99,4 +99,16 @@ test "grids of several batches are read as the plain version reads them" {
     List.filled_by(50, _ => Place { column: 1 + rng.below(columns), row: 1 + rng.below(rows) })
   request = Request { ..generated.request(edit rng), places }
   expect read_text(text, request) == plain_file.read(text, request)
+}
+
+test "a reader that assumes the usual order notices any other" {
+  var reader = Reader.new(Survey.new(Request {
+    weights: samples.plan_with([]).weights,
+    places: [],
+    most_tiles: 9,
+  }))
+
+  reader.assume_order()
+  reader.add_lines("glow\n5\n{heading}\nlow\n1\naurora\n9\n")
+  expect reader.add_lines(each("middle", "high", "glow")) fails survey.OutOfOrder {}
 }

@@ -44,6 +44,7 @@ fn read_forecast(file: cli.FileOrDash, request: Request) -> Forecast {
   source.read(file.path(), request) catch e {
     fail match e {
       io.Error(error) => BadInput { message: "{error}" }
+      survey.OutOfOrder(_) => panic("a part that's out of order is read again")
       forecast_file.Invalid(invalid) => BadInput {
         message: "forecast, line {invalid.line}: {invalid.message}",
       }

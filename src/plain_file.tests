@@ -5,7 +5,7 @@ import ./forecast_file { Invalid }
 import ./model { WholeHour, WholeNight }
 import ./night { Time }
 import ./score { Cell, Percent }
-import ./survey { Request }
+import ./survey { OutOfOrder, Request }
 
 pub fn read(text: [u8], request: Request) -> Forecast {
   var reader = Reader {}
@@ -15,8 +15,8 @@ pub fn read(text: [u8], request: Request) -> Forecast {
 
 pub type Outcome = accepted(Forecast) | refused(Invalid)
 
-pub fn outcome(reading: fn() -> Forecast fails Invalid) -> Outcome {
-  :accepted(reading() catch e { return :refused(e) })
+pub fn outcome(reading: fn() -> Forecast fails Invalid | OutOfOrder) -> Outcome {
+  :accepted(reading() catch Invalid(invalid) { return :refused(invalid) })
 }
 
 type Layer = low | middle | high | glow | aurora

@@ -6,7 +6,7 @@ import cores
 import io
 import ./forecast { Forecast }
 import ./forecast_file { Invalid, Reader }
-import ./survey { Request, Survey }
+import ./survey { OutOfOrder, Request, Survey }
 
 const byte_order_mark = "\u{feff}"
 
@@ -19,8 +19,8 @@ pub fn read(path: Path?, request: Request) -> Forecast {
   file = opened else return read_in_order(io.stdin(), request)
   stat = file.stat()
   if stat.kind is :file and stat.size >= 2 * least_part_size {
-    parts = min(cores.count(), stat.size / least_part_size)
-    if read_in_parts(file, stat.size, parts, request) is some(tonight) { return tonight }
+    jobs = min(cores.count(), stat.size / least_part_size)
+    if read_in_parts(file, stat.size, jobs, request) is some(tonight) { return tonight }
   }
 
   read_in_order(file.reader(), request)
@@ -34,12 +34,12 @@ fn read_in_order(take input: io.Reader, request: Request) -> Forecast {
 }
 
 // Returns none unless the file is faultless, and each part has a grid to show the size.
-fn read_in_parts(file: io.File, size: Size, parts: Int, request: Request) -> Forecast? {
-  require parts >= 1
+fn read_in_parts(file: io.File, size: Size, jobs: Int, request: Request) -> Forecast? {
+  require jobs >= 1
 
   // One core reads the all-night grids, which every part needs, while the others look for cuts.
-  share = size / parts
-  found = cores.map(List.filled_by(parts, k => k), k => if k == 0 {
+  share = size / jobs
+  found = cores.map(List.filled_by(jobs, k => k), k => if k == 0 {
     read_opening(file, request)
   } else {
     Found.cut(hour_line_near(file, k * share, share / 2))
@@ -53,17 +53,33 @@ fn read_in_parts(file: io.File, size: Size, parts: Int, request: Request) -> For
     if each_found is :cut(some(at)) and at > starts[starts.size - 1] { starts.push(at) }
   }
 
-  ranges = List.filled_by(starts.size, k => (starts[k], starts.get(k + 1) else size))
-  forecasts = cores.map(ranges, ((start, end)) => {
-    var input = file.reader(start, max(end - start, 0)), reader = copy opening
-    read_rest(edit input, edit reader)
-    if end < size { reader.add_lines("end") }
-    reader.finish()
-  }) catch Invalid(_) {
+  parts = List.filled_by(starts.size, k => {
+    end = starts.get(k + 1) else size
+    Part { start: starts[k], size: max(end - starts[k], 0), is_last: k == starts.size - 1 }
+  })
+
+  forecasts = cores.map(parts, part => read_part(file, opening, part)) catch Invalid(_) {
     return none
   }
 
   forecast.joined(forecasts)
+}
+
+// The offsets of some whole hours. Only the last part has the "end" line.
+data Part { start: Size, size: Size, is_last: Bool }
+
+// A file can be read again, so it's safe to bet that its grids are in the usual order.
+fn read_part(file: io.File, opening: Reader, part: Part) -> Forecast {
+  var hopeful = copy opening
+  hopeful.assume_order()
+  finish_part(file, hopeful, part) catch OutOfOrder(_) { finish_part(file, opening, part) }
+}
+
+fn finish_part(file: io.File, take reader: Reader, part: Part) -> Forecast {
+  var input = file.reader(part.start, part.size)
+  read_rest(edit input, edit reader)
+  if not part.is_last { reader.add_lines("end") }
+  reader.finish()
 }
 
 // A reader that has come to the first "hour" line, or else another such line, with its offset.

@@ -1,7 +1,8 @@
 // Scores each hour while its grids are being read, and keeps just its map and its stops' readings.
 //
 // Layers take their points in a fixed order. A grid that comes in its turn is scored piece by piece
-// and never stored, and any other is held until its turn.
+// and never stored, and any other is held until its turn. Which layers an hour leaves out isn't
+// known until it ends, so without `assume_order`, all that come after one are held too.
 import ./forecast { Forecast, Height, Hour, Place }
 import ./grids { Layer, Shares }
 import ./night { Time }
@@ -33,6 +34,7 @@ type Arrival = scored(count: Size) | held(List<u8>)
 pub type Survey {
   request: Request,
   shares: List<Shares>,
+  assumes_order: Bool = false,
   frame: Frame? = none,
   all_night: Grids = Map(),
   heading: Heading? = none,
@@ -61,6 +63,13 @@ pub fn Survey.new(request: Request) -> Survey {
   }
 }
 
+// A grid came after one that takes its points later, though the survey was to assume that none
+// would.
+pub data OutOfOrder {}
+
+// From now on, a layer that an hour skips is taken to be left out, and is scored at once.
+pub fn Survey.assume_order(edit self) { @assumes_order = true }
+
 pub fn Survey.start_hour(edit self, heading: Heading) {
   @end_hour()
   @heading = heading
@@ -72,7 +81,11 @@ pub fn Survey.start_hour(edit self, heading: Heading) {
 pub fn Survey.start_grid(edit self, layer: Layer) {
   @arrival = :held([])
   if @heading is none or @frame is none { return }
-  while @tally.done < Int(layer) and @held.has(Layer.all[@tally.done]) { @score_next_layer() }
+  if @tally.done > Int(layer) { fail OutOfOrder {} }
+  while @tally.done < Int(layer) and (@assumes_order or @held.has(Layer.all[@tally.done])) {
+    @score_next_layer()
+  }
+
   if @tally.done == Int(layer) { @arrival = :scored(0) }
 }
 
