@@ -89,17 +89,16 @@ if not os.path.exists("forecast.txt"):
 
 load = [(f"plan{n}.json", "forecast.txt") for n in range(PLANS)]
 load += [(f"plan{n}.json", "forecast.txt", "--scores") for n in range(SCORE_RUNS)]
-times = {program: [] for program in programs}
-for _ in range(ROUNDS):
+times = {(program, each): [] for program in programs for each in load}
+for each in load * ROUNDS:
     printed = set()
     for program in programs:
-        took, digests = zip(*(run(program, *arguments) for arguments in load))
-        times[program].append(took)
-        printed.add(digests)
+        took, digest = run(program, *each)
+        times[program, each].append(took)
+        printed.add(digest)
     assert len(printed) <= 1, "the programs' outputs differ"
 
-for program, rounds in times.items():
-    whole = statistics.median(map(sum, rounds))
-    advice = statistics.median(took for each in rounds for took in each[:PLANS])
-    scores = statistics.median(took for each in rounds for took in each[PLANS:])
-    print(f"{program}: {whole:.0f} ms in all, {advice:.1f} for advice, {scores:.1f} for --scores")
+for program in programs:
+    medians = [statistics.median(times[program, each]) for each in load]
+    advice, scores = statistics.mean(medians[:PLANS]), statistics.mean(medians[PLANS:])
+    print(f"{program}: {sum(medians):.0f} ms, {advice:.1f} for advice, {scores:.1f} for --scores")
