@@ -7,8 +7,8 @@ import system
 import ./advice
 import ./forecast { Forecast }
 import ./forecast_file
+import ./listing
 import ./maps
-import ./night
 import ./plan { Plan }
 import ./report
 import ./source
@@ -57,7 +57,8 @@ fn run(options: Options) {
   if options.scores {
     // With a tile for each cell, the maps are the scores themselves.
     request = Request { weights: tour.weights, places: [], most_tiles: Int.max_value() }
-    print_scores(read_forecast(options.forecast, request))
+    tonight = read_forecast(options.forecast, request)
+    io.with_stdout(add => listing.write(tonight, add))
   } else {
     request = Request {
       weights: tour.weights,
@@ -78,16 +79,6 @@ fn print_advice(tour: Plan, tonight: Forecast, width: maps.Width) {
     add(report.stop_table(tour, tonight, advised))
     add("\n")
     add(report.decision(tour, advised))
-  })
-}
-
-fn print_scores(tonight: Forecast) {
-  io.with_stdout(add => {
-    for n, slot in tonight.hours {
-      some(hour) = slot else continue
-      add("hour {night.clock(60 * n)}\n")
-      add(report.score_grid(hour.tiles, tonight.columns))
-    }
   })
 }
 

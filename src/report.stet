@@ -5,7 +5,6 @@ import ./advice { Advice, Choice }
 import ./forecast { Forecast }
 import ./night { clock }
 import ./plan { Plan }
-import ./score { Percent }
 import ./visits { Sky, Verdict }
 
 pub fn decision(plan: Plan, advised: Advice) -> Text {
@@ -74,18 +73,4 @@ fn verdict_text(plan: Plan, verdict: Verdict) -> Text {
       if advice.is_good_enough(plan, visit) { summary } else { "{summary}, too low" }
     }
   }
-}
-
-// Each score in three columns, and a space.
-const score_fields: List<Text> = List.filled_by(101, points => "{"{points}".pad_start(3)} ")
-
-// A line of scores for each row of the grid.
-pub fn score_grid(scores: [Percent], columns: plan.Positive) -> List<u8> {
-  var text = List<u8>()
-  for row in scores.chunks(columns) {
-    for points in row { text.extend(score_fields[points]) }
-    text[text.size - 1] = '\n'
-  }
-
-  text
 }

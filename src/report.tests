@@ -48,5 +48,3 @@ test "the table gives each stop's scores and verdict" {
 
     """
 }
-
-expect score_grid([0, 7, 42, 100, 99, 10], 3) == "  0   7  42\n100  99  10\n".bytes
