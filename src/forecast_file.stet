@@ -11,7 +11,7 @@ pub data Invalid { line: Int, message: Text }
 // The grid whose rows are being read. `line` is where its name is.
 data OpenGrid { layer: Layer, line: Int, rows: Size = 0 }
 
-// Rows go to the survey in batches of about this many readings, which stay in the nearest cache.
+// Rows go to the survey in batches that are whole vectors, and stay in the nearest cache.
 const batch_size = 8192
 
 // The first row of the first grid sets `columns`, and the end of that grid sets `rows`.
@@ -160,9 +160,7 @@ inline fn Reader.keep_row(edit self, length: Size) {
   // A grid that's too tall is refused at its end, when its height is known.
   if @rows is some(rows) and grid.rows > rows { return }
   @batched += length
-
-  // The survey is quickest with whole vectors, so the odd readings wait for the next batch.
-  if @batched >= batch_size { @pass_on(@batched.round_down(64)) }
+  if @batched >= batch_size { @pass_on(@batched.round_down(batch_size)) }
 }
 
 fn Reader.pass_on(edit self, count: Size) {

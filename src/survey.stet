@@ -14,8 +14,12 @@ pub data Request { weights: Weights, places: List<Place>, most_tiles: Int where 
 
 pub data Heading { start: Time, sun: Height?, moon: Height?, lit: Percent }
 
-// Whole grids, with one reading for each cell, row by row. Several surveys may share one.
-type Grids = Map<Layer, Frozen<List<u8>>>
+// A whole grid's readings, row by row. They stay in the batches that they came in, since one list
+// would be copied as it grew.
+type Grid = List<List<u8>>
+
+// Several surveys may share a grid.
+type Grids = Map<Layer, Frozen<Grid>>
 
 // The size of every grid. `marks` has the position in one of each requested place, in order.
 data Frame { columns: Side, rows: Side, layout: Layout, marks: List<Size> }
@@ -29,7 +33,7 @@ type Tally {
 }
 
 // The grid that's arriving has had `count` readings scored, or else is being held.
-type Arrival = scored(count: Size) | held(List<u8>)
+type Arrival = scored(count: Size) | held(Grid)
 
 pub type Survey {
   request: Request,
@@ -92,7 +96,7 @@ pub fn Survey.start_grid(edit self, layer: Layer) {
 // Takes the grid's next readings.
 pub fn Survey.add(edit self, readings: [u8]) {
   match edit @arrival {
-    :held(grid) => grid.extend(readings)
+    :held(grid) => grid.push(copy readings)
     :scored(count) => {
       frame = @frame else panic("a grid is only scored once its size is known")
       @tally.add(frame, @shares, count, readings)
@@ -166,7 +170,11 @@ fn Survey.score_next_layer(edit self) {
   frame = @frame else panic("a grid is only scored once its size is known")
   layer = Layer.all[@tally.done]
   if (@held.get(layer) else @all_night.get(layer)) is some(grid) {
-    @tally.add(frame, @shares, 0, grid)
+    var at: Size = 0
+    for batch in grid {
+      @tally.add(frame, @shares, at, batch)
+      at += batch.size
+    }
   } else {
     size = frame.columns * frame.rows
     for at in 0..size by unknown_readings.size {
