@@ -35,16 +35,17 @@ fn inner_width(layout: Layout) -> Size { max(2 * layout.columns, title_width) }
 pub fn draw(plan: Plan, forecast: Forecast, advised: Advice, width: Width) -> Text {
   layout = forecast.layout
   marks = stop_marks(plan, advised, layout)
-  var maps = List<List<Text>>()
+  var maps = List<HourMap>()
   for n, slot in forecast.hours {
-    some(hour) = slot else continue
-    maps.push(framed(clock(60 * n), hour.tiles, marks, layout))
+    if slot is some(hour) {
+      maps.push(HourMap { title: clock(60 * n), scores: hour.tiles })
+    }
   }
 
   map_width = inner_width(layout) + 2
   var page = ""
   for band in maps.chunks(1 + (width - map_width) / (gap.size + map_width)) {
-    for line in 0..layout.rows + 2 { page.add("{band.map(map => map[line]).join(gap)}\n") }
+    add_band(edit page, band, marks, layout)
   }
 
   page.add(legend)
@@ -55,19 +56,30 @@ pub fn draw(plan: Plan, forecast: Forecast, advised: Advice, width: Width) -> Te
   page
 }
 
-// The tiles that have stops. Where stops share a tile, the choices come first, and then open roads.
-fn stop_marks(plan: Plan, advised: Advice, layout: Layout) -> Map<Int, Text> {
-  var marks = Map<Int, Text>()
+data HourMap { title: Text, scores: [Percent] }
+
+table Mark | text: Str {
+  closed   | "x "
+  open     | "o "
+  second   | "2 "
+  first    | "1 "
+  both     | "12"
+}
+
+// Each tile's mark, if it has stops. Where stops share a tile, the choices come first, and then
+// open roads.
+fn stop_marks(plan: Plan, advised: Advice, layout: Layout) -> List<Mark?> {
+  var marks = List<Mark?>.filled(layout.columns * layout.rows, none)
   for stop in plan.stops {
-    tile = tile_of(layout, stop)
-    if stop.road is :open { marks[tile] = "o " } else if not marks.has(tile) { marks[tile] = "x " }
+    edit mark = marks[tile_of(layout, stop)]
+    if stop.road is :open { mark = Mark.open } else if mark is none { mark = Mark.closed }
   }
 
   first = advised.first.map(choice => tile_of(layout, plan.stops[choice.stop]))
   second = advised.second.map(choice => tile_of(layout, plan.stops[choice.stop]))
-  if second is some(tile) { marks[tile] = "2 " }
+  if second is some(tile) { marks[tile] = Mark.second }
   if first is some(tile) {
-    marks[tile] = if first == second { "12" } else { "1 " }
+    marks[tile] = if first == second { Mark.both } else { Mark.first }
   }
 
   marks
@@ -77,18 +89,24 @@ fn tile_of(layout: Layout, stop: plan.Stop) -> Int {
   (stop.row - 1) / layout.scale * layout.columns + (stop.column - 1) / layout.scale
 }
 
-fn framed(title: Str, scores: [Percent], marks: Map<Int, Text>, layout: Layout) -> List<Text> {
+// Adds some maps side by side, each in its frame.
+fn add_band(edit page: Text, band: [HourMap], marks: [Mark?], layout: Layout) {
   inner = inner_width(layout)
-  var lines: List<Text> = ["┌ {title} {"─".repeat(inner - title_width)}┐"]
+  page.add("{band.map(map => "┌ {map.title} {"─".repeat(inner - title_width)}┐").join(gap)}\n")
+  padding = " ".repeat(inner - 2 * layout.columns)
   for row in 0..layout.rows {
-    var line = "│"
-    for tile in row * layout.columns..(row + 1) * layout.columns {
-      if marks.get(tile) is some(mark) { line.add(mark) } else { line.add(shade(scores[tile])) }
+    for index, map in band {
+      if index > 0 { page.add(gap) }
+      page.add("│")
+      for tile in row * layout.columns..(row + 1) * layout.columns {
+        page.add(if marks[tile] is some(mark) { mark.text } else { shade(map.scores[tile]) })
+      }
+
+      page.add("{padding}│")
     }
 
-    lines.push("{line}{" ".repeat(inner - 2 * layout.columns)}│")
+    page.add("\n")
   }
 
-  lines.push("└{"─".repeat(inner)}┘")
-  lines
+  page.add("{band.map(_ => "└{"─".repeat(inner)}┘").join(gap)}\n")
 }

@@ -1,6 +1,6 @@
 // Puts the advice in words, and the reasons for it in tables.
 import printf
-import unicode { Align }
+import unicode
 import ./advice { Advice, Choice }
 import ./forecast { Forecast }
 import ./night { clock }
@@ -38,29 +38,39 @@ pub fn stop_table(plan: Plan, forecast: Forecast, advised: Advice) -> Text {
     if slot is not none or is_on_tour { hours.push(n) }
   }
 
-  var rows: List<List<Text>> = [row_of("Stop", hours.map(n => clock(60 * n)), "Best visit")]
+  // Only the names need a general table. The rest of each line is lined up here, which is quicker.
+  titles = hours.map(n => clock(60 * n))
+  skies = plan.stops.map(stop => visits.skies(plan, forecast, stop))
+  widths = hours
+    .map(n => skies.map(hourly => sky_width(hourly[n])).max() else 0)
+    .map(widest => max(widest, title_width))
+
+  var heading = ""
+  for column, title in titles { heading.add("{title.pad_start(widths[column])}  ") }
+  var rows: List<List<Text>> = [["Stop", heading + "Best visit"]]
   for index, stop in plan.stops {
-    skies = visits.skies(plan, forecast, stop)
-    cells = hours.map(n => sky_text(skies[n]))
-    rows.push(row_of(stop.name, cells, verdict_text(plan, advised.verdicts[index])))
+    var line = ""
+    for column, n in hours { add_sky(edit line, skies[index][n], widths[column]) }
+    line.add(verdict_text(plan, advised.verdicts[index]))
+    rows.push([stop.name, line])
   }
 
-  alignments = [Align.left] + hours.map(_ => Align.right)
-  unicode.format_table(rows, alignments)
+  unicode.format_table(rows, [])
     + "( ) not known to be dark enough   * a cautious value stands in for a missing forecast\n"
 }
 
-fn row_of(name: Str, cells: [Text], verdict: Str) -> List<Text> {
-  var row: List<Text> = [name]
-  row.extend(cells)
-  row.push(verdict)
-  row
+const title_width = "00:00".size
+
+fn sky_width(sky: Sky) -> Int {
+  digits = 1 + Int(sky.score >= 10) + Int(sky.score >= 100)
+  digits + if sky.is_dark { 2 } else { 3 }
 }
 
-// The spaces keep the digits in line.
-fn sky_text(sky: Sky) -> Text {
-  points = if sky.is_dark { "{sky.score} " } else { "({sky.score})" }
-  points + if sky.has_gap { "*" } else { " " }
+// The spaces after the number keep the digits in line, and the last two part the columns.
+fn add_sky(edit line: Text, sky: Sky, width: Int) {
+  for _ in sky_width(sky)..width { line.push(' ') }
+  if sky.is_dark { line.add("{sky.score} ") } else { line.add("({sky.score})") }
+  line.add(if sky.has_gap { "*  " } else { "   " })
 }
 
 fn verdict_text(plan: Plan, verdict: Verdict) -> Text {
