@@ -112,34 +112,40 @@ pub fn best_visit(plan: Plan, forecast: Forecast, stop: Stop) -> Verdict {
   if stop.road is :closed { return :road_closed }
   stay = plan.tour.stay_minutes
   first_arrival = plan.tour.depart.minute + stop.drive_minutes
-  last_leaving = plan.tour.return_by.minute - stop.drive_minutes
-  if first_arrival + stay > last_leaving { return :too_far }
+  last_arrival = plan.tour.return_by.minute - stop.drive_minutes - stay
+  if first_arrival > last_arrival { return :too_far }
 
-  // A stay slides through the night. It begins at `arrive`, and its last minute is `minute`.
+  // The arrivals from `from` up to `to` all have stays that begin in one hour and end in another.
+  // Each minute's delay swaps the first hour's score for the last's, so the best is at one end.
   hours = skies(plan, forecast, stop)
-  var best = Verdict.not_dark, arrive = first_arrival, points = 0
-  for minute in first_arrival..last_leaving {
-    invariant first_arrival <= arrive <= minute and minute - arrive < stay
-    invariant every dark in arrive..minute { is_dark_at(plan, forecast, stop, dark) }
-    invariant points
-      == points_until(plan, forecast, stop, minute) - points_until(plan, forecast, stop, arrive)
-    invariant is_best_before(plan, forecast, stop, best, arrive)
-
-    if not hours[minute / 60].is_dark {
-      (arrive, points) = (minute + 1, 0)
-      continue
-    }
-
-    points += hours[minute / 60].score
-    if minute + 1 - arrive == stay {
+  var best = Verdict.not_dark, from = first_arrival
+  while from <= last_arrival {
+    (first, last) = (from / 60, (from + stay - 1) / 60)
+    to = min(min(60 * first + 60, 60 * last + 61 - stay), last_arrival + 1)
+    if hours[first..last + 1].all(hour => hour.is_dark) {
+      arrive = if hours[last].score > hours[first].score { to - 1 } else { from }
+      points = points_between(hours, arrive, arrive + stay)
       if not (best is :visit(visit) and visit.points >= points) {
         best = :visit(Visit { arrive, points })
       }
-
-      points -= hours[arrive / 60].score
-      arrive += 1
     }
+
+    from = to
   }
 
   best
+}
+
+// The sum of the scores in each minute from `start` up to `end`.
+fn points_between(hours: [Sky], start: Int, end: Int) -> Int {
+  require 0 <= start <= end <= 60 * hours.size
+
+  var points = 0, minute = start
+  while minute < end {
+    next = min(minute / 60 * 60 + 60, end)
+    points += (next - minute) * hours[minute / 60].score
+    minute = next
+  }
+
+  points
 }
