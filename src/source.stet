@@ -29,7 +29,11 @@ pub fn read(path: Path?, request: Request) -> Forecast {
 fn read_in_order(take input: io.Reader, request: Request) -> Forecast {
   var reader = Reader.new(Survey.new(request))
   skip_byte_order_mark(edit input)
-  read_rest(edit input, edit reader)
+  while next_lines(edit input) is some(size) {
+    reader.add_lines(input.buffered()[..size])
+    input.skip(size)
+  }
+
   reader.finish()
 }
 
@@ -75,9 +79,27 @@ fn read_part(file: io.File, opening: Reader, part: Part) -> Forecast {
   finish_part(file, hopeful, part) catch OutOfOrder(_) { finish_part(file, opening, part) }
 }
 
+// This is twice what an io.Reader fetches at once, and a few percent quicker.
+const buffer_size = 1 << 17
+
 fn finish_part(file: io.File, take reader: Reader, part: Part) -> Forecast {
-  var input = file.reader(part.start, part.size)
-  read_rest(edit input, edit reader)
+  // The first `waiting` bytes are the start of a line.
+  var buffer = List.filled(buffer_size, u8(0)), waiting: Size = 0, fetched: Size = 0
+  while fetched < part.size {
+    if waiting == buffer.size { buffer.grow_by(buffer.size, 0) }
+    more =
+      file.read_at(part.start + fetched, edit buffer[waiting..].first_items(part.size - fetched))
+    if more == 0 { fail file.error(:busy) }  // The file has been cut short meanwhile.
+    fetched += more
+
+    size = waiting + more
+    whole = (buffer[..size].find_last('\n') else -1) + 1
+    reader.add_lines(buffer[..whole])
+    waiting = size - whole
+    buffer.copy_items(whole, 0, waiting)
+  }
+
+  reader.add_lines(buffer[..waiting])
   if not part.is_last { reader.add_lines("end") }
   reader.finish()
 }
@@ -127,13 +149,6 @@ fn first_hour_line(text: [u8]) -> Size? {
   }
 
   none
-}
-
-fn read_rest(edit input: io.Reader, edit reader: Reader) {
-  while next_lines(edit input) is some(size) {
-    reader.add_lines(input.buffered()[..size])
-    input.skip(size)
-  }
 }
 
 fn skip_byte_order_mark(edit input: io.Reader) {

@@ -51,6 +51,22 @@ test "parts have to fit together" {
   expect two_parts("low;1;end", "22:00 sun 0 moon 0;low;2;end") is none
 }
 
+test "a row may be longer than the buffer" {
+  row = "7 ".repeat(buffer_size + 9)
+  text = "hour 21:00 sun -20 moon 0\naurora\n{row}\n{row}\nend"
+  tonight = in_parts(text, 1, any_request) else panic("the forecast is faultless")
+  expect (tonight.columns, tonight.rows) == (buffer_size + 9, 2)
+}
+
+test "a file that's cut short while it's read is an error" {
+  text = "hour 21:00 sun -20 moon 0\nlow\n1\nend\n"
+  io.save("sky", text)
+  expect read_in_parts(io.open("sky"), text.size + 1, 1, any_request) fails io.Error {
+    reason: :busy,
+    ..,
+  }
+}
+
 test "a cut is found on either side, within reach" {
   rows = "0\n".repeat(2 * probe_size)
   io.save("sky", "{rows}hour\n{rows}")
