@@ -1,6 +1,7 @@
 // Reads the plan and the forecast, and prints the advice. Only this module and source.stet use
 // files or the terminal.
 import cli
+import cores
 import io
 import json
 import system
@@ -55,6 +56,9 @@ fn read_forecast(file: cli.FileOrDash, request: Request) -> Forecast {
 fn run(options: Options) {
   tour = read_plan(options.plan)
   if options.scores {
+    // Every score is kept until the forecast is known to be faultless.
+    cores.use_huge_pages()
+
     // With a tile for each cell, the maps are the scores themselves.
     request = Request { weights: tour.weights, places: [], most_tiles: Int.max_value() }
     tonight = read_forecast(options.forecast, request)
