@@ -1,5 +1,5 @@
 // The kinds of grid, and the vector code that scores them one after another.
-import ./score { Cell, Percent, Weights }
+import ./score { Cell, Light, Percent, Weights }
 
 // In the order in which they take away points.
 pub type Layer = low | middle | high | glow | aurora
@@ -8,6 +8,19 @@ pub type Layer = low | middle | high | glow | aurora
 pub type Shares = [Percent; 128]
 
 pub fn Layer.shares(self, weights: Weights) -> Shares {
+  claim every reading in 0..128 { result[reading] == @share(u8(reading), weights) }
+
+  var shares = [Percent(0); 128]
+  for reading in 0..128 {
+    invariant every done in 0..reading { shares[done] == @share(u8(done), weights) }
+
+    shares[reading] = @share(u8(reading), weights)
+  }
+
+  shares
+}
+
+fn Layer.share(self, reading: u8, weights: Weights) -> Percent {
   weight = match self {
     :low => weights.low
     :middle => weights.middle
@@ -16,13 +29,24 @@ pub fn Layer.shares(self, weights: Weights) -> Shares {
     :aurora => weights.aurora
   }
 
-  var shares = [Percent(0); 128]
-  for reading in 0..128 {
-    amount = if reading > 100 { 100 } else if self is :aurora { 100 - reading } else { reading }
-    shares[reading] = 100 - percent_of(u8(amount), weight)
-  }
+  amount = if reading > 100 { 100 } else if self is :aurora { 100 - reading } else { reading }
+  100 - percent_of(amount, weight)
+}
 
-  shares
+// What `hinder` leaves of a cell's points.
+spec fn after(points: Percent, reading: u8, shares: Shares) -> Percent {
+  score.percent_of(points, shares[Int(min(reading, 127))])
+}
+
+pub proof fn the_layers_in_order_give_the_plain_score(cell: Cell, light: Light, weights: Weights) {
+  claim {
+    sky = score.sky_score(light, weights)
+    low = after(sky, cell.low, Layer.low.shares(weights))
+    middle = after(low, cell.middle, Layer.middle.shares(weights))
+    high = after(middle, cell.high, Layer.high.shares(weights))
+    glow = after(high, cell.glow, Layer.glow.shares(weights))
+    after(glow, cell.aurora, Layer.aurora.shares(weights)) == score.cell_score(cell, light, weights)
+  }
 }
 
 pub fn Layer.record(self, reading: u8, edit cell: Cell) {
@@ -38,6 +62,9 @@ pub fn Layer.record(self, reading: u8, edit cell: Cell) {
 // Takes one layer's toll of each cell's points.
 pub simd fn hinder(edit points: [Percent], readings: [u8], shares: Shares) {
   require points.size == readings.size
+  claim every cell in 0..points.size {
+    points[cell] == after((old points)[cell], readings[cell], shares)
+  }
 
   // One instruction looks up 64 readings in a table of 64.
   var lower = [Percent(0); 64], upper = [Percent(0); 64]
@@ -45,6 +72,13 @@ pub simd fn hinder(edit points: [Percent], readings: [u8], shares: Shares) {
 
   var at: Size = 0
   while at + 64 <= points.size {
+    invariant at <= points.size
+    invariant every cell in 0..at {
+      points[cell] == after((old points)[cell], readings[cell], shares)
+    }
+
+    invariant every cell in at..points.size { points[cell] == (old points)[cell] }
+
     var kept = [Percent(0); 64]
     for k in 0..64 {
       reading = min(readings[at + k], 127)
@@ -64,6 +98,8 @@ pub simd fn hinder(edit points: [Percent], readings: [u8], shares: Shares) {
 // Rounds to the nearest whole number in 16-bit lanes. At these sizes, 5243 / 2^19 is as good as
 // 1 / 100.
 inline fn percent_of(whole: Percent, share: Percent) -> Percent {
+  claim result == score.percent_of(whole, share)
+
   hundredths = u16(whole) * u16(share) + 50
   u8(u16((u32(hundredths) * 5243) >> 16) >> 3)
 }

@@ -1,6 +1,5 @@
 import random
 import ./model
-import ./score { Light }
 
 fn expect_plain_scores(cells: [Cell], light: Light, weights: Weights) {
   var points = List.filled(cells.size, score.sky_score(light, weights))

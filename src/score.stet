@@ -54,7 +54,7 @@ fn hindered(points: Percent, weight: Percent, amount: Percent) -> Percent {
 }
 
 // Rounds to the nearest whole number, and a half up.
-fn percent_of(whole: Percent, share: Percent) -> Percent {
+pub fn percent_of(whole: Percent, share: Percent) -> Percent {
   u8((Int(whole) * Int(share) + 50) / 100)
 }
 

@@ -118,13 +118,29 @@ pub fn best_visit(plan: Plan, forecast: Forecast, stop: Stop) -> Verdict {
   // The arrivals from `from` up to `to` all have stays that begin in one hour and end in another.
   // Each minute's delay swaps the first hour's score for the last's, so the best is at one end.
   hours = skies(plan, forecast, stop)
+  proof sums_agree(plan, forecast, stop, hours)
   var best = Verdict.not_dark, from = first_arrival
   while from <= last_arrival {
+    invariant first_arrival <= from <= last_arrival + 1
+    invariant is_best_before(plan, forecast, stop, best, from)
+
     (first, last) = (from / 60, (from + stay - 1) / 60)
     to = min(min(60 * first + 60, 60 * last + 61 - stay), last_arrival + 1)
-    if hours[first..last + 1].all(hour => hour.is_dark) {
+    is_dark = hours[first..last + 1].all(hour => hour.is_dark)
+    prove every other in from..to { is_allowed(plan, forecast, stop, other) == is_dark } by {
+      darkness_goes_by_hours(plan, forecast, stop, hours, other, other + stay)
+    }
+
+    if is_dark {
       arrive = if hours[last].score > hours[first].score { to - 1 } else { from }
       points = points_between(hours, arrive, arrive + stay)
+      prove points == worth(plan, forecast, stop, arrive)
+      prove every other in from..to {
+        worth(plan, forecast, stop, other) <= points - Int(other < arrive)
+      } by {
+        delay_follows_the_scores(hours, stay, min(other, arrive), max(other, arrive))
+      }
+
       if not (best is :visit(visit) and visit.points >= points) {
         best = :visit(Visit { arrive, points })
       }
@@ -139,13 +155,78 @@ pub fn best_visit(plan: Plan, forecast: Forecast, stop: Stop) -> Verdict {
 // The sum of the scores in each minute from `start` up to `end`.
 fn points_between(hours: [Sky], start: Int, end: Int) -> Int {
   require 0 <= start <= end <= 60 * hours.size
+  claim result == sum_until(hours, end) - sum_until(hours, start)
 
   var points = 0, minute = start
   while minute < end {
+    invariant start <= minute <= end
+    invariant points == sum_until(hours, minute) - sum_until(hours, start)
+
     next = min(minute / 60 * 60 + 60, end)
+    proof an_hour_is_even(hours, minute, next)
     points += (next - minute) * hours[minute / 60].score
     minute = next
   }
 
   points
+}
+
+// Like `points_until`, but from the stop's skies.
+spec fn sum_until(hours: [Sky], end: Int) -> Int {
+  if end <= 0 or end > 60 * hours.size { return 0 }
+  sum_until(hours, end - 1) + hours[(end - 1) / 60].score
+}
+
+proof fn sums_agree(plan: Plan, forecast: Forecast, stop: Stop, hours: [Sky]) {
+  require every minute in 0..60 * hours.size {
+    hours[minute / 60].score == score_at(plan, forecast, stop, minute)
+  }
+
+  claim every end in 0..=60 * hours.size {
+    sum_until(hours, end) == points_until(plan, forecast, stop, end)
+  }
+}
+
+proof fn an_hour_is_even(hours: [Sky], start: Int, end: Int) {
+  require 0 <= start < 60 * hours.size, start <= end <= start / 60 * 60 + 60
+  claim sum_until(hours, end) - sum_until(hours, start) == (end - start) * hours[start / 60].score
+  decreases end - start
+
+  if start < end { an_hour_is_even(hours, start, end - 1) }
+}
+
+// Of two stays that begin in one hour and end in another, the later is better just if that is.
+proof fn delay_follows_the_scores(hours: [Sky], stay: Int, early: Int, late: Int) {
+  require stay >= 1, 0 <= early <= late, late + stay <= 60 * hours.size
+  require early / 60 == late / 60, (early + stay - 1) / 60 == (late + stay - 1) / 60
+  claim if early < late {
+    (sum_until(hours, late + stay) - sum_until(hours, late)
+        > sum_until(hours, early + stay) - sum_until(hours, early))
+      == (hours[(early + stay - 1) / 60].score > hours[early / 60].score)
+  }
+
+  decreases late - early
+
+  if early < late { delay_follows_the_scores(hours, stay, early, late - 1) }
+}
+
+proof fn darkness_goes_by_hours(
+  plan: Plan,
+  forecast: Forecast,
+  stop: Stop,
+  hours: [Sky],
+  start: Int,
+  end: Int,
+) {
+  require 0 <= start < end <= 60 * hours.size
+  require every minute in 0..60 * hours.size {
+    hours[minute / 60].is_dark == is_dark_at(plan, forecast, stop, minute)
+  }
+
+  claim hours[start / 60..(end - 1) / 60 + 1].all(hour => hour.is_dark)
+    == every minute in start..end { is_dark_at(plan, forecast, stop, minute) }
+
+  prove every n in start / 60..=(end - 1) / 60 {
+    hours[n].is_dark == is_dark_at(plan, forecast, stop, max(60 * n, start))
+  }
 }
