@@ -7,6 +7,11 @@ fn cells_of(line: Str) -> List<u8> {
 expect cells_of("0 35 ? 100") == [0, 35, 255, 100]
 expect cells_of("  7\t 007   0100 ") == [7, 7, 100]
 
+test "a row may take several blocks, and end in either half of one" {
+  count = each(150, 180)
+  expect cells_of("5 ".repeat(count)) == List.filled(count, u8(5))
+}
+
 test "a word that isn't a percentage is named" {
   word =
     each("101", "255", "1000", "-1", "+1", "1.5", "??", "1?", "?1", "x", "99999999999999999999")
