@@ -38,13 +38,20 @@ pub fn averages(scores: [Percent], columns: Side, scale: Side) -> List<Percent> 
   tiles
 }
 
-// The sums never wrap, since there are at most `rows_at_once` rows.
-simd fn add_up_columns(rows: [Percent], edit totals: [u16]) {
-  require totals.size >= 1, rows.size <= rows_at_once * totals.size
+simd fn add_up_columns(scores: [Percent], edit totals: [u16]) {
+  require totals.size >= 1, scores.size / totals.size <= rows_at_once
 
   totals.fill(0)
-  for row in rows.chunks(totals.size) {
-    edit sums = totals[..row.size]
-    for column in 0..row.size { sums[column] = sums[column] +% u16(row[column]) }
+  for done in 0..scores.size / totals.size {
+    invariant every total in totals { total <= 100 * done }
+
+    row = scores.chunk(done, totals.size)
+    for column in 0..totals.size {
+      // These show that no sum overflows, so the loop needs no guard.
+      invariant every at in 0..column { totals[at] <= 100 * done + 100 }
+      invariant every at in column..totals.size { totals[at] <= 100 * done }
+
+      totals[column] += row[column]
+    }
   }
 }
