@@ -11,11 +11,7 @@ pub fn Layer.shares(self, weights: Weights) -> Shares {
   claim every reading in 0..128 { result[reading] == @share(u8(reading), weights) }
 
   var shares = [Percent(0); 128]
-  for reading in 0..128 {
-    invariant every done in 0..reading { shares[done] == @share(u8(done), weights) }
-
-    shares[reading] = @share(u8(reading), weights)
-  }
+  for reading in 0..128 { shares[reading] = @share(u8(reading), weights) }
 
   shares
 }
@@ -72,7 +68,6 @@ pub simd fn hinder(edit points: [Percent], readings: [u8], shares: Shares) {
 
   var at: Size = 0
   while at + 64 <= points.size {
-    invariant at <= points.size
     invariant every cell in 0..at {
       points[cell] == after((old points)[cell], readings[cell], shares)
     }

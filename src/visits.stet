@@ -121,7 +121,6 @@ pub fn best_visit(plan: Plan, forecast: Forecast, stop: Stop) -> Verdict {
   proof sums_agree(plan, forecast, stop, hours)
   var best = Verdict.not_dark, from = first_arrival
   while from <= last_arrival {
-    invariant first_arrival <= from <= last_arrival + 1
     invariant is_best_before(plan, forecast, stop, best, from)
 
     (first, last) = (from / 60, (from + stay - 1) / 60)
@@ -134,7 +133,6 @@ pub fn best_visit(plan: Plan, forecast: Forecast, stop: Stop) -> Verdict {
     if is_dark {
       arrive = if hours[last].score > hours[first].score { to - 1 } else { from }
       points = points_between(hours, arrive, arrive + stay)
-      prove points == worth(plan, forecast, stop, arrive)
       prove every other in from..to {
         worth(plan, forecast, stop, other) <= points - Int(other < arrive)
       } by {
@@ -159,9 +157,6 @@ fn points_between(hours: [Sky], start: Int, end: Int) -> Int {
 
   var points = 0, minute = start
   while minute < end {
-    invariant start <= minute <= end
-    invariant points == sum_until(hours, minute) - sum_until(hours, start)
-
     next = min(minute / 60 * 60 + 60, end)
     proof an_hour_is_even(hours, minute, next)
     points += (next - minute) * hours[minute / 60].score
