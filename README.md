@@ -66,18 +66,25 @@ A cell starts with 100 points. Each hindrance in turn takes away *weight × amou
 A visit's score is its average over the minutes of the stay, rounded down. Each stop is tried at every minute.
 
 ## Speed
-Scoring and reading the grids both use SIMD. All of Iceland in 750 m cells for 12 hours (a 60 MB forecast), with 1,000 stops, takes about 0.1 s and 21 MB of memory on one core of a recent Xeon.
+A night of 16 hours in 1,000 by 700 cells (a 126 MB forecast), with 300 stops, takes this on four cores of a recent Xeon. [bench/midwinter.py](bench/midwinter.py) makes that night and times it.
+
+| | Time | Memory |
+|-|-|-|
+| The maps and the advice | 24 ms | 7 MB |
+| `--scores` into a file | 42 ms | 18 MB |
+
+Reading and scoring both use SIMD, and take about twice as long without AVX-512. Each grid is scored as it's read, and a large file's hours are shared among the cores. A pipe is read on one core, so naming the file is about four times as quick. It's also quickest, and smallest, if each hour's grids come in the order low, middle, high, glow, aurora.
 
 ## What's proved, and what's tested
 These are proved for any plan and forecast, once they've been read:
 - More cloud never improves a cell's score. Nor does a missing reading or height, compared with any real one.
-- The SIMD code gives every cell exactly the plain version's score.
+- The SIMD code, used on an hour's five grids in order, gives every cell exactly the plain version's score.
 - A recommended stop has an open road, and the bus leaves no earlier than `depart` and is back by `return_by`. In each hour that the stay touches, the sun and the stop's glow are known and within your limits.
 - The first choice reaches `min_score`, and no allowed visit scores more. The same goes for the second choice among the other stops.
 - The advice is to cancel only if no allowed visit reaches `min_score`.
 
 These are only tested:
-- Reading the two files. The SIMD reader is compared with a plain one.
+- Reading the two files. That includes passing each grid to the SIMD code in its turn, picking out each stop's own readings, and cutting a file into parts. All of it is compared with a plain reader that keeps every grid.
 - That the formula is the one above. Separate plain versions in Stet and Python are compared with it, the second on 4.2 million scores from the built program.
 - How ties between stops are broken, and all that's printed: the maps, the table and the words and times of the advice.
 
