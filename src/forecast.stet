@@ -1,5 +1,5 @@
 // What's kept of a night's forecast, and the light that the sun and the moon add to each hour.
-import ./night
+import ./night { Time }
 import ./score { Cell, Light, Percent }
 import ./tiles { Layout, Side }
 
@@ -9,6 +9,8 @@ pub type Degrees = Decimal(2)
 pub type Height = Degrees where -90 <= it <= 90
 
 // A height is none if it's missing. `lit` is the share of the moon's face that the sun lights.
+pub data Heading { start: Time, sun: Height?, moon: Height?, lit: Percent }
+
 // `cells` has the readings at the forecast's places, and `tiles` the map's scores, row by row.
 pub data Hour { sun: Height?, moon: Height?, lit: Percent, cells: List<Cell>, tiles: List<Percent> }
 
@@ -48,6 +50,8 @@ const twilight_begins = -1800
 const twilight_is_full = -600
 const moonlight_begins = 0
 const moonlight_is_full = 3000
+
+pub fn Heading.light(self) -> Light { light(@sun, @moon, @lit) }
 
 pub fn Hour.light(self) -> Light { light(@sun, @moon, @lit) }
 

@@ -1,10 +1,10 @@
 // Reads a forecast, a few lines at a time. README.md describes the format.
-import ./forecast { Degrees, Forecast, Height }
+import ./forecast { Degrees, Forecast, Heading, Height }
 import ./grids { Layer }
 import ./night { Time }
 import ./row
 import ./score { Percent }
-import ./survey { Heading, Survey }
+import ./survey { Survey }
 
 pub data Invalid { line: Int, message: Text }
 
@@ -183,5 +183,5 @@ pub fn Reader.close_grid(edit self) {
 
   @rows = rows
   @pass_on(@batched)
-  @survey.end_grid(layer, @columns else panic("a row has been read"), rows)
+  @survey.end_grid(@columns else panic("a row has been read"), rows)
 }

@@ -4,11 +4,91 @@ import ./score { Cell, Light, Percent, Weights }
 // In the order in which they take away points.
 pub type Layer = low | middle | high | glow | aurora
 
+// An hour's readings, row by row. Only proofs keep them.
+pub spec data Grids {
+  low: List<u8> = [],
+  middle: List<u8> = [],
+  high: List<u8> = [],
+  glow: List<u8> = [],
+  aurora: List<u8> = [],
+}
+
+pub spec fn Grids.of(self, layer: Layer) -> [u8] {
+  match layer {
+    :low => @low
+    :middle => @middle
+    :high => @high
+    :glow => @glow
+    :aurora => @aurora
+  }
+}
+
+pub spec fn Grids.replaced(self, layer: Layer, readings: [u8]) -> Grids {
+  match layer {
+    :low => Grids { ..self, low: readings }
+    :middle => Grids { ..self, middle: readings }
+    :high => Grids { ..self, high: readings }
+    :glow => Grids { ..self, glow: readings }
+    :aurora => Grids { ..self, aurora: readings }
+  }
+}
+
+pub spec fn Grids.cell(self, at: Int) -> Cell {
+  Cell {
+    low: @low.get(at) else score.missing,
+    middle: @middle.get(at) else score.missing,
+    high: @high.get(at) else score.missing,
+    glow: @glow.get(at) else score.missing,
+    aurora: @aurora.get(at) else score.missing,
+  }
+}
+
+// What's left of a cell's points, once each grid that has reached it has taken its share.
+pub spec fn Grids.points_left(self, at: Int, sky_score: Percent, weights: Weights) -> Percent {
+  opaque
+  low = Layer.low.leaves(sky_score, @low.get(at), weights)
+  middle = Layer.middle.leaves(low, @middle.get(at), weights)
+  high = Layer.high.leaves(middle, @high.get(at), weights)
+  glow = Layer.glow.leaves(high, @glow.get(at), weights)
+  Layer.aurora.leaves(glow, @aurora.get(at), weights)
+}
+
+pub spec fn Layer.leaves(self, points: Percent, reading: u8?, weights: Weights) -> Percent {
+  if reading is some(known) { score.percent_of(points, @share(known, weights)) } else { points }
+}
+
+// More readings of a layer take their share of just their own cells, if no later layer has begun.
+pub proof fn readings_take_their_share(
+  grids: Grids,
+  layer: Layer,
+  readings: [u8],
+  at: Int,
+  sky_score: Percent,
+  weights: Weights,
+) {
+  require every later: Layer {
+    if Int(later) > Int(layer) { grids.of(later).size == 0 }
+  }
+
+  claim grids.replaced(layer, grids.of(layer) + readings).points_left(at, sky_score, weights)
+    == layer.leaves(
+      grids.points_left(at, sky_score, weights),
+      readings.get(at - grids.of(layer).size),
+      weights,
+    )
+
+  cases layer
+}
+
 // The percentage of its points that a cell keeps, for each reading. Those above 100 are missing.
 pub type Shares = [Percent; 128]
 
+pub spec fn Layer.has_shares(self, shares: Shares, weights: Weights) -> Bool {
+  every reading in 0..128 { shares[reading] == @share(u8(reading), weights) }
+}
+
 pub fn Layer.shares(self, weights: Weights) -> Shares {
-  claim every reading in 0..128 { result[reading] == @share(u8(reading), weights) }
+  claim @has_shares(result, weights)
 
   var shares = [Percent(0); 128]
   for reading in 0..128 { shares[reading] = @share(u8(reading), weights) }
@@ -45,13 +125,13 @@ pub proof fn the_layers_in_order_give_the_plain_score(cell: Cell, light: Light, 
   }
 }
 
-pub fn Layer.record(self, reading: u8, edit cell: Cell) {
+pub fn Layer.recorded(self, reading: u8, cell: Cell) -> Cell {
   match self {
-    :low => cell.low = reading
-    :middle => cell.middle = reading
-    :high => cell.high = reading
-    :glow => cell.glow = reading
-    :aurora => cell.aurora = reading
+    :low => Cell { ..cell, low: reading }
+    :middle => Cell { ..cell, middle: reading }
+    :high => Cell { ..cell, high: reading }
+    :glow => Cell { ..cell, glow: reading }
+    :aurora => Cell { ..cell, aurora: reading }
   }
 }
 

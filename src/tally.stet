@@ -1,0 +1,155 @@
+// Scores one hour while its grids go by, a layer at a time, without storing them.
+import ./forecast { Heading, Hour }
+import ./grids { Grids, Layer, Shares }
+import ./score { Cell, Light, Percent, Weights }
+import ./tiles { Layout, Side }
+
+// The size of every grid. `marks` has the position in one of each requested place, in order.
+pub data Frame { columns: Side, rows: Side, layout: Layout, marks: List<Size> }
+
+pub spec fn Frame.is_valid(self) -> Bool {
+  (every mark in @marks { mark < @columns * @rows }) and every j in 0..@marks.size {
+    every i in 0..j { @marks[i] < @marks[j] }
+  }
+}
+
+// The first `done` layers have taken their points, and so have `count` readings of the next.
+// `grids` has all the readings that it's been given.
+pub type Tally {
+  pub readonly frame: Frame,
+  pub readonly heading: Heading,
+  pub readonly weights: Weights,
+  pub readonly done: Size = 0,
+  pub readonly count: Size = 0,
+  pub readonly grids: ProofOnly<Grids> = proof_only(Grids {}),
+  points: List<Percent>,
+  cells: List<Cell>,
+  sky_score: Percent,
+  shares: List<Shares>,
+}
+  claim @frame.is_valid() and @points.size == @frame.columns * @frame.rows
+  claim @sky_score == score.sky_score(@heading.light(), @weights)
+  claim @shares.size == 5 and every layer: Layer { layer.has_shares(@shares[Int(layer)], @weights) }
+  // The layers come once each, and in order.
+  claim @done <= 5 and @count <= @points.size and every layer: Layer {
+    @grids.of(layer).size
+      == if Int(layer) < @done { @points.size } else if Int(layer) == @done { @count } else { 0 }
+  }
+  // Each cell has lost the points that its own readings take away.
+  claim every at in 0..@grids.low.size {
+    at < @points.size and @points[at] == @grids.points_left(at, @sky_score, @weights)
+  }
+  // Each place has its own cell's readings.
+  claim @cells.size == @frame.marks.size
+    and every position in 0..@cells.size { @cells[position] == @grids.cell(@frame.marks[position]) }
+
+const unknown_cell = Cell {
+  low: score.missing,
+  middle: score.missing,
+  high: score.missing,
+  glow: score.missing,
+  aurora: score.missing,
+}
+
+// It uses the memory of `spare`, whatever that holds.
+pub fn Tally.new(
+  frame: Frame,
+  heading: Heading,
+  weights: Weights,
+  take spare: List<Percent>,
+) -> Tally {
+  proved require frame.is_valid()
+  claim result.frame == frame and result.heading == heading and result.weights == weights
+  claim result.done == 0 and result.count == 0
+
+  spare.grow_to(frame.columns * frame.rows, 0)
+  spare.truncate(frame.columns * frame.rows)
+  Tally {
+    frame,
+    heading,
+    weights,
+    points: spare,
+    cells: List.filled(frame.marks.size, unknown_cell),
+    sky_score: score.sky_score(heading.light(), weights),
+    shares: Layer.all.map(layer => layer.shares(weights)),
+  }
+}
+
+pub spec fn Tally.is_same_hour(self, other: Tally) -> Bool {
+  @frame == other.frame and @heading == other.heading and @weights == other.weights
+}
+
+// Scores the next readings of the layer whose turn it is.
+pub fn Tally.add(edit self, readings: [u8]) {
+  require @done < 5, @count + readings.size <= @frame.columns * @frame.rows
+  claim @is_same_hour(old self) and @done == old @done and @count == old @count + readings.size
+  claim every layer: Layer {
+    @grids.of(layer) == (old @grids).of(layer) + if Int(layer) == @done { readings } else { [] }
+  }
+
+  (layer, start, end) = (Layer.all[@done], @count, @count + readings.size)
+  if @done == 0 { @points[start..end].fill(@sky_score) }
+  spec before = @points
+  grids.hinder(edit @points[start..end], readings, @shares[@done])
+  prove every at in start..end {
+    @points[at] == layer.leaves(before[at], readings[at - start], @weights)
+  }
+
+  prove every at in start..end { before[at] == @grids.points_left(at, @sky_score, @weights) }
+  prove every later: Layer {
+    if Int(later) > Int(layer) { @grids.of(later).size == 0 }
+  }
+
+  spec next = @grids.replaced(layer, @grids.of(layer) + readings)
+  prove every at in 0..next.low.size {
+    at < @points.size and @points[at] == next.points_left(at, @sky_score, @weights)
+  } by {
+    grids.readings_take_their_share(@grids, layer, readings, at, @sky_score, @weights)
+  }
+
+  record(layer, readings, start, @frame.marks, edit @cells)
+  @count = end
+  @grids = proof_only(@grids.replaced(layer, @grids.of(layer) + readings))
+}
+
+// Notes the readings of the marked cells, among those from `start` on.
+fn record(layer: Layer, readings: [u8], start: Size, marks: [Size], edit cells: [Cell]) {
+  require cells.size == marks.size
+  proved require every j in 0..marks.size {
+    every i in 0..j { marks[i] < marks[j] }
+  }
+
+  claim every position, mark in marks {
+    cells[position]
+      == if start <= mark < start + readings.size {
+        layer.recorded(readings[mark - start], (old cells)[position])
+      } else {
+        (old cells)[position]
+      }
+  }
+
+  for position in marks.partition_point(mark => mark < start)..marks.size {
+    if marks[position] >= start + readings.size { break }
+    cells[position] = layer.recorded(readings[marks[position] - start], cells[position])
+  }
+}
+
+pub fn Tally.end_layer(edit self) {
+  require @done < 5, @count == @frame.columns * @frame.rows
+  claim @is_same_hour(old self) and @grids == old @grids and @done == old @done + 1 and @count == 0
+
+  (@done, @count) = (@done + 1, 0)
+}
+
+// Leaves any memory that the hour doesn't need in `spare`.
+pub fn Tally.finish(take self, edit spare: List<Percent>) -> Hour {
+  require @done == 5
+
+  var averages = take @points
+  if @frame.layout.scale > 1 {
+    spare = averages
+    averages = tiles.averages(spare, @frame.columns, @frame.layout.scale)
+  }
+
+  Hour { sun: @heading.sun, moon: @heading.moon, lit: @heading.lit, cells: @cells, tiles: averages }
+}
