@@ -90,7 +90,7 @@ test "the advice matches a search of every stop and minute" (seed: u32, weights:
   tonight = WholeNight { columns: 3, rows: 2, hours: List.filled_by(24, _ => any_hour(edit rng)) }
   trial = any_plan(edit rng, weights)
   request = Request { weights, places: trial.stops.map(stop => stop.place()), most_tiles: 1 }
-  advice = advise(trial, model.summary(tonight, request))
+  advice = advise(trial, model.forecast_of(tonight, request))
   trips = [advice.first, advice.second].filter_map(
     slot => slot.map(choice => (Int(choice.stop), Int(choice.visit.arrive), choice.visit.points))
   )

@@ -1,6 +1,7 @@
 // What's kept of a night's forecast, and the light that the sun and the moon add to each hour.
+import ./grids { Grids }
 import ./night { Time }
-import ./score { Cell, Light, Percent }
+import ./score { Cell, Light, Percent, Weights }
 import ./tiles { Layout, Side }
 
 pub type Degrees = Decimal(2)
@@ -12,27 +13,131 @@ pub type Height = Degrees where -90 <= it <= 90
 pub data Heading { start: Time, sun: Height?, moon: Height?, lit: Percent }
 
 // `cells` has the readings at the forecast's places, and `tiles` the map's scores, row by row.
-pub data Hour { sun: Height?, moon: Height?, lit: Percent, cells: List<Cell>, tiles: List<Percent> }
+// Only proofs have the whole `grids`.
+pub data Hour {
+  sun: Height?,
+  moon: Height?,
+  lit: Percent,
+  cells: List<Cell>,
+  tiles: List<Percent>,
+  grids: ProofOnly<Grids>,
+}
+
+pub spec fn Hour.has_heading(self, heading: Heading) -> Bool {
+  @sun == heading.sun and @moon == heading.moon and @lit == heading.lit
+}
+
+// Whether the hour has all of its cells, and its map is made of the plain version's scores.
+pub spec fn Hour.is_scored(self, columns: Side, rows: Side, scale: Side, weights: Weights) -> Bool {
+  @grids.has_size(columns * rows)
+    and tiles.is_map_of(@tiles, @grids.scores(@light(), weights), columns, scale)
+}
+
+// Whether `cells` has the readings at these positions in the grids.
+pub spec fn Hour.has_cells_at(self, marks: [Size]) -> Bool {
+  @cells.size == marks.size
+    and every position, mark in marks { @cells[position] == @grids.cell(mark) }
+}
 
 // Columns and rows count from 1, at the top left.
 pub data Place { column: Side, row: Side }
 
+pub spec fn Place.is_within(self, columns: Int, rows: Int) -> Bool {
+  @column <= columns and @row <= rows
+}
+
+// Where the place's readings are in a whole grid.
+pub spec fn Place.offset(self, columns: Int) -> Int { (@row - 1) * columns + @column - 1 }
+
+// The size of every grid. `marks` has the position in one of each requested place, in order.
+pub data Frame { columns: Side, rows: Side, layout: Layout, marks: List<Size> }
+
+pub spec fn Frame.is_valid(self) -> Bool {
+  (every mark in @marks { mark < @columns * @rows }) and every j in 0..@marks.size {
+    every i in 0..j { @marks[i] < @marks[j] }
+  }
+}
+
+pub spec fn Frame.has(self, place: Place) -> Bool {
+  place.is_within(@columns, @rows) and any mark in @marks { mark == place.offset(@columns) }
+}
+
+pub spec fn Hour.fits(self, frame: Frame, weights: Weights) -> Bool {
+  @is_scored(frame.columns, frame.rows, frame.layout.scale, weights) and @has_cells_at(frame.marks)
+}
+
 // hours[n] begins n hours after noon, and is none if the forecast doesn't cover it. `places` has
 // those of the requested places that are on the grid, each with its position in an hour's `cells`.
-pub data Forecast {
-  columns: Side,
-  rows: Side,
-  layout: Layout,
-  places: Map<Place, Size>,
-  hours: List<Hour?>,
+pub type Forecast {
+  pub readonly columns: Side,
+  pub readonly rows: Side,
+  pub readonly layout: Layout,
+  pub readonly weights: Weights,
+  pub readonly places: Map<Place, Size>,
+  pub readonly hours: List<Hour?>,
 } where hours.size == night.hours
+  claim every place, _ in @places { place.is_within(@columns, @rows) }
+  claim every slot in @hours {
+    if slot is some(hour) {
+      hour.is_scored(@columns, @rows, @layout.scale, @weights)
+        and hour.has_readings_of(@places, @columns)
+    }
+  }
 
-// Joins the parts of a night, which were read for the same request. Returns none if there are none,
-// or their sizes differ, or their hours are out of order.
+// Whether each place has the readings of the cell at its own column and row.
+spec fn Hour.has_readings_of(self, places: Map<Place, Size>, columns: Int) -> Bool {
+  every place, position in places {
+    position < @cells.size and @cells[position] == @grids.cell(place.offset(columns))
+  }
+}
+
+pub fn Forecast.new(frame: Frame, weights: Weights, take hours: List<Hour?>) -> Forecast {
+  require hours.size == night.hours
+  proved require frame.is_valid()
+  proved require every slot in hours {
+    if slot is some(hour) { hour.fits(frame, weights) }
+  }
+
+  claim result.columns == frame.columns
+    and result.rows == frame.rows
+    and result.layout == frame.layout
+  claim result.weights == weights and result.hours == hours
+  claim every place: Place { result.places.has(place) == frame.has(place) }
+
+  var places = Map<Place, Size>()
+  for position, mark in frame.marks {
+    invariant every place, at in places {
+      place.is_within(frame.columns, frame.rows)
+        and at < position
+        and frame.marks[at] == place.offset(frame.columns)
+    }
+
+    invariant every place: Place {
+      if place.is_within(frame.columns, frame.rows)
+          and (any at in 0..position { frame.marks[at] == place.offset(frame.columns) }) {
+        places.has(place)
+      }
+    }
+
+    places[Place { column: mark % frame.columns + 1, row: mark / frame.columns + 1 }] = position
+  }
+
+  Forecast {
+    columns: frame.columns,
+    rows: frame.rows,
+    layout: frame.layout,
+    weights,
+    places,
+    hours,
+  }
+}
+
+// Joins the parts of a night. Returns none if there are none, or they weren't read for the same
+// request, or their sizes differ, or their hours are out of order.
 pub fn joined(take parts: List<Forecast>) -> Forecast? {
   var whole = try parts.pop()
   while parts.pop() is some(earlier) {
-    if (earlier.columns, earlier.rows) != (whole.columns, whole.rows) { return none }
+    if not earlier.is_like(whole) { return none }
     first_later = whole.hours.find_where(slot => slot is not none) else night.hours
     for n, slot in take earlier.hours {
       if slot is none { continue }
@@ -42,6 +147,11 @@ pub fn joined(take parts: List<Forecast>) -> Forecast? {
   }
 
   whole
+}
+
+fn Forecast.is_like(self, other: Forecast) -> Bool {
+  (@columns, @rows, @layout, @weights) == (other.columns, other.rows, other.layout, other.weights)
+    and @places == other.places
 }
 
 // These are in hundredths of a degree. Twilight begins at the end of astronomical night, and hides

@@ -1,6 +1,7 @@
 import random
 import ./forecast { Hour, Place }
 import ./generated
+import ./model
 import ./plain_file
 import ./samples
 import ./score { Cell }
@@ -74,7 +75,7 @@ test refusal {
 }
 
 fn expect_plain_outcome(text: [u8], request: Request) {
-  expect plain_file.outcome(() => read_text(text, request))
+  expect plain_file.outcome(() => model.kept(read_text(text, request)))
     == plain_file.outcome(() => plain_file.read(text, request))
 }
 
@@ -98,7 +99,7 @@ test "grids of several batches are read as the plain version reads them" {
   places =
     List.filled_by(50, _ => Place { column: 1 + rng.below(columns), row: 1 + rng.below(rows) })
   request = Request { ..generated.request(edit rng), places }
-  expect read_text(text, request) == plain_file.read(text, request)
+  expect model.kept(read_text(text, request)) == plain_file.read(text, request)
 }
 
 test "a reader that assumes the usual order notices any other" {

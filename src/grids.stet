@@ -43,6 +43,19 @@ pub spec fn Grids.cell(self, at: Int) -> Cell {
   }
 }
 
+pub spec fn Grids.has_size(self, size: Int) -> Bool {
+  @low.size == size
+    and @middle.size == size
+    and @high.size == size
+    and @glow.size == size
+    and @aurora.size == size
+}
+
+// Every cell's score, by the plain version.
+pub spec fn Grids.scores(self, light: Light, weights: Weights) -> List<Percent> {
+  range_list(0, @low.size).map(at => score.cell_score(@cell(at), light, weights))
+}
+
 // What's left of a cell's points, once each grid that has reached it has taken its share.
 pub spec fn Grids.points_left(self, at: Int, sky_score: Percent, weights: Weights) -> Percent {
   opaque
@@ -114,15 +127,15 @@ spec fn after(points: Percent, reading: u8, shares: Shares) -> Percent {
   score.percent_of(points, shares[Int(min(reading, 127))])
 }
 
-pub proof fn the_layers_in_order_give_the_plain_score(cell: Cell, light: Light, weights: Weights) {
-  claim {
-    sky = score.sky_score(light, weights)
-    low = after(sky, cell.low, Layer.low.shares(weights))
-    middle = after(low, cell.middle, Layer.middle.shares(weights))
-    high = after(middle, cell.high, Layer.high.shares(weights))
-    glow = after(high, cell.glow, Layer.glow.shares(weights))
-    after(glow, cell.aurora, Layer.aurora.shares(weights)) == score.cell_score(cell, light, weights)
-  }
+pub proof fn the_layers_in_order_give_the_plain_score(
+  grids: Grids,
+  at: Int,
+  light: Light,
+  weights: Weights,
+) {
+  require grids.has_size(grids.low.size), 0 <= at < grids.low.size
+  claim grids.points_left(at, score.sky_score(light, weights), weights)
+    == score.cell_score(grids.cell(at), light, weights)
 }
 
 pub fn Layer.recorded(self, reading: u8, cell: Cell) -> Cell {

@@ -1,5 +1,6 @@
 // The plain version that tests compare the program with. It calls none of the program's code.
-import ./forecast { Forecast, Height, Hour, Place }
+import ./forecast { Forecast, Frame, Height, Hour, Place }
+import ./grids { Grids }
 import ./plan { Plan, Stop }
 import ./score { Cell, Light, Percent, Weights }
 import ./survey { Request }
@@ -9,8 +10,43 @@ import ./tiles { Layout }
 pub data WholeHour { sun: Height?, moon: Height?, lit: Percent, cells: List<Cell> }
 pub data WholeNight { columns: Size, rows: Size, hours: List<WholeHour?> }
 
+// All that the program keeps of a forecast, in a form that can be compared.
+pub data Summary {
+  columns: Size,
+  rows: Size,
+  layout: Layout,
+  places: Map<Place, Size>,
+  hours: List<HourSummary?>,
+}
+
+pub data HourSummary {
+  sun: Height?,
+  moon: Height?,
+  lit: Percent,
+  cells: List<Cell>,
+  tiles: List<Percent>,
+}
+
+pub fn kept(forecast: Forecast) -> Summary {
+  hours = forecast.hours.map(slot => slot.map(hour => HourSummary {
+    sun: hour.sun,
+    moon: hour.moon,
+    lit: hour.lit,
+    cells: hour.cells,
+    tiles: hour.tiles,
+  }))
+
+  Summary {
+    columns: forecast.columns,
+    rows: forecast.rows,
+    layout: forecast.layout,
+    places: forecast.places,
+    hours,
+  }
+}
+
 // What the program should keep of a forecast.
-pub fn summary(night: WholeNight, request: Request) -> Forecast {
+pub fn summary(night: WholeNight, request: Request) -> Summary {
   var scale = 1
   while max(night.columns, night.rows).ceil_div(scale) > request.most_tiles { scale += 1 }
   layout = Layout {
@@ -19,28 +55,47 @@ pub fn summary(night: WholeNight, request: Request) -> Forecast {
     rows: night.rows.ceil_div(scale),
   }
 
-  var places = Map<Place, Size>(), kept = List<Int>()
+  var places = Map<Place, Size>(), marks = List<Int>()
   for at in 0..night.columns * night.rows {
     place = Place { column: at % night.columns + 1, row: at / night.columns + 1 }
     if request.places.has(place) {
-      places[place] = kept.size
-      kept.push(at)
+      places[place] = marks.size
+      marks.push(at)
     }
   }
 
   hours = night.hours.map(slot => slot.map(hour => {
     light = light_of(hour)
     scores = hour.cells.map(cell => score_of(cell, light, request.weights))
-    Hour {
+    HourSummary {
       sun: hour.sun,
       moon: hour.moon,
       lit: hour.lit,
-      cells: kept.map(at => hour.cells[at]),
+      cells: marks.map(at => hour.cells[at]),
       tiles: averages(scores, night.columns, scale),
     }
   }))
 
-  Forecast { columns: night.columns, rows: night.rows, layout, places, hours }
+  Summary { columns: night.columns, rows: night.rows, layout, places, hours }
+}
+
+// The summary as an input for the program's code. No test can read the whole grids.
+pub fn forecast_of(night: WholeNight, request: Request) -> Forecast {
+  Summary { columns, rows, layout, places, hours } = summary(night, request)
+  grids: ProofOnly<Grids> = proof_only(Grids {})
+  marks = places.map((place, _) => Size((place.row - 1) * columns + place.column - 1))
+  Forecast.new(
+    Frame { columns, rows, layout, marks },
+    request.weights,
+    hours.map(slot => slot.map(hour => Hour {
+      sun: hour.sun,
+      moon: hour.moon,
+      lit: hour.lit,
+      cells: hour.cells,
+      tiles: hour.tiles,
+      grids,
+    })),
+  )
 }
 
 pub fn averages(scores: [Int], columns: Int, scale: Int) -> List<Percent> {

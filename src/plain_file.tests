@@ -1,21 +1,21 @@
 // The plain reader that tests compare the program with. It goes a line and a word at a time, keeps
 // every grid, and only then scores them.
-import ./forecast { Degrees, Forecast, Height }
+import ./forecast { Degrees, Height }
 import ./forecast_file { Invalid }
-import ./model { WholeHour, WholeNight }
+import ./model { Summary, WholeHour, WholeNight }
 import ./night { Time }
 import ./score { Cell, Percent }
 import ./survey { OutOfOrder, Request }
 
-pub fn read(text: [u8], request: Request) -> Forecast {
+pub fn read(text: [u8], request: Request) -> Summary {
   var reader = Reader {}
   for line in text.lines() { reader.add_line(line) }
   model.summary(reader.finish(), request)
 }
 
-pub type Outcome = accepted(Forecast) | refused(Invalid)
+pub type Outcome = accepted(Summary) | refused(Invalid)
 
-pub fn outcome(reading: fn() -> Forecast fails Invalid | OutOfOrder) -> Outcome {
+pub fn outcome(reading: fn() -> Summary fails Invalid | OutOfOrder) -> Outcome {
   :accepted(reading() catch Invalid(invalid) { return :refused(invalid) })
 }
 

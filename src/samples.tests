@@ -48,7 +48,7 @@ pub fn evening(
     [Place { column: columns, row: rows }]
   }
 
-  model.summary(whole, Request { weights: plan_with([]).weights, places, most_tiles })
+  model.forecast_of(whole, Request { weights: plan_with([]).weights, places, most_tiles })
 }
 
 pub fn every_place(columns: Size, rows: Size) -> List<Place> {

@@ -1,14 +1,15 @@
 import random
 import system { FakeDisk }
 import ./generated
+import ./model { Summary }
 import ./plain_file
 import ./samples
 
 with Fs, Disk, FileInfo, FileControl = FakeDisk.new()
 
-fn in_parts(text: [u8], parts: Int, request: Request) -> Forecast? {
+fn in_parts(text: [u8], parts: Int, request: Request) -> Summary? {
   io.save("sky", text)
-  read_in_parts(io.open("sky"), text.size, parts, request)
+  read_in_parts(io.open("sky"), text.size, parts, request).map(tonight => model.kept(tonight))
 }
 
 // Comments of about a probe's size before each hour, so that every one of them can be a cut.
@@ -38,7 +39,7 @@ test "no mistake gets through in a part" (seed: u32) {
 const any_request = Request { weights: samples.plan_with([]).weights, places: [], most_tiles: 9 }
 
 // A forecast that's cut between its two hours. A ";" stands for a line break.
-fn two_parts(first: Str, second: Str) -> Forecast? {
+fn two_parts(first: Str, second: Str) -> Summary? {
   padding = "#{"-".repeat(2 * probe_size)};"
   text = "\u{feff}hour 21:00 sun 0 moon 0;{first};{padding}hour {second};{padding}"
   in_parts(text.replace(";", "\n"), 2, any_request)

@@ -3,11 +3,11 @@
 // Layers take their points in a fixed order. A grid that comes in its turn is scored piece by piece
 // and never stored, and any other is held until its turn. Which layers an hour leaves out isn't
 // known until it ends, so without `assume_order`, all that come after one are held too.
-import ./forecast { Forecast, Heading, Hour, Place }
+import ./forecast { Forecast, Frame, Heading, Hour, Place }
 import ./grids { Layer }
 import ./night
 import ./score { Percent, Weights }
-import ./tally { Frame, Tally }
+import ./tally { Tally }
 import ./tiles { Side }
 
 // What's wanted of a forecast: the readings at `places`, and maps of up to `most_tiles` each way.
@@ -39,7 +39,12 @@ pub type Survey {
   arrival: Arrival = :idle,
   hours: List<Slot>,
 }
+  claim @hours.size == night.hours
   claim if @frame is some(frame) { frame.is_valid() }
+  claim if @tally is some(tally) { @frame == tally.frame and tally.weights == @request.weights }
+  claim every slot in @hours {
+    if slot is :scored(hour) { @frame is some(frame) and hour.fits(frame, @request.weights) }
+  }
 
 const unknown_readings = [score.missing; 4096]
 
@@ -122,12 +127,7 @@ pub fn Survey.finish(take self) -> Forecast? {
     })
   }
 
-  var places = Map<Place, Size>()
-  for position, mark in frame.marks {
-    places[Place { column: mark % frame.columns + 1, row: mark / frame.columns + 1 }] = position
-  }
-
-  Forecast { columns: frame.columns, rows: frame.rows, layout: frame.layout, places, hours }
+  Forecast.new(frame, @request.weights, hours)
 }
 
 fn frame_for(request: Request, columns: Side, rows: Side) -> Frame {
@@ -157,12 +157,16 @@ fn Survey.end_hour(edit self) {
 }
 
 fn finished(take tally: Tally, held: Store, all_night: Store, edit spare: List<Percent>) -> Hour {
+  claim result.fits(tally.frame, tally.weights)
+
   while tally.done < Layer.all.size { score_next_layer(edit tally, held, all_night) }
   tally.finish(edit spare)
 }
 
 // Uses the hour's own grid if that's held, or else the all-night one, or else missing readings.
 fn score_next_layer(edit tally: Tally, held: Store, all_night: Store) {
+  claim tally.is_same_hour(old tally)
+
   layer = Layer.all[tally.done]
   if (held.get(layer) else all_night.get(layer)) is some(grid) {
     for batch in grid { tally.add(batch) }

@@ -1,17 +1,8 @@
 // Scores one hour while its grids go by, a layer at a time, without storing them.
-import ./forecast { Heading, Hour }
+import ./forecast { Frame, Heading, Hour }
 import ./grids { Grids, Layer, Shares }
 import ./score { Cell, Light, Percent, Weights }
-import ./tiles { Layout, Side }
-
-// The size of every grid. `marks` has the position in one of each requested place, in order.
-pub data Frame { columns: Side, rows: Side, layout: Layout, marks: List<Size> }
-
-pub spec fn Frame.is_valid(self) -> Bool {
-  (every mark in @marks { mark < @columns * @rows }) and every j in 0..@marks.size {
-    every i in 0..j { @marks[i] < @marks[j] }
-  }
-}
+import ./tiles
 
 // The first `done` layers have taken their points, and so have `count` readings of the next.
 // `grids` has all the readings that it's been given.
@@ -144,12 +135,32 @@ pub fn Tally.end_layer(edit self) {
 // Leaves any memory that the hour doesn't need in `spare`.
 pub fn Tally.finish(take self, edit spare: List<Percent>) -> Hour {
   require @done == 5
+  claim result.fits(@frame, @weights) and result.grids == @grids and result.has_heading(@heading)
 
+  prove @grids.of(:low).size == @points.size
+    and @grids.of(:middle).size == @points.size
+    and @grids.of(:high).size == @points.size
+    and @grids.of(:glow).size == @points.size
+    and @grids.of(:aurora).size == @points.size
+  prove every at in 0..@points.size {
+    @points[at] == score.cell_score(@grids.cell(at), @heading.light(), @weights)
+  } by {
+    grids.the_layers_in_order_give_the_plain_score(@grids, at, @heading.light(), @weights)
+  }
+
+  prove @points == @grids.scores(@heading.light(), @weights)
   var averages = take @points
   if @frame.layout.scale > 1 {
     spare = averages
     averages = tiles.averages(spare, @frame.columns, @frame.layout.scale)
   }
 
-  Hour { sun: @heading.sun, moon: @heading.moon, lit: @heading.lit, cells: @cells, tiles: averages }
+  Hour {
+    sun: @heading.sun,
+    moon: @heading.moon,
+    lit: @heading.lit,
+    cells: @cells,
+    tiles: averages,
+    grids: @grids,
+  }
 }

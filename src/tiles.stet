@@ -14,6 +14,13 @@ pub fn layout_for(columns: Side, rows: Side, most_tiles: Int) -> Layout {
   Layout { scale, columns: columns.ceil_div(scale), rows: rows.ceil_div(scale) }
 }
 
+// Whether the tiles are the scores themselves, or at a larger scale, their averages.
+pub spec fn is_map_of(tiles: [Percent], scores: [Percent], columns: Side, scale: Side) -> Bool {
+  if scale == 1 { return tiles == scores }
+  scores.size <= 1 << 48
+    and if averages(scores, columns, scale) returns averaged { tiles == averaged }
+}
+
 // This many scores add up to a number that fits in 16 bits.
 const rows_at_once = 655
 
