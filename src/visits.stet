@@ -38,19 +38,18 @@ spec fn points_until(plan: Plan, forecast: Forecast, stop: Stop, end: Int) -> In
 spec fn is_dark_at(plan: Plan, forecast: Forecast, stop: Stop, minute: Int) -> Bool {
   some(some(hour)) = forecast.hours.get(minute / 60) else return false
   some(sun) = hour.sun else return false
-  some(cell) = hour.cells.get(place(forecast, stop)) else return false
-  sun <= plan.limits.max_sun and cell.glow <= plan.limits.max_glow
+  some(glow) = hour.grids.glow.get(place(forecast, stop)) else return false
+  sun <= plan.limits.max_sun and glow <= plan.limits.max_glow
 }
 
 spec fn score_at(plan: Plan, forecast: Forecast, stop: Stop, minute: Int) -> Int {
   some(some(hour)) = forecast.hours.get(minute / 60) else return 0
-  at = place(forecast, stop)
-  if not (0 <= at < hour.cells.size) { return 0 }
-  score.cell_score(hour.cells[at], hour.light(), plan.weights)
+  score.cell_score(hour.grids.cell(place(forecast, stop)), hour.light(), plan.weights)
 }
 
+// The stop's own cell in a whole grid.
 spec fn place(forecast: Forecast, stop: Stop) -> Int {
-  if forecast.places.get(stop.place()) is some(at) { at } else { -1 }
+  (stop.row - 1) * forecast.columns + stop.column - 1
 }
 
 // Whether a verdict has the best of the allowed visits that begin before `end`, and the earliest if
