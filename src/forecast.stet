@@ -135,6 +135,8 @@ pub fn Forecast.new(frame: Frame, weights: Weights, take hours: List<Hour?>) -> 
 // Joins the parts of a night. Returns none if there are none, or they weren't read for the same
 // request, or their sizes differ, or their hours are out of order.
 pub fn joined(take parts: List<Forecast>) -> Forecast? {
+  claim if result is some(whole) { parts.size > 0 and whole.is_like(parts[parts.size - 1]) }
+
   var whole = try parts.pop()
   while parts.pop() is some(earlier) {
     if not earlier.is_like(whole) { return none }
@@ -149,7 +151,7 @@ pub fn joined(take parts: List<Forecast>) -> Forecast? {
   whole
 }
 
-fn Forecast.is_like(self, other: Forecast) -> Bool {
+pub fn Forecast.is_like(self, other: Forecast) -> Bool {
   (@columns, @rows, @layout, @weights) == (other.columns, other.rows, other.layout, other.weights)
     and @places == other.places
 }

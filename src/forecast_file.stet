@@ -16,7 +16,7 @@ const batch_size = 8192
 
 // The first row of the first grid sets `columns`, and the end of that grid sets `rows`.
 pub type Reader {
-  survey: Survey,
+  pub readonly survey: Survey,
   line: Int = 0,
   columns: Size? = none,
   rows: Size? = none,
@@ -27,6 +27,7 @@ pub type Reader {
   batch: List<u8> = [],  // The first `batched` are readings, and the rest is room for more.
   batched: Size = 0,
 }
+  claim every method { @survey.request == old @survey.request }
 
 pub fn Reader.new(take survey: Survey) -> Reader { Reader { survey } }
 
@@ -77,6 +78,8 @@ fn Reader.add_line(edit self, whole_line: [u8]) {
 }
 
 pub fn Reader.finish(take self) -> Forecast {
+  claim if succeeds { @survey.request.is_answered_by(result) }
+
   // Without this, a download that was cut short could turn a cloud cover of 100 into 10.
   if not @has_ended {
     fail @invalid(`there's no "end" line, so the forecast may be cut short`)

@@ -12,6 +12,7 @@ import ./listing
 import ./maps
 import ./plan { Plan }
 import ./report
+import ./score
 import ./source
 import ./survey { Request }
 
@@ -42,6 +43,8 @@ fn read_plan(file: cli.File) -> Plan {
 }
 
 fn read_forecast(file: cli.FileOrDash, request: Request) -> Forecast {
+  claim if succeeds { request.is_answered_by(result) }
+
   source.read(file.path(), request) catch e {
     fail match e {
       io.Error(error) => BadInput { message: "{error}" }
@@ -61,8 +64,7 @@ fn run(options: Options) {
 
     // With a tile for each cell, the maps are the scores themselves.
     request = Request { weights: tour.weights, places: [], most_tiles: Int.max_value() }
-    tonight = read_forecast(options.forecast, request)
-    io.with_stdout(add => listing.write(tonight, add))
+    print_scores(tour, read_forecast(options.forecast, request))
   } else {
     request = Request {
       weights: tour.weights,
@@ -74,7 +76,27 @@ fn run(options: Options) {
   }
 }
 
+fn print_scores(_tour: Plan, tonight: Forecast) {
+  // Every cell of every hour has exactly the plain version's score, with the operator's weights.
+  proved require tonight.layout.columns == tonight.columns
+  proved require every slot in tonight.hours {
+    if slot is some(hour) {
+      hour.tiles.size == tonight.columns * tonight.rows and every at, points in hour.tiles {
+        points == score.cell_score(hour.grids.cell(at), hour.light(), _tour.weights)
+      }
+    }
+  }
+
+  io.with_stdout(add => listing.write(tonight, add))
+}
+
 fn print_advice(tour: Plan, tonight: Forecast, width: maps.Width) {
+  // The maps use her weights too, and no stop that's on the grid is refused.
+  proved require tonight.weights == tour.weights
+  proved require every stop in tour.stops {
+    stop.is_on(tonight) == (stop.column <= tonight.columns and stop.row <= tonight.rows)
+  }
+
   tour.check_stops_are_on(tonight) catch e { fail bad_stop(e) }
   advised = advice.advise(tour, tonight)
   io.with_stdout(add => {

@@ -15,6 +15,8 @@ const least_part_size = 1 << 20
 
 // With no path, it reads standard input.
 pub fn read(path: Path?, request: Request) -> Forecast {
+  claim if succeeds { request.is_answered_by(result) }
+
   opened = if path is some(name) { io.open(name) } else { io.open_stdin() }
   file = opened else return read_in_order(io.stdin(), request)
   stat = file.stat()
@@ -27,6 +29,8 @@ pub fn read(path: Path?, request: Request) -> Forecast {
 }
 
 fn read_in_order(take input: io.Reader, request: Request) -> Forecast {
+  claim if succeeds { request.is_answered_by(result) }
+
   var reader = Reader.new(Survey.new(request))
   skip_byte_order_mark(edit input)
   while next_lines(edit input) is some(size) {
@@ -40,6 +44,7 @@ fn read_in_order(take input: io.Reader, request: Request) -> Forecast {
 // Returns none unless the file is faultless, and each part has a grid to show the size.
 fn read_in_parts(file: io.File, size: Size, jobs: Int, request: Request) -> Forecast? {
   require jobs >= 1
+  claim if succeeds and result is some(tonight) { request.is_answered_by(tonight) }
 
   // One core reads the all-night grids, which every part needs, while the others look for cuts.
   share = size / jobs
@@ -52,6 +57,7 @@ fn read_in_parts(file: io.File, size: Size, jobs: Int, request: Request) -> Fore
   }
 
   :opening(opening, first_hour) = found[0] else panic("the first job reads the opening")
+  prove opening.survey.request == request
   var starts: List<Size> = [first_hour]
   for each_found in found {
     if each_found is :cut(some(at)) and at > starts[starts.size - 1] { starts.push(at) }
@@ -62,18 +68,27 @@ fn read_in_parts(file: io.File, size: Size, jobs: Int, request: Request) -> Fore
     Part { start: starts[k], size: max(end - starts[k], 0), is_last: k == starts.size - 1 }
   })
 
-  forecasts = cores.map(parts, part => read_part(file, opening, part)) catch Invalid(_) {
-    return none
-  }
+  forecasts = read_each(file, opening, parts) catch Invalid(_) { return none }
 
+  prove every part in forecasts { request.is_answered_by(part) }
   forecast.joined(forecasts)
 }
 
 // The offsets of some whole hours. Only the last part has the "end" line.
 data Part { start: Size, size: Size, is_last: Bool }
 
+fn read_each(file: io.File, opening: Reader, parts: [Part]) -> List<Forecast> {
+  claim if succeeds {
+    every part in result { opening.survey.request.is_answered_by(part) }
+  }
+
+  cores.map(parts, part => read_part(file, opening, part))
+}
+
 // A file can be read again, so it's safe to bet that its grids are in the usual order.
 fn read_part(file: io.File, opening: Reader, part: Part) -> Forecast {
+  claim if succeeds { opening.survey.request.is_answered_by(result) }
+
   var hopeful = copy opening
   hopeful.assume_order()
   finish_part(file, hopeful, part) catch OutOfOrder(_) { finish_part(file, opening, part) }
@@ -83,6 +98,8 @@ fn read_part(file: io.File, opening: Reader, part: Part) -> Forecast {
 const buffer_size = 1 << 17
 
 fn finish_part(file: io.File, take reader: Reader, part: Part) -> Forecast {
+  claim if succeeds { reader.survey.request.is_answered_by(result) }
+
   // The first `waiting` bytes are the start of a line.
   var buffer = List.filled(buffer_size, u8(0)), waiting: Size = 0, fetched: Size = 0
   while fetched < part.size {
@@ -108,6 +125,10 @@ fn finish_part(file: io.File, take reader: Reader, part: Part) -> Forecast {
 type Found = opening(Reader, Size) | cut(Size?)
 
 fn read_opening(file: io.File, request: Request) -> Found {
+  claim if succeeds {
+    result is :opening(reader, _) and reader.survey.request == request
+  }
+
   var input = file.reader(), reader = Reader.new(Survey.new(request))
   skip_byte_order_mark(edit input)
   while next_lines(edit input) is some(size) {
