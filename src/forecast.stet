@@ -186,6 +186,11 @@ pub proof fn a_missing_height_is_the_brightest(sun: Height?, moon: Height?, lit:
   claim light(sun, none, lit).moon >= light(sun, moon, lit).moon
 }
 
+// A `lit` that's left out is 100.
+pub proof fn a_missing_share_is_the_brightest(sun: Height?, moon: Height?, lit: Percent) {
+  claim light(sun, moon, 100).moon >= light(sun, moon, lit).moon
+}
+
 test light {
   -90, -90, 100     => Light { twilight: 0, moon: 0 }
   -18, 0, 100       => Light { twilight: 0, moon: 0 }

@@ -30,25 +30,25 @@ pub spec fn worth(plan: Plan, forecast: Forecast, stop: Stop, arrive: Int) -> In
 }
 
 // The sum of the stop's scores in each minute from noon to `end`.
-spec fn points_until(plan: Plan, forecast: Forecast, stop: Stop, end: Int) -> Int {
+pub spec fn points_until(plan: Plan, forecast: Forecast, stop: Stop, end: Int) -> Int {
   if end <= 0 { return 0 }
   points_until(plan, forecast, stop, end - 1) + score_at(plan, forecast, stop, end - 1)
 }
 
-spec fn is_dark_at(plan: Plan, forecast: Forecast, stop: Stop, minute: Int) -> Bool {
+pub spec fn is_dark_at(plan: Plan, forecast: Forecast, stop: Stop, minute: Int) -> Bool {
   some(some(hour)) = forecast.hours.get(minute / 60) else return false
   some(sun) = hour.sun else return false
   some(glow) = hour.grids.glow.get(place(forecast, stop)) else return false
   sun <= plan.limits.max_sun and glow <= plan.limits.max_glow
 }
 
-spec fn score_at(plan: Plan, forecast: Forecast, stop: Stop, minute: Int) -> Int {
+pub spec fn score_at(plan: Plan, forecast: Forecast, stop: Stop, minute: Int) -> Int {
   some(some(hour)) = forecast.hours.get(minute / 60) else return 0
   score.cell_score(hour.grids.cell(place(forecast, stop)), hour.light(), plan.weights)
 }
 
 // The stop's own cell in a whole grid.
-spec fn place(forecast: Forecast, stop: Stop) -> Int {
+pub spec fn place(forecast: Forecast, stop: Stop) -> Int {
   (stop.row - 1) * forecast.columns + stop.column - 1
 }
 
