@@ -15,6 +15,8 @@ pub fn advise(plan: Plan, forecast: Forecast) -> Advice {
   claim is_best(plan, forecast, result.first, none)
   claim is_best(plan, forecast, result.second, result.first?.stop)
   claim if result.first is none { result.second is none }
+  claim wins_its_ties(plan, forecast, result.first, none)
+  claim wins_its_ties(plan, forecast, result.second, result.first?.stop)
   claim is_harmless(plan, forecast, result.first) and is_harmless(plan, forecast, result.second)
 
   verdicts = plan.stops.map(stop => visits.best_visit(plan, forecast, stop))
@@ -41,6 +43,22 @@ spec fn none_beats(plan: Plan, forecast: Forecast, points: Int, taken: Size?) ->
     every arrive: Int {
       if index != taken and visits.is_allowed(plan, forecast, stop, arrive) {
         visits.worth(plan, forecast, stop, arrive) <= points
+      }
+    }
+  }
+}
+
+// Of the allowed visits that are worth as much, the choice has the shortest drive, then the stop
+// that's listed first, and then the earliest time.
+spec fn wins_its_ties(plan: Plan, forecast: Forecast, choice: Choice?, taken: Size?) -> Bool {
+  some(Choice { stop, visit }) = choice else return true
+  some(chosen) = plan.stops.get(stop) else return false
+  every index, other in plan.stops {
+    every arrive: Int {
+      if index != taken
+          and visits.is_allowed(plan, forecast, other, arrive)
+          and visits.worth(plan, forecast, other, arrive) == visit.points {
+        (chosen.drive_minutes, stop, visit.arrive) <= (other.drive_minutes, index, arrive)
       }
     }
   }
@@ -79,7 +97,7 @@ fn best_choice(plan: Plan, verdicts: [Verdict], taken: Size?) -> Choice? {
 
 // Whether `best` is the best of the first `count` verdicts that are good enough.
 spec fn leads(plan: Plan, verdicts: [Verdict], count: Int, best: Choice?, taken: Size?) -> Bool {
-  require 0 <= count <= verdicts.size
+  require 0 <= count <= verdicts.size == plan.stops.size
 
   needed = plan.limits.min_score * plan.tour.stay_minutes
   most = if best is some(choice) { choice.visit.points } else { needed - 1 }
@@ -90,7 +108,13 @@ spec fn leads(plan: Plan, verdicts: [Verdict], count: Int, best: Choice?, taken:
   }
 
   is_eligible and every stop in 0..count {
-    if stop != taken and verdicts[stop] is :visit(visit) { visit.points <= most }
+    if stop != taken and verdicts[stop] is :visit(visit) {
+      visit.points <= most
+        and if best is some(choice) and visit.points == most {
+          (plan.stops[choice.stop].drive_minutes, choice.stop)
+            <= (plan.stops[stop].drive_minutes, stop)
+        }
+    }
   }
 }
 
