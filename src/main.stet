@@ -97,6 +97,11 @@ fn print_advice(tour: Plan, tonight: Forecast, width: maps.Width) {
     stop.is_on(tonight) == (stop.column <= tonight.columns and stop.row <= tonight.rows)
   }
 
+  // The output ends with the advice.
+  claim if succeeds {
+    io.printed() is some(out) and out.ends_with(report.decision(tour, advice.advise(tour, tonight)))
+  }
+
   tour.check_stops_are_on(tonight) catch e { fail bad_stop(e) }
   advised = advice.advise(tour, tonight)
   io.with_stdout(add => {

@@ -26,7 +26,25 @@ pub Time is FromText {
   }
 }
 
-pub fn clock(minute: Minute) -> Text { Time { minute }.text() }
+pub fn clock(minute: Minute) -> Text {
+  claim result == clock_face(minute)
+
+  Time { minute }.text()
+}
+
+// What a 24-hour clock shows that many minutes after noon.
+pub spec fn clock_face(minute: Int) -> [u8] {
+  since_midnight = (minute + 12 * 60).floor_mod(24 * 60)
+  two_digits(since_midnight / 60) + [':'] + two_digits(since_midnight % 60)
+}
+
+spec fn two_digits(n: Int) -> [u8] { [u8.wrap('0' + n / 10), u8.wrap('0' + n % 10)] }
+
+// So the plan's times, and the forecast's, are on the same clock as those that are printed.
+pub proof fn a_time_is_read_as_it_is_shown(text: Str, minute: Minute) {
+  require text == clock_face(minute)
+  claim Time.read(text) == Time { minute }
+}
 
 expect Time.read("12:00") == Time { minute: 0 }
 expect Time.read("23:59") == Time { minute: 719 }

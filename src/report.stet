@@ -3,11 +3,14 @@ import printf
 import unicode
 import ./advice { Advice, Choice }
 import ./forecast { Forecast }
-import ./night { clock }
-import ./plan { Plan }
+import ./night { clock, clock_face }
+import ./plan { Plan, Stop }
 import ./visits { Sky, Verdict }
 
 pub fn decision(plan: Plan, advised: Advice) -> Text {
+  proved require keeps_to_the_tour(plan, advised.first) and keeps_to_the_tour(plan, advised.second)
+  claim says(result, plan, advised)
+
   minimum = plan.limits.min_score
   first = advised.first
     else return "CANCEL: no stop is open, dark and near enough with a score of {minimum} or more.\n"
@@ -20,7 +23,57 @@ pub fn decision(plan: Plan, advised: Advice) -> Text {
   "GO\nFirst choice:  {itinerary(plan, first)}Second choice: {second}"
 }
 
+// Whether the text is the advice in words.
+pub spec fn says(text: [u8], plan: Plan, advised: Advice) -> Bool {
+  some(first) = advised.first else return text.starts_with("CANCEL: ")
+  second = if advised.second is some(choice) {
+    trip_text(plan, choice)
+  } else {
+    "none, as no other stop will do.\n".bytes
+  }
+
+  text == "GO\nFirst choice:  ".bytes + trip_text(plan, first) + "Second choice: ".bytes + second
+}
+
+spec fn trip_text(plan: Plan, choice: Choice) -> [u8] {
+  some(stop) = plan.stops.get(choice.stop) else return []
+  times = timetable(plan, stop, choice.visit.arrive)
+  printf.replace_control_chars(stop.name).bytes
+    + ", score ".bytes
+    + signed_decimal(choice.visit.points / plan.tour.stay_minutes)
+    + "\n  Depart at ".bytes
+    + clock_face(times.depart)
+    + ", watch from ".bytes
+    + clock_face(times.arrive)
+    + " to ".bytes
+    + clock_face(times.leave)
+    + ", and be back at ".bytes
+    + clock_face(times.back)
+    + ".\n".bytes
+}
+
+// The four times that are printed for a choice, in minutes since noon.
+spec data Timetable { depart: Int, arrive: Int, leave: Int, back: Int }
+
+spec fn timetable(plan: Plan, stop: Stop, arrive: Int) -> Timetable {
+  leave = arrive + plan.tour.stay_minutes
+  Timetable { depart: arrive - stop.drive_minutes, arrive, leave, back: leave + stop.drive_minutes }
+}
+
+// A driver who follows the printed times has long enough for each drive, and is back on time.
+spec fn keeps_to_the_tour(plan: Plan, choice: Choice?) -> Bool {
+  some(Choice { stop: index, visit }) = choice else return true
+  some(stop) = plan.stops.get(index) else return false
+  times = timetable(plan, stop, visit.arrive)
+  plan.tour.depart.minute <= times.depart
+    and times.depart + stop.drive_minutes <= times.arrive < times.leave
+    and times.leave + stop.drive_minutes <= times.back <= plan.tour.return_by.minute
+}
+
 fn itinerary(plan: Plan, choice: Choice) -> Text {
+  proved require keeps_to_the_tour(plan, choice)
+  claim result == trip_text(plan, choice)
+
   stop = plan.stops[choice.stop]
   arrive = choice.visit.arrive
   leave = arrive + plan.tour.stay_minutes
