@@ -1,4 +1,6 @@
 // Reads one row of a grid, such as "0 35 ? 100".
+part proofs/row_vectors
+
 import masks
 import ./score
 
@@ -185,18 +187,28 @@ inline fn first_of(codes: Codes, count: u8) -> Codes {
 // has a byte for each group, with as many bits set as the group has readings.
 inline fn stage(front: Codes, back: Codes, edit groups: [u8]) -> u64 {
   require groups.size == 64
+  claim if is_sparse(front) and is_sparse(back) {
+    waiting(groups, result, 8) == unpacked(front) + unpacked(back)
+  }
 
   slots = halve(front, back)
   closed = close_up(slots)
   for k in 0..64 { groups[k] = closed[k] -% code_offset }
-  masks.bitmask_x64(k => slots[k] != hole)
+  filled = masks.bitmask_x64(k => slots[k] != hole)
+  proof groups_are_in_order(groups, closed, slots, filled, 8)
+  filled
 }
 
 // Writes each group over the last one's empty slots, and returns how many readings there are.
 inline fn unstage(groups: [u8], filled: u64, edit out: [u8]) -> Int {
   require groups.size == 64, out.size == 64
+  claim 0 <= result <= 64 and out[..result] == waiting(groups, filled, 8)
 
   for group in 0..8 {
+    invariant size_before(filled, group) <= 64
+      and out[..size_before(filled, group)] == waiting(groups, filled, group)
+
+    proof group_sizes_add_up(filled, group)
     before = (filled & ((u64(1) << (8 * group)) - 1)).count_ones()
     out.store_le64(before, groups.load_le64(8 * group))
   }
@@ -208,10 +220,20 @@ inline fn unstage(groups: [u8], filled: u64, edit out: [u8]) -> Int {
 // clamped. The clamps and the products spell out the two instructions that add and narrow the
 // pairs.
 inline fn halve(front: Codes, back: Codes) -> Codes {
+  claim if is_sparse(front) and is_sparse(back) {
+    unpacked(result) == unpacked(front) + unpacked(back)
+  }
+
   var pairs = [i16(0); 64], slots = [hole; 64]
   for k in 0..32 { pairs[k] = pair_sum(front, 2 * k) }
   for k in 0..32 { pairs[32 + k] = pair_sum(back, 2 * k) }
   for k in 0..64 { slots[k] = u8(pairs[k].clamp(0, 255)) }
+  proof if is_sparse(front) and is_sparse(back) {
+    pairs_keep_their_readings(front, slots[..32], 32)
+    pairs_keep_their_readings(back, slots[32..], 32)
+    unpacked_joins(slots, 0, 32, 64)
+  }
+
   slots
 }
 
@@ -238,22 +260,39 @@ fn in_each_group(pattern: [i8; 8]) -> [i8; 64] {
 //
 //     a_ _b c_ _d  ->  _a b_ _c d_  ->  __ab cd__  ->  abcd____
 inline fn close_up(slots: Codes) -> Codes {
+  claim every at in 0..64 { result[at] == after_groups(slots, at) }
+
   var holes = [u8(0); 64], moved = [hole; 64], turns = [u8(0); 64]
   for k in 0..64 { holes[k] = u8(1).saturating_sub(slots[k]) }
   for k in 0..32 {
+    invariant every at in 0..2 * k { moved[at] == after_pairs(slots, at) }
+
     pair = slots.load_le16(2 * k)
     inner_slot: u16 = if k % 2 == 0 { 0xff00 } else { 0x00ff }
     moved.store_le16(2 * k, if pair & inner_slot == 0 { pair.rotate_left(8) } else { pair })
   }
 
   for k in 0..16 {
+    invariant every at in 0..4 * k { moved[at] == after_halves(slots, at) }
+    invariant every at in 4 * k..64 { moved[at] == after_pairs(slots, at) }
+    invariant every j in 0..k {
+      turns.load_le32(4 * j) == u32.wrap(dot_product(holes, group_turns, 4 * j))
+    }
+
     half = moved.load_le32(4 * k)
+    spec before = moved
     moved.store_le32(4 * k, half.rotate_left(Int(dot_product(holes, half_turns, 4 * k))))
+    proof a_half_is_turned(slots, holes, before, moved, k)
     turns.store_le32(4 * k, u32.wrap(dot_product(holes, group_turns, 4 * k)))
   }
 
   for k in 0..8 {
+    invariant every at in 0..8 * k { moved[at] == after_groups(slots, at) }
+    invariant every at in 8 * k..64 { moved[at] == after_halves(slots, at) }
+
+    spec before = moved
     moved.store_le64(8 * k, moved.load_le64(8 * k).rotate_left(Int.wrap(turns.load_le64(8 * k))))
+    proof a_group_is_turned(slots, holes, turns, before, moved, k)
   }
 
   moved
