@@ -1,10 +1,24 @@
 // Reads one row of a grid, such as "0 35 ? 100".
-part proofs/row_vectors
+part proofs/row_vectors, proofs/row_words
 
 import masks
 import ./score
 
 pub data BadReading { word: Text }
+
+// What a word stands for, if it's a reading.
+spec fn value_of(word: [u8]) -> u8? {
+  if word == "?" { return score.missing }
+  if word.parse_digits(10) is some(number) and 0 <= number <= 100 { u8(number) } else { none }
+}
+
+pub spec fn is_row(line: [u8]) -> Bool {
+  every word in line.word_list() { value_of(word) is not none }
+}
+
+pub spec fn readings_in(line: [u8]) -> [u8] {
+  line.word_list().map(word => value_of(word) else score.missing)
+}
 
 // Adds the row's readings to the end of `cells`.
 pub fn read(line: [u8], edit cells: List<u8>) {
@@ -27,6 +41,8 @@ fn read_by_words(line: [u8], edit cells: List<u8>) {
 }
 
 fn reading(word: [u8]) -> u8? {
+  claim result == value_of(word)
+
   if word == "?" { return score.missing }
   number = try word.parse_digits(10)
   if number <= 100 { u8(number) } else { none }

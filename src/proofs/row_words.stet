@@ -1,0 +1,177 @@
+// Why the codes that the vector code gives to bytes amount to the readings of a line's words.
+part of row
+
+// The text is taken to have line breaks all around it.
+spec fn byte_at(text: [u8], at: Int) -> u8 { text.get(at) else '\n' }
+
+spec fn code_at(text: [u8], at: Int) -> u8 {
+  opaque
+  judge(byte_at(text, at - 2), byte_at(text, at - 1), byte_at(text, at))
+}
+
+spec fn is_usual_at(text: [u8], at: Int) -> Bool {
+  code_at(text, at) <= 100 + code_offset and byte_at(text, at) < 64
+}
+
+spec fn are_usual(text: [u8], start: Int, end: Int) -> Bool {
+  every at in start..end { is_usual_at(text, at) }
+}
+
+// The code of the word that ends at this byte, if one does.
+spec fn word_code_at(text: [u8], at: Int) -> u8 {
+  if byte_at(text, at + 1) <= ' ' { code_at(text, at) } else { hole }
+}
+
+// The readings of the words that end in this range.
+spec fn found(text: [u8], start: Int, end: Int) -> [u8] {
+  decreases end - start
+
+  if end <= start { return [] }
+  code = word_code_at(text, end - 1)
+  found(text, start, end - 1) + if code == hole { [] } else { [code -% code_offset] }
+}
+
+proof fn found_joins(text: [u8], start: Int, middle: Int, end: Int) {
+  require start <= middle <= end
+  claim found(text, start, end) == found(text, start, middle) + found(text, middle, end)
+  decreases end - middle
+
+  if middle < end { found_joins(text, start, middle, end - 1) }
+}
+
+spec fn is_digit(byte: u8) -> Bool { '0' <= byte <= '9' }
+spec fn is_blank(byte: u8) -> Bool { byte == ' ' or byte == '\t' or byte == '\r' }
+
+proof fn the_tables_say(byte: u8) {
+  require byte < 64
+  claim as_ones[Int(byte & 63)]
+    == if is_digit(byte) {
+      byte - '0' + 2
+    } else if byte == '?' {
+      1
+    } else if is_blank(byte) {
+      0
+    } else {
+      255
+    }
+
+  claim as_tens[Int(byte & 63)] == if is_digit(byte) { 10 * (byte - '0') + 2 } else { 255 }
+  claim as_hundreds[Int(byte & 63)] == if byte == '1' { 100 } else if byte <= ' ' { 0 } else { 255 }
+
+  cases byte
+}
+
+// A usual byte is a blank, or else the last of a reading, which its code stands for.
+proof fn a_usual_byte(text: [u8], at: Int) {
+  require is_usual_at(text, at)
+  claim {
+    (byte, code) = (byte_at(text, at), code_at(text, at))
+    (is_blank(byte) or is_digit(byte) or byte == '?') and (code == hole) == is_blank(byte)
+  }
+
+  claim {
+    (second_last, last, byte) = (byte_at(text, at - 2), byte_at(text, at - 1), byte_at(text, at))
+    code = code_at(text, at)
+    if byte > ' ' and last <= ' ' {
+      code == if byte == '?' { 1 } else { byte - '0' + 2 }
+    } else if byte > ' ' and last < 64 and second_last <= ' ' {
+      is_digit(last) and is_digit(byte) and code == 10 * (last - '0') + byte - '0' + 2
+    } else if byte > ' ' and last < 64 and second_last < 64 {
+      second_last == '1' and last == '0' and byte == '0' and code == 102
+    } else {
+      true
+    }
+  }
+
+  unfold code_at(text, at)
+  the_tables_say(byte_at(text, at))
+  the_tables_say(byte_at(text, at - 1) & 63)
+  the_tables_say(byte_at(text, at - 2) & 63)
+}
+
+proof fn blanks_are_passed_over(text: [u8], start: Int, end: Int) {
+  require are_usual(text, start, end), every at in start..end { byte_at(text, at) <= ' ' }
+  claim found(text, start, end) == []
+  decreases end - start
+
+  if start < end {
+    blanks_are_passed_over(text, start, end - 1)
+    a_usual_byte(text, end - 1)
+  }
+}
+
+proof fn a_word_is_found(text: [u8], start: Int, end: Int) {
+  require 0 <= start < end <= text.size, are_usual(text, start, end)
+  require byte_at(text, start - 1) <= ' ', byte_at(text, end) <= ' '
+  require every at in start..end { text[at] > ' ' }
+  claim value_of(text[start..end]) is some(reading) and found(text, start, end) == [reading]
+
+  a_usual_byte(text, start)
+  if end > start + 1 { a_usual_byte(text, start + 1) }
+  if end > start + 2 { a_usual_byte(text, start + 2) }
+  if end > start + 3 { a_usual_byte(text, start + 3) }
+  prove end <= start + 3
+  unfold found(text, start, end) 4
+  unfold value_of_digits(text[start..end], 10) 4
+  cases end - start
+}
+
+proof fn words_are_found(text: [u8], start: Int, end: Int) {
+  require 0 <= start <= end <= text.size, are_usual(text, start, end), byte_at(text, end) == '\n'
+  require byte_at(text, start - 1) <= ' ' or byte_at(text, start) <= ' '
+  claim is_row(text[start..end]) and found(text, start, end) == readings_in(text[start..end])
+  decreases end - start
+
+  line = text[start..end]
+  prove every at in start..end { is_blank(text[at]) or is_digit(text[at]) or text[at] == '?' } by {
+    a_usual_byte(text, at)
+  }
+
+  first = start + line.word_start(0)
+  prove every at in start..first { byte_at(text, at) <= ' ' } by {
+    prove line[at - start] == text[at]
+  }
+
+  blanks_are_passed_over(text, start, first)
+  if first < end {
+    after = start + line.word_end(first - start + 1)
+    prove every at in first..after { text[at] > ' ' } by { prove line[at - start] == text[at] }
+    a_word_is_found(text, first, after)
+    words_are_found(text, after, end)
+    found_joins(text, start, first, after)
+    found_joins(text, start, after, end)
+    prove line[first - start..after - start] == text[first..after]
+      and line[after - start..] == text[after..end]
+    prove line.word_list() == [text[first..after]] + text[after..end].word_list()
+  }
+}
+
+// Whether these are the codes of the words that end in the `count` bytes from `start`.
+spec fn are_word_codes(codes: [u8], text: [u8], start: Int, count: Int) -> Bool {
+  codes.size == 64 and every k in 0..64 {
+    codes[k] == if k < count { word_code_at(text, start + k) } else { hole }
+  }
+}
+
+proof fn a_vector_has_its_readings(codes: [u8], text: [u8], start: Int, count: Int) {
+  require 0 <= count <= 64,
+    are_word_codes(codes, text, start, count),
+    are_usual(text, start, start + count)
+  claim is_sparse(codes) and unpacked(codes) == found(text, start, start + count)
+
+  prove every k in 0..32 { codes[2 * k] == hole or codes[2 * k + 1] == hole } by {
+    if 2 * k + 1 < count { a_usual_byte(text, start + 2 * k + 1) }
+  }
+
+  a_prefix_has_its_readings(codes, text, start, count, 64)
+}
+
+proof fn a_prefix_has_its_readings(codes: [u8], text: [u8], start: Int, count: Int, size: Int) {
+  require 0 <= count <= 64, 0 <= size <= 64, are_word_codes(codes, text, start, count)
+  claim unpacked(codes[..size]) == found(text, start, start + min(size, count))
+  decreases size
+
+  if size > 0 {
+    a_prefix_has_its_readings(codes, text, start, count, size - 1)
+  }
+}
