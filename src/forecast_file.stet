@@ -37,6 +37,8 @@ pub fn Reader.assume_order(edit self) { @survey.assume_order() }
 pub fn Reader.add_lines(edit self, text: [u8]) {
   var at = 0
   while at < text.size {
+    invariant at == 0 or at > text.size or text[at - 1] == '\n'
+
     if @add_usual_row(text, at) is some(end) {
       at = end + 1
     } else {
@@ -49,6 +51,8 @@ pub fn Reader.add_lines(edit self, text: [u8]) {
 
 // Reads the line at `at` in place, if it's a faultless row, and returns where it ends.
 fn Reader.add_usual_row(edit self, text: [u8], at: Size) -> Size? {
+  proved require at <= text.size and (at == 0 or text[at - 1] == '\n')
+
   if @open is none { return none }
   found = try row.read_usual(text, at, edit @batch[@batched..])
   if found.count != @columns { return none }

@@ -16,13 +16,20 @@ pub spec fn is_row(line: [u8]) -> Bool {
   every word in line.word_list() { value_of(word) is not none }
 }
 
+// With no comment after it.
+pub spec fn is_bare_row(line: [u8]) -> Bool {
+  is_row(line) and every byte in line { byte <= '?' and byte != '#' }
+}
+
 pub spec fn readings_in(line: [u8]) -> [u8] {
   line.word_list().map(word => value_of(word) else score.missing)
 }
 
 // Adds the row's readings to the end of `cells`.
 pub fn read(line: [u8], edit cells: List<u8>) {
-  tested claim same as read_by_words
+  claim same as read_by_words
+  claim succeeds == is_row(line)
+  claim if succeeds { cells == old cells + readings_in(line) }
 
   size_before = cells.size
   cells.grow_by(line.size / 2 + spare_cells, 0)
@@ -35,6 +42,9 @@ pub fn read(line: [u8], edit cells: List<u8>) {
 }
 
 fn read_by_words(line: [u8], edit cells: List<u8>) {
+  claim succeeds == is_row(line)
+  claim if succeeds { cells == old cells + readings_in(line) }
+
   for word in line.words() {
     cells.push(reading(word) else fail BadReading { word: word.utf8_lossy() })
   }
@@ -62,12 +72,28 @@ const window_size = block_size + 3
 // room or meets anything unusual, such as a comment, a mistake or "007".
 pub simd fn read_usual(text: [u8], from: Size, edit cells: [u8]) -> Row? {
   require from <= text.size
+  proved require from == 0 or text[from - 1] == '\n'
+  claim if result is some(row) {
+    row.end == from + text[from..].find_or_end('\n')
+      and is_bare_row(text[from..row.end])
+      and row.count <= cells.size
+      and cells[..row.count] == readings_in(text[from..row.end])
+  }
 
   // A block's readings wait in `staged` for two turns, since the processor stalls if it has to
   // fetch part of a vector that it has only just stored.
   var staged = [[hole; 64]; 2], filled = [u64(0); 2], turn = 0
   var at: Int = from, count = 0, edge = [u8(0); window_size]
   while count + spare_cells <= cells.size {
+    invariant from <= at <= text.size
+      and 0 <= turn <= 1
+      and 0 <= count <= cells.size
+      and are_usual(text, from, at)
+    invariant cells[..count]
+        + waiting(staged[turn], filled[turn], 8)
+        + waiting(staged[1 - turn], filled[1 - turn], 8)
+      == found(text, from, at)
+
     window = if 2 <= at <= text.size - block_size - 1 {
       text[at - 2..at + block_size + 1]
     } else {
@@ -75,11 +101,26 @@ pub simd fn read_usual(text: [u8], from: Size, edit cells: [u8]) -> Row? {
       edge[..]
     }
 
+    prove is_window(window, text, at)
     front = judge_vector(window[..67])
     back = judge_vector(window[64..])
+    proof a_block_is_judged(window, front, back, text, at)
     count += unstage(staged[turn], filled[turn], edit cells[count..count + 64])
+    prove cells[..count] + waiting(staged[1 - turn], filled[1 - turn], 8) == found(text, from, at)
     usual = masks.bitmask_x64(k => is_usual(max(front[k], back[k]), window[k + 2] | window[k + 66]))
     if usual == u64.max_value() {
+      prove every k in 0..64 { has_bit(usual, k) }
+      prove every k in 0..64 { is_usual_at(text, at + k) and is_usual_at(text, at + 64 + k) }
+      prove are_usual(text, at, at + block_size)
+      proof usual_bytes_are_in_the_text(text, at, at + block_size)
+      proof a_block_has_its_readings(
+        at_word_ends(front, window[3..67]),
+        at_word_ends(back, window[67..]),
+        text,
+        from,
+        at,
+        block_size,
+      )
       filled[turn] = stage(
         at_word_ends(front, window[3..67]),
         at_word_ends(back, window[67..]),
@@ -95,6 +136,16 @@ pub simd fn read_usual(text: [u8], from: Size, edit cells: [u8]) -> Row? {
     in_front = usual_bytes(front, window[2..66])
     in_back = if in_front == 64 { usual_bytes(back, window[66..130]) } else { 0 }
     if window[2 + in_front + in_back] != '\n' { return none }
+    prove are_usual(text, at, at + in_front + in_back)
+    proof a_usual_line_is_found(text, from, at + in_front + in_back)
+    proof a_block_has_its_readings(
+      first_of(at_word_ends(front, window[3..67]), u8(in_front)),
+      first_of(at_word_ends(back, window[67..]), u8(in_back)),
+      text,
+      from,
+      at,
+      in_front + in_back,
+    )
     filled[turn] = stage(
       first_of(at_word_ends(front, window[3..67]), u8(in_front)),
       first_of(at_word_ends(back, window[67..]), u8(in_back)),
@@ -111,6 +162,8 @@ pub simd fn read_usual(text: [u8], from: Size, edit cells: [u8]) -> Row? {
 
 // Copies a window that sticks out of the text, with line breaks for what isn't there.
 fn copy_edge(text: [u8], at: Size, edit window: [u8; window_size]) {
+  claim is_window(window, text, at)
+
   (start, end) = (max(at - 2, 0), min(at + block_size + 1, text.size))
   window.fill('\n')
   window[start + 2 - at..end + 2 - at].copy_from(text[start..end])
@@ -154,6 +207,7 @@ fn table_of(worth: fn(u8) -> u8) -> [u8; 64] {
 // From here on there are no branches, so `&` stands for `and`.
 inline fn judge_vector(window: [u8]) -> Codes {
   require window.size == 67
+  claim is_judged(result, window)
 
   var codes = [hole; 64]
   for k in 0..64 { codes[k] = judge(window[k], window[k + 1], window[k + 2]) }
@@ -174,6 +228,7 @@ inline fn is_usual(code: u8, byte: u8) -> Bool { (code <= 100 + code_offset) & (
 // How many bytes come before the first unusual one.
 inline fn usual_bytes(codes: Codes, bytes: [u8]) -> Int {
   require bytes.size == 64
+  claim 0 <= result <= 64 and every k in 0..result { is_usual(codes[k], bytes[k]) }
 
   masks.first_set_bit(~masks.bitmask_x64(k => is_usual(codes[k], bytes[k])))
 }
@@ -181,6 +236,9 @@ inline fn usual_bytes(codes: Codes, bytes: [u8]) -> Int {
 // Keeps the codes of whole words. `next` has the byte after each.
 inline fn at_word_ends(codes: Codes, next: [u8]) -> Codes {
   require next.size == 64
+  claim every k in 0..64 {
+    result[k] == if next[k] <= ' ' { codes[k] } else { hole }
+  }
 
   var kept = [hole; 64]
   for k in 0..64 {
@@ -191,6 +249,10 @@ inline fn at_word_ends(codes: Codes, next: [u8]) -> Codes {
 }
 
 inline fn first_of(codes: Codes, count: u8) -> Codes {
+  claim every k in 0..64 {
+    result[k] == if k < count { codes[k] } else { hole }
+  }
+
   var kept = [hole; 64]
   for k in 0..64 {
     kept[k] = if u8(k) < count { codes[k] } else { hole }

@@ -175,3 +175,77 @@ proof fn a_prefix_has_its_readings(codes: [u8], text: [u8], start: Int, count: I
     a_prefix_has_its_readings(codes, text, start, count, size - 1)
   }
 }
+
+// Whether the window has the block that begins at `start`.
+spec fn is_window(window: [u8], text: [u8], start: Int) -> Bool {
+  window.size == window_size
+    and every k in 0..window_size { window[k] == byte_at(text, start + k - 2) }
+}
+
+// Whether these are the codes of the bytes from `start`.
+spec fn are_codes(codes: [u8], text: [u8], start: Int) -> Bool {
+  codes.size == 64 and every k in 0..64 { codes[k] == code_at(text, start + k) }
+}
+
+proof fn a_block_is_judged(window: [u8], front: Codes, back: Codes, text: [u8], start: Int) {
+  require is_window(window, text, start),
+    is_judged(front, window[..67]),
+    is_judged(back, window[64..])
+  claim are_codes(front, text, start) and are_codes(back, text, start + 64)
+
+  prove every k in 0..64 { front[k] == code_at(text, start + k) } by {
+    unfold code_at(text, start + k)
+  }
+
+  prove every k in 0..64 { back[k] == code_at(text, start + 64 + k) } by {
+    unfold code_at(text, start + 64 + k)
+  }
+}
+
+spec fn is_judged(codes: Codes, window: [u8]) -> Bool {
+  window.size == 67
+    and every k in 0..64 { codes[k] == judge(window[k], window[k + 1], window[k + 2]) }
+}
+
+// The first `count` bytes of a block are usual, and its codes have been cut down to their words'.
+proof fn a_block_has_its_readings(
+  front: [u8],
+  back: [u8],
+  text: [u8],
+  from: Int,
+  start: Int,
+  count: Int,
+) {
+  require 0 <= count <= block_size, from <= start, are_usual(text, start, start + count)
+  require are_word_codes(front, text, start, min(count, 64)),
+    are_word_codes(back, text, start + 64, max(count - 64, 0))
+  claim is_sparse(front) and is_sparse(back)
+  claim found(text, from, start + count)
+    == found(text, from, start) + unpacked(front) + unpacked(back)
+
+  a_vector_has_its_readings(front, text, start, min(count, 64))
+  a_vector_has_its_readings(back, text, start + 64, max(count - 64, 0))
+  found_joins(text, start, start + min(count, 64), start + count)
+  found_joins(text, from, start, start + count)
+}
+
+proof fn usual_bytes_are_in_the_text(text: [u8], start: Int, end: Int) {
+  require 0 <= start <= text.size, start <= end, are_usual(text, start, end)
+  claim end <= text.size
+
+  if end > text.size { a_usual_byte(text, text.size) }
+}
+
+proof fn a_usual_line_is_found(text: [u8], start: Int, end: Int) {
+  require 0 <= start <= text.size, start <= end, are_usual(text, start, end)
+  require byte_at(text, start - 1) == '\n', byte_at(text, end) == '\n'
+  claim end == start + text[start..].find_or_end('\n')
+  claim is_bare_row(text[start..end]) and found(text, start, end) == readings_in(text[start..end])
+
+  usual_bytes_are_in_the_text(text, start, end)
+  prove every at in start..end { is_blank(text[at]) or is_digit(text[at]) or text[at] == '?' } by {
+    a_usual_byte(text, at)
+  }
+
+  words_are_found(text, start, end)
+}
