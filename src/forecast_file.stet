@@ -1,10 +1,11 @@
 // Reads a forecast, a few lines at a time. README.md describes the format.
-import ./forecast { Degrees, Forecast, Heading, Height }
+import ./forecast { Forecast, Heading }
 import ./grids { Layer }
+import ./hour_line
 import ./night { Time }
 import ./row
-import ./score { Percent }
-import ./survey { Survey }
+import ./script { Script }
+import ./survey { Request, Survey }
 
 pub data Invalid { line: Int, message: Text }
 
@@ -26,18 +27,45 @@ pub type Reader {
   has_ended: Bool = false,
   batch: List<u8> = [],  // The first `batched` are readings, and the rest is room for more.
   batched: Size = 0,
+  pub readonly script: ProofOnly<Script> = proof_only(Script {}),
 }
+  // The survey has had all that the lines say, apart from the batch.
+  claim @batched <= @batch.size
+  claim is_too_tall(@open, @rows) or identical(@script.sheet, @survey.sheet.add(@batch[..@batched]))
+  claim @survey.sheet.open == @open?.layer and if @open is none { @batched == 0 }
+  claim if @has_ended { @open is none }
+  claim every width in @script.widths { width == @columns }
+  claim @columns != 0 and if @survey.frame is some(frame) { frame.columns == @columns }
   claim every method { @survey.request == old @survey.request }
 
-pub fn Reader.new(take survey: Survey) -> Reader { Reader { survey } }
+// Such a grid is refused at its end, when its height is known.
+fn is_too_tall(open: OpenGrid?, rows: Size?) -> Bool {
+  open is some(grid) and rows is some(height) and grid.rows > height
+}
 
-pub fn Reader.assume_order(edit self) { @survey.assume_order() }
+pub fn Reader.new(request: Request) -> Reader {
+  claim result.survey.request == request and identical(result.script, Script {})
+
+  Reader { survey: Survey.new(request) }
+}
+
+pub fn Reader.assume_order(edit self) {
+  claim identical(@script, old @script)
+
+  @survey.assume_order()
+}
 
 // Takes whole lines. Only the forecast's last may be without its line break.
 pub fn Reader.add_lines(edit self, text: [u8]) {
+  claim if succeeds { identical(@script, (old @script).after_lines(text)) }
+
   var at = 0
   while at < text.size {
     invariant at == 0 or at > text.size or text[at - 1] == '\n'
+    invariant identical(
+      @script.after_lines(text[min(at, text.size)..]),
+      (old @script).after_lines(text),
+    )
 
     if @add_usual_row(text, at) is some(end) {
       at = end + 1
@@ -52,37 +80,55 @@ pub fn Reader.add_lines(edit self, text: [u8]) {
 // Reads the line at `at` in place, if it's a faultless row, and returns where it ends.
 fn Reader.add_usual_row(edit self, text: [u8], at: Size) -> Size? {
   proved require at <= text.size and (at == 0 or text[at - 1] == '\n')
+  claim if result is some(end) {
+    end == at + text[at..].find_or_end('\n')
+      and identical(@script, (old @script).after_line(text[at..end]))
+  } else {
+    identical(@script, old @script)
+  }
 
   if @open is none { return none }
   found = try row.read_usual(text, at, edit @batch[@batched..])
   if found.count != @columns { return none }
   @line += 1
+  proof script.a_bare_row_is_a_row(@script, text[at..found.end])
   @keep_row(found.count)
   found.end
 }
 
 fn Reader.add_line(edit self, whole_line: [u8]) {
+  claim if succeeds { identical(@script, (old @script).after_line(whole_line)) }
+
+  proof unfold @script.after_line(whole_line)
   @line += 1
-  line = whole_line.cut('#').0.trim()
-  first = line.first() else return
+  line = whole_line.cut('#').0
+  words = line.trim()
+  first = words.first() else return
   if @has_ended { fail @invalid(`there's more after "end"`) }
   if not first.is_letter() { return @add_row(line) }
 
   @close_grid()
-  text = line.utf8_lossy()
-  if text == "end" {
+  if words == "end" {
     @has_ended = true
-  } else if Layer.from_name(text) is some(layer) {
+  } else if layer_named(words) is some(layer) {
     @open_grid(layer)
-  } else if text.words().first() == "hour" {
-    @add_hour(@hour_line(text.words().list()))
+  } else if words.words().first() == "hour" {
+    @add_hour(hour_line.read(words) catch e { fail @invalid(e.message) })
   } else {
     fail @invalid("expected hour, low, middle, high, glow, aurora, end or a row of numbers")
   }
 }
 
+fn layer_named(name: [u8]) -> Layer? {
+  claim result == script.layer_named(name)
+
+  Layer.from_name(try name.utf8())
+}
+
 pub fn Reader.finish(take self) -> Forecast {
-  claim if succeeds { @survey.request.is_answered_by(result) }
+  claim if succeeds {
+    @survey.request.is_answered_by(result) and @script.is_told_by(result)
+  }
 
   // Without this, a download that was cut short could turn a cloud cover of 100 into 10.
   if not @has_ended {
@@ -96,33 +142,12 @@ pub fn Reader.finish(take self) -> Forecast {
 
 fn Reader.invalid(self, message: Str) -> Invalid { Invalid { line: max(@line, 1), message } }
 
-fn Reader.hour_line(self, words: [Str]) -> Heading {
-  (time, sun, moon, lit) = match words {
-    [_, t, "sun", s, "moon", m] => (t, s, m, "?")
-    [_, t, "sun", s, "moon", m, "lit", l] => (t, s, m, l)
-    else => fail @invalid(`expected a line like "hour 21:00 sun -24.5 moon 12 lit 60"`)
+fn Reader.add_hour(edit self, heading: Heading) {
+  proved require @open is none
+  claim if succeeds {
+    identical(@script, Script { ..old @script, sheet: (old @script).sheet.start_hour(heading) })
   }
 
-  start = Time.read(time) else fail @invalid("{time} isn't a time from 00:00 to 23:00")
-  if start.minute % 60 != 0 { fail @invalid("{time} isn't on the hour") }
-  Heading { start, sun: @height(sun), moon: @height(moon), lit: @lit_share(lit) }
-}
-
-fn Reader.height(self, word: Str) -> Height? {
-  if word == "?" { return none }
-  if Degrees.read(word) is some(degrees) and Height.of(degrees) is some(height) { return height }
-  fail @invalid("{word} isn't a height from -90 to 90, with at most two decimals, or ?")
-}
-
-fn Reader.lit_share(self, word: Str) -> Percent {
-  if word == "?" { return 100 }
-  if word.parse_digits(10) is some(share) and share <= 100 { return u8(share) }
-  fail @invalid(not_a_percentage(word))
-}
-
-fn not_a_percentage(word: Str) -> Text { "{word} isn't a whole number from 0 to 100, or ?" }
-
-fn Reader.add_hour(edit self, heading: Heading) {
   if @hour is some(last) and heading.start.minute <= last.minute {
     fail @invalid("{heading.start} isn't after {last} in a night from noon to noon")
   }
@@ -130,22 +155,34 @@ fn Reader.add_hour(edit self, heading: Heading) {
   @hour = heading.start
   @layers.clear()
   @survey.start_hour(heading)
+  @script = proof_only(Script { ..@script, sheet: @survey.sheet })
 }
 
 fn Reader.open_grid(edit self, layer: Layer) {
+  proved require @open is none and not @has_ended
+  claim if succeeds {
+    identical(@script, Script { ..old @script, sheet: (old @script).sheet.start_grid(layer) })
+  }
+
   if @layers.has(layer) {
     fail @invalid("this is a second {layer.name} grid for the same time")
   }
 
+  @survey.start_grid(layer)
   @layers.push(layer)
   @open = OpenGrid { layer, line: @line }
-  @survey.start_grid(layer)
+  @script = proof_only(Script { ..@script, sheet: @survey.sheet })
 }
 
 fn Reader.add_row(edit self, line: [u8]) {
+  proved require line.trim().size > 0
+  claim if succeeds {
+    identical(@script, (old @script).after_row(row.readings_in(line)))
+  }
+
   if @open is none { fail @invalid("expected the name of a grid before its rows") }
   var readings = List<u8>()
-  row.read(line, edit readings) catch e { fail @invalid(not_a_percentage(e.word)) }
+  row.read(line, edit readings) catch e { fail @invalid(row.not_a_percentage(e.word)) }
 
   found = readings.size
   expected = @columns else found
@@ -161,16 +198,26 @@ fn Reader.add_row(edit self, line: [u8]) {
 
 // Counts the row that has just been put after the batch.
 inline fn Reader.keep_row(edit self, length: Size) {
+  proved require length == @columns and @batched + length <= @batch.size
+  claim identical(
+    @script,
+    (old @script).after_row((old @batch)[old @batched..old @batched + length]),
+  )
+
   edit grid = @open else panic("a row has a grid")
   grid.rows += 1
-
-  // A grid that's too tall is refused at its end, when its height is known.
-  if @rows is some(rows) and grid.rows > rows { return }
+  @script = proof_only(@script.after_row(@batch[@batched..@batched + length]))
+  if is_too_tall(@open, @rows) { return }
   @batched += length
   if @batched >= batch_size { @pass_on(@batched.round_down(batch_size)) }
 }
 
 fn Reader.pass_on(edit self, count: Size) {
+  require count <= @batched
+  proved require @open is not none
+  claim identical(@script, old @script) and @batched == old @batched - count
+  claim (@open, @columns, @rows) == (old @open, old @columns, old @rows)
+
   @survey.add(@batch[..count])
   @batch.copy_items(count, 0, @batched - count)
   @batched -= count
@@ -178,7 +225,12 @@ fn Reader.pass_on(edit self, count: Size) {
 
 // Any line that begins with a letter does this.
 pub fn Reader.close_grid(edit self) {
-  OpenGrid { layer, line, rows } = @open.take() else return
+  claim if succeeds {
+    @open is none
+      and identical(@script, Script { ..old @script, sheet: (old @script).sheet.end_grid() })
+  }
+
+  OpenGrid { layer, line, rows } = @open else return
   if rows == 0 {
     fail Invalid { line, message: "the {layer.name} grid has no rows" }
   }
@@ -188,7 +240,8 @@ pub fn Reader.close_grid(edit self) {
     fail Invalid { line, message: "the grid's height is {rows}, but the first's is {expected}" }
   }
 
-  @rows = rows
   @pass_on(@batched)
   @survey.end_grid(@columns else panic("a row has been read"), rows)
+  (@open, @rows) = (none, rows)
+  @script = proof_only(Script { ..@script, sheet: @survey.sheet })
 }

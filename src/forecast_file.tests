@@ -5,7 +5,6 @@ import ./model
 import ./plain_file
 import ./samples
 import ./score { Cell }
-import ./survey { Request }
 
 // A ";" stands for a line break.
 fn read(text: Str) -> Forecast {
@@ -15,7 +14,7 @@ fn read(text: Str) -> Forecast {
 }
 
 fn read_text(text: [u8], request: Request) -> Forecast {
-  var reader = Reader.new(Survey.new(request))
+  var reader = Reader.new(request)
   reader.add_lines(text)
   reader.finish()
 }
@@ -103,11 +102,8 @@ test "grids of several batches are read as the plain version reads them" {
 }
 
 test "a reader that assumes the usual order notices any other" {
-  var reader = Reader.new(Survey.new(Request {
-    weights: samples.plan_with([]).weights,
-    places: [],
-    most_tiles: 9,
-  }))
+  var reader =
+    Reader.new(Request { weights: samples.plan_with([]).weights, places: [], most_tiles: 9 })
 
   reader.assume_order()
   reader.add_lines("glow\n5\n{heading}\nlow\n1\naurora\n9\n")

@@ -6,6 +6,8 @@ import ./score
 
 pub data BadReading { word: Text }
 
+pub fn not_a_percentage(word: Str) -> Text { "{word} isn't a whole number from 0 to 100, or ?" }
+
 // What a word stands for, if it's a reading.
 spec fn value_of(word: [u8]) -> u8? {
   if word == "?" { return score.missing }

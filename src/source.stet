@@ -6,7 +6,7 @@ import cores
 import io
 import ./forecast { Forecast }
 import ./forecast_file { Invalid, Reader }
-import ./survey { OutOfOrder, Request, Survey }
+import ./survey { OutOfOrder, Request }
 
 const byte_order_mark = "\u{feff}"
 
@@ -31,7 +31,7 @@ pub fn read(path: Path?, request: Request) -> Forecast {
 fn read_in_order(take input: io.Reader, request: Request) -> Forecast {
   claim if succeeds { request.is_answered_by(result) }
 
-  var reader = Reader.new(Survey.new(request))
+  var reader = Reader.new(request)
   skip_byte_order_mark(edit input)
   while next_lines(edit input) is some(size) {
     reader.add_lines(input.buffered()[..size])
@@ -129,7 +129,7 @@ fn read_opening(file: io.File, request: Request) -> Found {
     result is :opening(reader, _) and reader.survey.request == request
   }
 
-  var input = file.reader(), reader = Reader.new(Survey.new(request))
+  var input = file.reader(), reader = Reader.new(request)
   skip_byte_order_mark(edit input)
   while next_lines(edit input) is some(size) {
     opening = first_hour_line(input.buffered()[..size]) else size

@@ -181,7 +181,7 @@ pub fn Survey.start_hour(edit self, heading: Heading) {
 
 pub fn Survey.start_grid(edit self, layer: Layer) {
   require @arrival is :idle
-  claim if succeeds { identical(@sheet, (old @sheet).start_grid(layer)) }
+  claim identical(@sheet, if succeeds { (old @sheet).start_grid(layer) } else { old @sheet })
   claim @frame == old @frame
 
   if edit @tally is some(tally) {

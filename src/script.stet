@@ -1,0 +1,68 @@
+// What a forecast's text says, line by line. Only proofs use it. It doesn't say which texts are
+// refused.
+import ./forecast { Forecast }
+import ./grids { Layer }
+import ./hour_line
+import ./row
+import ./sheet { Sheet }
+
+// What the lines so far have said. `widths` has the length of each row.
+pub spec data Script { sheet: Sheet = Sheet {}, widths: List<Int> = [] }
+
+pub spec fn Script.after_lines(self, text: [u8]) -> Script {
+  decreases text.size
+
+  if text.size == 0 { return self }
+  end = text.find_or_end('\n')
+  @after_line(text[..end]).after_lines(text[min(end + 1, text.size)..])
+}
+
+pub spec fn Script.after_line(self, whole_line: [u8]) -> Script {
+  opaque
+  line = whole_line.cut('#').0
+  words = line.trim()
+  if words.size == 0 { return self }
+  if not is_letter(words[0]) { return @after_row(row.readings_in(line)) }
+
+  closed = @sheet.end_grid()
+  sheet = if layer_named(words) is some(layer) {
+    closed.start_grid(layer)
+  } else if words != "end"
+      and words.size <= Size.max_items()
+      and hour_line.heading_in(words) is some(heading) {
+    closed.start_hour(heading)
+  } else {
+    closed
+  }
+
+  Script { ..self, sheet }
+}
+
+pub spec fn Script.after_row(self, readings: [u8]) -> Script {
+  Script { sheet: @sheet.add(readings), widths: @widths + [readings.size] }
+}
+
+spec fn is_letter(byte: u8) -> Bool { 'a' <= byte <= 'z' or 'A' <= byte <= 'Z' }
+
+pub spec fn layer_named(name: [u8]) -> Layer? {
+  if name == "low" { return :low }
+  if name == "middle" { return :middle }
+  if name == "high" { return :high }
+  if name == "glow" { return :glow }
+  if name == "aurora" { :aurora } else { none }
+}
+
+// Whether the forecast has just what the lines say, and is as wide as each of their rows.
+pub spec fn Script.is_told_by(self, forecast: Forecast) -> Bool {
+  @sheet.is_told_by(forecast) and every width in @widths { width == forecast.columns }
+}
+
+pub proof fn a_bare_row_is_a_row(script: Script, line: [u8]) {
+  require row.is_bare_row(line), row.readings_in(line).size > 0
+  claim identical(script.after_line(line), script.after_row(row.readings_in(line)))
+
+  unfold script.after_line(line)
+  prove line.cut('#').0 == line
+  prove line.word_start(0) < line.size
+  prove line.trim().size > 0
+}
