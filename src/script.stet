@@ -66,3 +66,23 @@ pub proof fn a_bare_row_is_a_row(script: Script, line: [u8]) {
   prove line.word_start(0) < line.size
   prove line.trim().size > 0
 }
+
+// Text may be passed on in pieces, if they're cut at the ends of lines.
+pub proof fn lines_follow_on(script: Script, text: [u8], start: Int, cut: Int, end: Int) {
+  require 0 <= start <= cut <= end <= text.size, cut == start or cut == end or text[cut - 1] == '\n'
+  claim identical(
+    script.after_lines(text[start..end]),
+    script.after_lines(text[start..cut]).after_lines(text[cut..end]),
+  )
+  decreases cut - start
+
+  if start < cut < end {
+    size = text[start..cut].find_or_end('\n')
+    prove size < cut - start and text[start..end].find_or_end('\n') == size
+    prove text[start..end][..size] == text[start..start + size]
+      and text[start..cut][..size] == text[start..start + size]
+    prove text[start..end][size + 1..] == text[start + size + 1..end]
+      and text[start..cut][size + 1..] == text[start + size + 1..cut]
+    lines_follow_on(script.after_line(text[start..start + size]), text, start + size + 1, cut, end)
+  }
+}
