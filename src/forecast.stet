@@ -135,7 +135,9 @@ pub fn Forecast.new(frame: Frame, weights: Weights, take hours: List<Hour?>) -> 
 // Joins the parts of a night. Returns none if there are none, or they weren't read for the same
 // request, or their sizes differ, or their hours are out of order.
 pub fn joined(take parts: List<Forecast>) -> Forecast? {
-  claim if result is some(whole) { parts.size > 0 and whole.is_like(parts[parts.size - 1]) }
+  claim if result is some(whole) {
+    parts.size > 0 and whole.is_like(parts[parts.size - 1]) and whole.joins(parts)
+  }
 
   var whole = try parts.pop()
   while parts.pop() is some(earlier) {
@@ -149,6 +151,15 @@ pub fn joined(take parts: List<Forecast>) -> Forecast? {
   }
 
   whole
+}
+
+// Whether it has the parts' size, and just their hours.
+pub spec fn Forecast.joins(self, parts: [Forecast]) -> Bool {
+  (every part in parts { part.columns == @columns and part.rows == @rows })
+    and every n, slot in @hours {
+      (every part in parts { part.hours[n] is none or part.hours[n] == slot })
+        and (slot is none or any part in parts { part.hours[n] is not none })
+    }
 }
 
 pub fn Forecast.is_like(self, other: Forecast) -> Bool {

@@ -32,7 +32,8 @@ pub type Reader {
   // The survey has had all that the lines say, apart from the batch.
   claim @batched <= @batch.size
   claim is_too_tall(@open, @rows) or identical(@script.sheet, @survey.sheet.add(@batch[..@batched]))
-  claim @survey.sheet.open == @open?.layer and if @open is none { @batched == 0 }
+  claim @survey.sheet.open == @open?.layer
+    and if @open is none { @batched == 0 and @script.sheet.readings == [] }
   claim if @has_ended { @open is none }
   claim every width in @script.widths { width == @columns }
   claim @columns != 0 and if @survey.frame is some(frame) { frame.columns == @columns }
@@ -225,10 +226,7 @@ fn Reader.pass_on(edit self, count: Size) {
 
 // Any line that begins with a letter does this.
 pub fn Reader.close_grid(edit self) {
-  claim if succeeds {
-    @open is none
-      and identical(@script, Script { ..old @script, sheet: (old @script).sheet.end_grid() })
-  }
+  claim if succeeds { @open is none and identical(@script, (old @script).closed()) }
 
   OpenGrid { layer, line, rows } = @open else return
   if rows == 0 {

@@ -1,8 +1,9 @@
 // What a forecast's text says, line by line. Only proofs use it. It doesn't say which texts are
 // refused.
-import ./forecast { Forecast }
+import ./forecast { Forecast, Heading }
 import ./grids { Layer }
 import ./hour_line
+import ./night { Time }
 import ./row
 import ./sheet { Sheet }
 
@@ -27,16 +28,26 @@ pub spec fn Script.after_line(self, whole_line: [u8]) -> Script {
   closed = @sheet.end_grid()
   sheet = if layer_named(words) is some(layer) {
     closed.start_grid(layer)
-  } else if words != "end"
-      and words.size <= Size.max_items()
-      and hour_line.heading_in(words) is some(heading) {
-    closed.start_hour(heading)
-  } else {
+  } else if words == "end" {
     closed
+  } else {
+    closed.start_hour(heading_in(words))
   }
 
   Script { ..self, sheet }
 }
+
+// A line that isn't a heading is refused, so it doesn't matter what that's taken to say.
+pub spec fn heading_in(line: [u8]) -> Heading {
+  opaque
+  if line.size <= Size.max_items() and hour_line.heading_in(line) is some(heading) {
+    return heading
+  }
+
+  Heading { start: Time { minute: 0 }, sun: none, moon: none, lit: 100 }
+}
+
+pub spec fn Script.closed(self) -> Script { Script { ..self, sheet: @sheet.end_grid() } }
 
 pub spec fn Script.after_row(self, readings: [u8]) -> Script {
   Script { sheet: @sheet.add(readings), widths: @widths + [readings.size] }
@@ -54,7 +65,11 @@ pub spec fn layer_named(name: [u8]) -> Layer? {
 
 // Whether the forecast has just what the lines say, and is as wide as each of their rows.
 pub spec fn Script.is_told_by(self, forecast: Forecast) -> Bool {
-  @sheet.is_told_by(forecast) and every width in @widths { width == forecast.columns }
+  @sheet.is_told_by(forecast) and @is_as_wide_as(forecast.columns)
+}
+
+pub spec fn Script.is_as_wide_as(self, columns: Int) -> Bool {
+  every width in @widths { width == columns }
 }
 
 pub proof fn a_bare_row_is_a_row(script: Script, line: [u8]) {

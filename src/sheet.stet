@@ -1,6 +1,7 @@
 // What a forecast says, with every reading kept. Only proofs use it.
 import ./forecast { Forecast, Heading, Hour }
 import ./grids { Layer }
+import ./night
 import ./score
 
 // A grid's readings, row by row.
@@ -44,8 +45,8 @@ pub spec fn Sheet.add(self, readings: [u8]) -> Sheet {
 
 // A grid before the first hour is for all night.
 pub spec fn Sheet.end_grid(self) -> Sheet {
-  some(layer) = @open else return self
   closed = Sheet { ..self, open: none, readings: [] }
+  some(layer) = @open else return closed
   some(section) = @current else return Sheet {
     ..closed,
     all_night: @all_night.with_entry(layer, Given { readings: @readings }),
@@ -58,6 +59,12 @@ pub spec fn Sheet.end_grid(self) -> Sheet {
       grids: section.grids.with_entry(layer, Given { readings: @readings }),
     },
   }
+}
+
+pub spec fn Sheet.ended(self) -> Sheet { @end_grid().end_hour() }
+
+pub spec fn Sheet.has_hours(self) -> Bool {
+  @current is not none or any n in 0..night.hours { @earlier.has(n) }
 }
 
 // The grid that counts is the hour's own, or else the all-night one, or else all missing.
@@ -75,8 +82,9 @@ pub spec fn Section.is_told_by(self, hour: Hour, all_night: Layers, size: Int) -
 // Whether the forecast has just the sheet's hours, each in its slot.
 pub spec fn Sheet.is_told_by(self, forecast: Forecast) -> Bool {
   every n, slot in forecast.hours {
-    if @end_hour().earlier.get(n) is some(section) {
-      slot is some(hour) and section.is_told_by(hour, @all_night, forecast.columns * forecast.rows)
+    if @ended().earlier.get(n) is some(section) {
+      slot is some(hour)
+        and section.is_told_by(hour, @ended().all_night, forecast.columns * forecast.rows)
     } else {
       slot is none
     }

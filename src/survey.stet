@@ -86,7 +86,7 @@ pub type Survey {
   }
   claim if @frame is none and @sheet.current is some(section) { is_blank(section.grids) }
   claim match @arrival {
-    :idle => @sheet.open is none and (@tally?.count else 0) == 0
+    :idle => @sheet.open is none and @sheet.readings == [] and (@tally?.count else 0) == 0
     :held(layer, grid) => @sheet.open == layer
       and readings_of(grid) == @sheet.readings
       and if @tally is some(tally) { tally.count == 0 and tally.done < Int(layer) }

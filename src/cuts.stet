@@ -1,0 +1,265 @@
+// Why a forecast may be cut at its "hour" lines, and each part read after the opening alone. Only
+// proofs use it.
+import ./forecast { Forecast }
+import ./night
+import ./script { Script, heading_in, lines_follow_on }
+import ./sheet { Section, Sheet }
+
+// Whether the line at `start` begins as no other kind of line does.
+pub spec fn is_hour_line(text: [u8], start: Int) -> Bool {
+  if not (0 <= start <= text.size) { return false }
+  at = text.word_start(start)
+  at + 1 < text.size
+    and text[at] == 'h'
+    and text[at + 1] == 'o'
+    and every blank in start..at { text[blank] != '\n' }
+}
+
+// Whether a part may begin here: at an "hour" line, or else at the end. The lines begin at `top`.
+pub spec fn is_cut(text: [u8], top: Int, at: Int) -> Bool {
+  0 <= top <= at <= text.size
+    and (at == text.size or (is_hour_line(text, at) and (at == top or text[at - 1] == '\n')))
+}
+
+// Whether the script is that of the lines up to `end`, where the first hour begins.
+pub spec fn is_opening(script: Script, text: [u8], top: Int, end: Int) -> Bool {
+  is_cut(text, top, end)
+    and not script.sheet.has_hours()
+    and identical(script, Script {}.after_lines(text[top..end]).closed())
+}
+
+// Each part runs from one of the `bounds` to the next.
+pub proof fn parts_add_up(
+  text: [u8],
+  top: Int,
+  bounds: [Size],
+  opening: Script,
+  parts: [Forecast],
+  whole: Forecast,
+) {
+  require parts.size >= 1, bounds.size == parts.size + 1, bounds[parts.size] == text.size
+  require is_opening(opening, text, top, bounds[0]),
+    are_read_from(text, top, bounds, opening, parts),
+    whole.joins(parts)
+  claim Script {}.after_lines(text[top..]).is_told_by(whole)
+
+  first_parts_add_up(text, top, bounds, opening, parts, whole, parts.size)
+}
+
+pub spec fn are_read_from(
+  text: [u8],
+  top: Int,
+  bounds: [Size],
+  opening: Script,
+  parts: [Forecast],
+) -> Bool {
+  bounds.size == parts.size + 1 and every k, part in parts {
+    is_cut(text, top, bounds[k])
+      and is_cut(text, top, bounds[k + 1])
+      and bounds[k] <= bounds[k + 1]
+      and opening.after_lines(text[bounds[k]..bounds[k + 1]]).is_told_by(part)
+  }
+}
+
+// Whether `whole` has what `part` has, and otherwise the hours in `before`.
+spec fn is_in_step(
+  whole: Script,
+  part: Script,
+  before: SpecMap<Int, Section>,
+  columns: Int,
+) -> Bool {
+  part.sheet.current is not none
+    and identical(whole.sheet, Sheet { ..part.sheet, earlier: whole.sheet.earlier })
+    and (every n in 0..night.hours {
+      identical(whole.sheet.earlier.get(n), part.sheet.earlier.get(n) else before.get(n))
+    })
+    and if part.is_as_wide_as(columns) { whole.is_as_wide_as(columns) }
+}
+
+proof fn a_line_keeps_them_in_step(
+  whole: Script,
+  part: Script,
+  before: SpecMap<Int, Section>,
+  columns: Int,
+  line: [u8],
+) {
+  require is_in_step(whole, part, before, columns)
+  claim is_in_step(whole.after_line(line), part.after_line(line), before, columns)
+  claim identical(part.after_line(line).sheet.all_night, part.sheet.all_night)
+
+  unfold whole.after_line(line)
+  unfold part.after_line(line)
+}
+
+proof fn lines_keep_them_in_step(
+  whole: Script,
+  part: Script,
+  before: SpecMap<Int, Section>,
+  columns: Int,
+  text: [u8],
+) {
+  require is_in_step(whole, part, before, columns)
+  claim is_in_step(whole.after_lines(text), part.after_lines(text), before, columns)
+  claim identical(part.after_lines(text).sheet.all_night, part.sheet.all_night)
+  decreases text.size
+
+  if text.size > 0 {
+    end = text.find_or_end('\n')
+    line = text[..end]
+    a_line_keeps_them_in_step(whole, part, before, columns, line)
+    lines_keep_them_in_step(
+      whole.after_line(line),
+      part.after_line(line),
+      before,
+      columns,
+      text[min(end + 1, text.size)..],
+    )
+  }
+}
+
+proof fn blanks_are_skipped(line: [u8], start: Int, at: Int) {
+  require 0 <= start <= at < line.size,
+    not line[at].is_space(),
+    every blank in start..at { line[blank].is_space() }
+  claim spaces_from(line, start) == at
+  decreases at - start
+
+  if start < at { blanks_are_skipped(line, start + 1, at) }
+}
+
+proof fn trimming_stops(line: [u8], start: Int, end: Int, at: Int) {
+  require 0 <= start <= at < end <= line.size, not line[at].is_space()
+  claim spaces_back(line, start, end) > at
+  decreases end
+
+  if end > at + 1 { trimming_stops(line, start, end - 1, at) }
+}
+
+proof fn an_hour_line_starts_an_hour(script: Script, text: [u8]) {
+  require is_hour_line(text, 0)
+  claim {
+    line = text[..text.find_or_end('\n')]
+    identical(script.after_line(line), Script {
+      ..script,
+      sheet: script.sheet.end_grid().start_hour(heading_in(line.cut('#').0.trim())),
+    })
+  }
+
+  at = text.word_start(0)
+  whole_line = text[..text.find_or_end('\n')]
+  line = whole_line.cut('#').0
+  prove at + 1 < whole_line.size and at + 1 < line.size
+  blanks_are_skipped(line, 0, at)
+  trimming_stops(line, at, line.size, at + 1)
+  prove line.trim().size >= 2 and line.trim()[0] == 'h' and line.trim()[1] == 'o'
+  unfold script.after_line(whole_line)
+}
+
+// Whether the script so far has the opening's all-night grids, and the hours of `count` parts.
+spec fn has_parts(
+  script: Script,
+  opening: Script,
+  whole: Forecast,
+  parts: [Forecast],
+  count: Int,
+) -> Bool {
+  require 0 <= count <= parts.size
+
+  identical(script.sheet.ended().all_night, opening.sheet.all_night)
+    and (if count == 0 {
+      script.widths == opening.widths
+    } else {
+      script.is_as_wide_as(whole.columns)
+    })
+    and every n in 0..night.hours {
+      if script.sheet.ended().earlier.get(n) is some(section) {
+        whole.hours[n] is some(hour)
+          and section.is_told_by(hour, opening.sheet.all_night, whole.columns * whole.rows)
+      } else {
+        every k in 0..count { parts[k].hours[n] is none }
+      }
+    }
+}
+
+proof fn one_more_part(
+  script: Script,
+  opening: Script,
+  whole: Forecast,
+  parts: [Forecast],
+  count: Int,
+  text: [u8],
+) {
+  require 0 <= count < parts.size,
+    has_parts(script, opening, whole, parts, count),
+    whole.joins(parts)
+  require not opening.sheet.has_hours(), opening.sheet.open is none, opening.sheet.readings == []
+  require text.size == 0 or is_hour_line(text, 0),
+    opening.after_lines(text).is_told_by(parts[count])
+  claim has_parts(script.after_lines(text), opening, whole, parts, count + 1)
+
+  if text.size > 0 {
+    end = text.find_or_end('\n')
+    (line, rest) = (text[..end], text[min(end + 1, text.size)..])
+    an_hour_line_starts_an_hour(script, text)
+    an_hour_line_starts_an_hour(opening, text)
+    before = script.sheet.ended().earlier
+    lines_keep_them_in_step(
+      script.after_line(line),
+      opening.after_line(line),
+      before,
+      whole.columns,
+      rest,
+    )
+    (all, part) = (script.after_lines(text).sheet.ended(), opening.after_lines(text).sheet.ended())
+    prove identical(all.all_night, opening.sheet.all_night)
+      and identical(part.all_night, opening.sheet.all_night)
+    prove every n in 0..night.hours {
+      identical(all.earlier.get(n), part.earlier.get(n) else before.get(n))
+    }
+  }
+}
+
+proof fn an_hour_line_is_in_its_part(text: [u8], top: Int, start: Int, end: Int) {
+  require is_cut(text, top, start), is_cut(text, top, end), start < end
+  claim is_hour_line(text[start..end], 0)
+
+  at = text.word_start(start)
+  prove at + 1 < end
+  part = text[start..end]
+  prove part[at - start] == 'h'
+  prove part.word_start(0) <= at - start
+  prove part[part.word_start(0)] == text[start + part.word_start(0)]
+  prove part.word_start(0) == at - start
+}
+
+proof fn first_parts_add_up(
+  text: [u8],
+  top: Int,
+  bounds: [Size],
+  opening: Script,
+  parts: [Forecast],
+  whole: Forecast,
+  count: Int,
+) {
+  require 0 <= count <= parts.size, are_read_from(text, top, bounds, opening, parts)
+  require is_opening(opening, text, top, bounds[0]), whole.joins(parts)
+  claim top <= bounds[count] <= text.size
+    and has_parts(Script {}.after_lines(text[top..bounds[count]]), opening, whole, parts, count)
+  decreases count
+
+  if count > 0 {
+    (start, end) = (bounds[count - 1], bounds[count])
+    prove is_cut(text, top, start) and is_cut(text, top, end) and start <= end
+    first_parts_add_up(text, top, bounds, opening, parts, whole, count - 1)
+    lines_follow_on(Script {}, text, top, start, end)
+    if start < end { an_hour_line_is_in_its_part(text, top, start, end) }
+    one_more_part(
+      Script {}.after_lines(text[top..start]),
+      opening,
+      whole,
+      parts,
+      count - 1,
+      text[start..end],
+    )
+  }
+}
