@@ -263,3 +263,17 @@ proof fn first_parts_add_up(
     )
   }
 }
+
+pub proof fn an_hour_line_is_in_the_text(text: [u8], start: Int, piece: [u8], at: Int) {
+  require 0 <= start,
+    start + piece.size <= text.size,
+    piece == text[start..start + piece.size],
+    is_hour_line(piece, at)
+  claim is_hour_line(text, start + at)
+
+  word = piece.word_start(at)
+  prove text[start + word] == 'h'
+  prove text.word_start(start + at) <= start + word
+  prove text[text.word_start(start + at)] == piece[text.word_start(start + at) - start]
+  prove text.word_start(start + at) == start + word
+}

@@ -35,6 +35,7 @@ pub type Reader {
   claim @survey.sheet.open == @open?.layer
     and if @open is none { @batched == 0 and @script.sheet.readings == [] }
   claim if @has_ended { @open is none }
+  claim if @hour is none { not @script.sheet.has_hours() }
   claim every width in @script.widths { width == @columns }
   claim @columns != 0 and if @survey.frame is some(frame) { frame.columns == @columns }
   claim every method { @survey.request == old @survey.request }
@@ -54,6 +55,12 @@ pub fn Reader.assume_order(edit self) {
   claim identical(@script, old @script)
 
   @survey.assume_order()
+}
+
+pub fn Reader.has_hours(self) -> Bool {
+  claim if not result { not @script.sheet.has_hours() }
+
+  @hour is not none
 }
 
 // Takes whole lines. Only the forecast's last may be without its line break.

@@ -101,3 +101,11 @@ pub proof fn lines_follow_on(script: Script, text: [u8], start: Int, cut: Int, e
     lines_follow_on(script.after_line(text[start..start + size]), text, start + size + 1, cut, end)
   }
 }
+
+pub proof fn an_end_line_only_closes(script: Script) {
+  claim identical(script.after_lines("end"), script.closed())
+
+  unfold script.after_lines("end") 2
+  unfold script.after_line("end")
+  prove "end".bytes.cut('#').0.trim() == "end"
+}
