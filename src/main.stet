@@ -43,6 +43,13 @@ fn read_plan(file: cli.File) -> Plan {
 }
 
 fn read_forecast(file: cli.FileOrDash, request: Request) -> Forecast {
+  claim never uses files except [files.read]
+  claim every contents: List<u8> {
+    if succeeds and source.is_held_by(file.path(), contents) {
+      source.is_read_from(contents, result)
+    }
+  }
+
   claim if succeeds { request.is_answered_by(result) }
 
   source.read(file.path(), request) catch e {
@@ -56,7 +63,17 @@ fn read_forecast(file: cli.FileOrDash, request: Request) -> Forecast {
   }
 }
 
+spec fn is_as_read(tour: Plan, tonight: Forecast) -> Bool {
+  (last read_plan returned plan and identical(plan, tour))
+    and last read_forecast returned forecast
+    and identical(forecast, tonight)
+}
+
 fn run(options: Options) {
+  // What's printed is about the plan and the forecast that were read.
+  claim before print_scores(plan, forecast) { is_as_read(plan, forecast) }
+  claim before print_advice(plan, forecast, _) { is_as_read(plan, forecast) }
+
   tour = read_plan(options.plan)
   if options.scores {
     // Every score is kept until the forecast is known to be faultless.

@@ -22,7 +22,7 @@ pub spec fn is_read_from(contents: [u8], forecast: Forecast) -> Bool {
 }
 
 // Whether every read of the file, or of standard input, has agreed with `contents`.
-spec fn is_held_by(path: Path?, contents: [u8]) -> Bool {
+pub spec fn is_held_by(path: Path?, contents: [u8]) -> Bool {
   if path is some(name) {
     io.holds(name.display(), contents)
   } else {
