@@ -1,6 +1,6 @@
 #!/usr/bin/env python3
 # Runs the built program, $PROGRAM, on all of Iceland in 750 m cells, and compares every score from
-# the real vector instructions with a plain version that's written from README.md.
+# the real vector instructions, and the advice, with a plain version that's written from README.md.
 import json
 import math
 import os
@@ -52,6 +52,36 @@ def rows_of(cells):
     return (cells[at : at + COLUMNS] for at in range(0, len(cells), COLUMNS))
 
 
+def minute_of(clock):
+    return (int(clock[:2]) + 12) % 24 * 60 + int(clock[3:])
+
+
+def clock_of(minute):
+    return f"{(minute // 60 + 12) % 24:02}:{minute % 60:02}"
+
+
+def plain_trips(stops, limits, tour):
+    """Each stop's best trip in words, with the best stop first."""
+    stay, trips = tour["stay_minutes"], []
+    for index, stop in enumerate(stops):
+        cell, drive = (stop["row"] - 1) * COLUMNS + stop["column"] - 1, stop["drive_minutes"]
+        scores = [None] * (24 * 60)  # For each minute that's dark enough.
+        for clock, sun, _ in HOURS:
+            if sun <= limits["max_sun"] and glows[clock][cell] <= limits["max_glow"]:
+                scores[minute_of(clock) : minute_of(clock) + 60] = [expected[clock][cell]] * 60
+        first, last = minute_of(tour["depart"]) + drive, minute_of(tour["return_by"]) - drive - stay
+        stays = ((scores[arrive : arrive + stay], arrive) for arrive in range(first, last + 1))
+        visits = [(-sum(each), drive, index, arrive) for each, arrive in stays if None not in each]
+        if visits and -min(visits)[0] >= limits["min_score"] * stay:
+            trips.append(min(visits))
+    return [
+        f"{stops[index]['name']}, score {-points // stay}\n  Depart at {clock_of(arrive - drive)}, "
+        f"watch from {clock_of(arrive)} to {clock_of(arrive + stay)}, "
+        f"and be back at {clock_of(arrive + stay + drive)}.\n"
+        for points, drive, index, arrive in sorted(trips)
+    ]
+
+
 def run(*options):
     start = time.monotonic()
     command = [os.environ["PROGRAM"], "plan.json", "forecast.txt", *options]
@@ -60,7 +90,7 @@ def run(*options):
     return output
 
 
-expected = {}
+expected, glows = {}, {}
 with open("forecast.txt", "w") as file:
     for clock, sun, moon in HOURS:
         grids = {name: rng.randbytes(COLUMNS * ROWS).translate(to_reading) for name in LAYERS}
@@ -68,7 +98,7 @@ with open("forecast.txt", "w") as file:
         for name in LAYERS:
             file.write(f"{name}\n")
             file.writelines(" ".join([words[n] for n in row]) + "\n" for row in rows_of(grids[name]))
-        expected[clock] = plain_scores(sun, moon, grids)
+        expected[clock], glows[clock] = plain_scores(sun, moon, grids), grids["glow"]
     file.write("end\n")
 
 stops = [
@@ -88,6 +118,16 @@ assert printed == expected, "the scores differ from the plain version's"
 
 advice = run()
 assert advice.count("┌") == len(HOURS) and "\nGO\nFirst choice:  Stop " in advice
+first, second, *_ = plain_trips(stops, limits, tour)
+assert advice.endswith(f"\nGO\nFirst choice:  {first}Second choice: {second}"), advice[-300:]
+
+# Every stop's line in the table has its own cell's scores.
+table = [line.replace("*", "").split() for line in advice.splitlines() if line.startswith("Stop ")][1:]
+assert len(table) == len(stops)
+for stop, words in zip(stops, table):
+    cell = (stop["row"] - 1) * COLUMNS + stop["column"] - 1
+    scores = [int(word.strip("()")) for word in words[2 : 2 + len(HOURS)]]
+    assert scores == [expected[clock][cell] for clock, _, _ in HOURS], stop["name"]
 
 # The file is read in parts, on every core. A pipe and a single core have to give the same advice.
 with open("forecast.txt", "rb") as file:
