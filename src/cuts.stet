@@ -76,21 +76,6 @@ spec fn is_in_step(
     and if part.is_as_wide_as(columns) { whole.is_as_wide_as(columns) }
 }
 
-proof fn a_line_keeps_them_in_step(
-  whole: Script,
-  part: Script,
-  before: SpecMap<Int, Section>,
-  columns: Int,
-  line: [u8],
-) {
-  require is_in_step(whole, part, before, columns)
-  claim is_in_step(whole.after_line(line), part.after_line(line), before, columns)
-  claim identical(part.after_line(line).sheet.all_night, part.sheet.all_night)
-
-  unfold whole.after_line(line)
-  unfold part.after_line(line)
-}
-
 proof fn lines_keep_them_in_step(
   whole: Script,
   part: Script,
@@ -106,7 +91,6 @@ proof fn lines_keep_them_in_step(
   if text.size > 0 {
     end = text.find_or_end('\n')
     line = text[..end]
-    a_line_keeps_them_in_step(whole, part, before, columns, line)
     lines_keep_them_in_step(
       whole.after_line(line),
       part.after_line(line),
@@ -115,24 +99,6 @@ proof fn lines_keep_them_in_step(
       text[min(end + 1, text.size)..],
     )
   }
-}
-
-proof fn blanks_are_skipped(line: [u8], start: Int, at: Int) {
-  require 0 <= start <= at < line.size,
-    not line[at].is_space(),
-    every blank in start..at { line[blank].is_space() }
-  claim spaces_from(line, start) == at
-  decreases at - start
-
-  if start < at { blanks_are_skipped(line, start + 1, at) }
-}
-
-proof fn trimming_stops(line: [u8], start: Int, end: Int, at: Int) {
-  require 0 <= start <= at < end <= line.size, not line[at].is_space()
-  claim spaces_back(line, start, end) > at
-  decreases end
-
-  if end > at + 1 { trimming_stops(line, start, end - 1, at) }
 }
 
 proof fn an_hour_line_starts_an_hour(script: Script, text: [u8]) {
@@ -144,15 +110,6 @@ proof fn an_hour_line_starts_an_hour(script: Script, text: [u8]) {
       sheet: script.sheet.end_grid().start_hour(heading_in(line.cut('#').0.trim())),
     })
   }
-
-  at = text.word_start(0)
-  whole_line = text[..text.find_or_end('\n')]
-  line = whole_line.cut('#').0
-  prove at + 1 < whole_line.size and at + 1 < line.size
-  blanks_are_skipped(line, 0, at)
-  trimming_stops(line, at, line.size, at + 1)
-  prove line.trim().size >= 2 and line.trim()[0] == 'h' and line.trim()[1] == 'o'
-  unfold script.after_line(whole_line)
 }
 
 // Whether the script so far has the opening's all-night grids, and the hours of `count` parts.
@@ -219,19 +176,6 @@ proof fn one_more_part(
   }
 }
 
-proof fn an_hour_line_is_in_its_part(text: [u8], top: Int, start: Int, end: Int) {
-  require is_cut(text, top, start), is_cut(text, top, end), start < end
-  claim is_hour_line(text[start..end], 0)
-
-  at = text.word_start(start)
-  prove at + 1 < end
-  part = text[start..end]
-  prove part[at - start] == 'h'
-  prove part.word_start(0) <= at - start
-  prove part[part.word_start(0)] == text[start + part.word_start(0)]
-  prove part.word_start(0) == at - start
-}
-
 proof fn first_parts_add_up(
   text: [u8],
   top: Int,
@@ -249,10 +193,8 @@ proof fn first_parts_add_up(
 
   if count > 0 {
     (start, end) = (bounds[count - 1], bounds[count])
-    prove is_cut(text, top, start) and is_cut(text, top, end) and start <= end
     first_parts_add_up(text, top, bounds, opening, parts, whole, count - 1)
     lines_follow_on(Script {}, text, top, start, end)
-    if start < end { an_hour_line_is_in_its_part(text, top, start, end) }
     one_more_part(
       Script {}.after_lines(text[top..start]),
       opening,
@@ -270,10 +212,4 @@ pub proof fn an_hour_line_is_in_the_text(text: [u8], start: Int, piece: [u8], at
     piece == text[start..start + piece.size],
     is_hour_line(piece, at)
   claim is_hour_line(text, start + at)
-
-  word = piece.word_start(at)
-  prove text[start + word] == 'h'
-  prove text.word_start(start + at) <= start + word
-  prove text[text.word_start(start + at)] == piece[text.word_start(start + at) - start]
-  prove text.word_start(start + at) == start + word
 }

@@ -62,6 +62,7 @@ pub spec fn Frame.has(self, place: Place) -> Bool {
   place.is_within(@columns, @rows) and any mark in @marks { mark == place.offset(@columns) }
 }
 
+// All that a Forecast needs of an hour.
 pub spec fn Hour.fits(self, frame: Frame, weights: Weights) -> Bool {
   @is_scored(frame.columns, frame.rows, frame.layout.scale, weights) and @has_cells_at(frame.marks)
 }
@@ -106,12 +107,6 @@ pub fn Forecast.new(frame: Frame, weights: Weights, take hours: List<Hour?>) -> 
 
   var places = Map<Place, Size>()
   for position, mark in frame.marks {
-    invariant every place, at in places {
-      place.is_within(frame.columns, frame.rows)
-        and at < position
-        and frame.marks[at] == place.offset(frame.columns)
-    }
-
     invariant every place: Place {
       if place.is_within(frame.columns, frame.rows)
           and (any at in 0..position { frame.marks[at] == place.offset(frame.columns) }) {

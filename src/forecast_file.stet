@@ -99,7 +99,6 @@ fn Reader.add_usual_row(edit self, text: [u8], at: Size) -> Size? {
   found = try row.read_usual(text, at, edit @batch[@batched..])
   if found.count != @columns { return none }
   @line += 1
-  proof script.a_bare_row_is_a_row(@script, text[at..found.end])
   @keep_row(found.count)
   found.end
 }

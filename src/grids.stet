@@ -89,8 +89,6 @@ pub proof fn readings_take_their_share(
       readings.get(at - grids.of(layer).size),
       weights,
     )
-
-  cases layer
 }
 
 // The percentage of its points that a cell keeps, for each reading. Those above 100 are missing.

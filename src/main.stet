@@ -108,7 +108,7 @@ fn print_scores(_tour: Plan, tonight: Forecast) {
 }
 
 fn print_advice(tour: Plan, tonight: Forecast, width: maps.Width) {
-  // The maps use her weights too, and no stop that's on the grid is refused.
+  // The maps use the plan's weights too, and no stop that's on the grid is refused.
   proved require tonight.weights == tour.weights
   proved require every stop in tour.stops {
     stop.is_on(tonight) == (stop.column <= tonight.columns and stop.row <= tonight.rows)

@@ -87,10 +87,8 @@ pub simd fn read_usual(text: [u8], from: Size, edit cells: [u8]) -> Row? {
   var staged = [[hole; 64]; 2], filled = [u64(0); 2], turn = 0
   var at: Int = from, count = 0, edge = [u8(0); window_size]
   while count + spare_cells <= cells.size {
-    invariant from <= at <= text.size
-      and 0 <= turn <= 1
-      and 0 <= count <= cells.size
-      and are_usual(text, from, at)
+    // Every byte so far was usual, and each word's reading is in `cells` or is waiting.
+    invariant from <= at <= text.size and are_usual(text, from, at)
     invariant cells[..count]
         + waiting(staged[turn], filled[turn], 8)
         + waiting(staged[1 - turn], filled[1 - turn], 8)
@@ -103,17 +101,14 @@ pub simd fn read_usual(text: [u8], from: Size, edit cells: [u8]) -> Row? {
       edge[..]
     }
 
-    prove is_window(window, text, at)
     front = judge_vector(window[..67])
     back = judge_vector(window[64..])
     proof a_block_is_judged(window, front, back, text, at)
     count += unstage(staged[turn], filled[turn], edit cells[count..count + 64])
-    prove cells[..count] + waiting(staged[1 - turn], filled[1 - turn], 8) == found(text, from, at)
     usual = masks.bitmask_x64(k => is_usual(max(front[k], back[k]), window[k + 2] | window[k + 66]))
     if usual == u64.max_value() {
       prove every k in 0..64 { has_bit(usual, k) }
       prove every k in 0..64 { is_usual_at(text, at + k) and is_usual_at(text, at + 64 + k) }
-      prove are_usual(text, at, at + block_size)
       proof usual_bytes_are_in_the_text(text, at, at + block_size)
       proof a_block_has_its_readings(
         at_word_ends(front, window[3..67]),
@@ -138,7 +133,6 @@ pub simd fn read_usual(text: [u8], from: Size, edit cells: [u8]) -> Row? {
     in_front = usual_bytes(front, window[2..66])
     in_back = if in_front == 64 { usual_bytes(back, window[66..130]) } else { 0 }
     if window[2 + in_front + in_back] != '\n' { return none }
-    prove are_usual(text, at, at + in_front + in_back)
     proof a_usual_line_is_found(text, from, at + in_front + in_back)
     proof a_block_has_its_readings(
       first_of(at_word_ends(front, window[3..67]), u8(in_front)),
@@ -354,7 +348,6 @@ inline fn close_up(slots: Codes) -> Codes {
 
   for k in 0..16 {
     invariant every at in 0..4 * k { moved[at] == after_halves(slots, at) }
-    invariant every at in 4 * k..64 { moved[at] == after_pairs(slots, at) }
     invariant every j in 0..k {
       turns.load_le32(4 * j) == u32.wrap(dot_product(holes, group_turns, 4 * j))
     }

@@ -72,16 +72,6 @@ pub spec fn Script.is_as_wide_as(self, columns: Int) -> Bool {
   every width in @widths { width == columns }
 }
 
-pub proof fn a_bare_row_is_a_row(script: Script, line: [u8]) {
-  require row.is_bare_row(line), row.readings_in(line).size > 0
-  claim identical(script.after_line(line), script.after_row(row.readings_in(line)))
-
-  unfold script.after_line(line)
-  prove line.cut('#').0 == line
-  prove line.word_start(0) < line.size
-  prove line.trim().size > 0
-}
-
 // Text may be passed on in pieces, if they're cut at the ends of lines.
 pub proof fn lines_follow_on(script: Script, text: [u8], start: Int, cut: Int, end: Int) {
   require 0 <= start <= cut <= end <= text.size, cut == start or cut == end or text[cut - 1] == '\n'
@@ -93,19 +83,10 @@ pub proof fn lines_follow_on(script: Script, text: [u8], start: Int, cut: Int, e
 
   if start < cut < end {
     size = text[start..cut].find_or_end('\n')
-    prove size < cut - start and text[start..end].find_or_end('\n') == size
-    prove text[start..end][..size] == text[start..start + size]
-      and text[start..cut][..size] == text[start..start + size]
-    prove text[start..end][size + 1..] == text[start + size + 1..end]
-      and text[start..cut][size + 1..] == text[start + size + 1..cut]
     lines_follow_on(script.after_line(text[start..start + size]), text, start + size + 1, cut, end)
   }
 }
 
 pub proof fn an_end_line_only_closes(script: Script) {
   claim identical(script.after_lines("end"), script.closed())
-
-  unfold script.after_lines("end") 2
-  unfold script.after_line("end")
-  prove "end".bytes.cut('#').0.trim() == "end"
 }

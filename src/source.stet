@@ -142,11 +142,6 @@ fn find_parts(file: io.File, size: Size, jobs: Int, request: Request) -> (Reader
   :opening(opening, first_hour) = found[0] else panic("the first job reads the opening")
   var bounds: List<Size> = [first_hour]
   for each_found in found {
-    invariant bounds.size >= 1 and bounds[0] == first_hour
-    invariant every contents: List<u8> {
-      if io.holds(file.name, contents) { are_cuts(contents, bounds) }
-    }
-
     if each_found is :cut(some(at)) and at > bounds[bounds.size - 1] { bounds.push(at) }
   }
 
@@ -391,12 +386,6 @@ fn hour_line_near(file: io.File, middle: Size, reach: Size) -> Size? {
       (partial_line, some(lines)) = probe[..size].cut('\n') else continue
       at = first_hour_line(lines) else continue
       first_line = start + partial_line.size + 1
-      prove every contents: List<u8> {
-        if io.holds(file.name, contents) { begins_an_hour(contents, first_line + at) }
-      } by {
-        prove probe[..size] == contents[start..start + size]
-        cuts.an_hour_line_is_in_the_text(contents, first_line, lines, at)
-      }
 
       return first_line + at
     }
@@ -415,10 +404,7 @@ fn first_hour_line(text: [u8]) -> Size? {
   while text[from..].find_bytes("hour") is some(offset) {
     at = from + offset
     start = (text[..at].find_last('\n') else -1) + 1
-    if text[start..at].all(byte => byte.is_space()) {
-      prove text[at] == 'h' and text[at + 1] == 'o' and text.word_start(start) == at
-      return start
-    }
+    if text[start..at].all(byte => byte.is_space()) { return start }
 
     from = at + text[at..].find_or_end('\n')
   }

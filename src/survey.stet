@@ -3,6 +3,8 @@
 // Layers take their points in a fixed order. A grid that comes in its turn is scored piece by piece
 // and never stored, and any other is held until its turn. Which layers an hour leaves out isn't
 // known until it ends, so without `assume_order`, all that come after one are held too.
+part proofs/survey
+
 import ./forecast { Forecast, Frame, Heading, Hour, Place }
 import ./grids { Layer }
 import ./night
@@ -14,8 +16,8 @@ import ./tiles { Layout, Side }
 // What's wanted of a forecast: the readings at `places`, and maps of up to `most_tiles` each way.
 pub data Request { weights: Weights, places: List<Place>, most_tiles: Int where it >= 1 }
 
-// Whether it's scored with her weights, has each place that's on the grid, and has a tile for each
-// cell if there's room.
+// Whether it's scored with these weights, has each place that's on the grid, and has a tile for
+// each cell if there's room.
 pub spec fn Request.is_answered_by(self, forecast: Forecast) -> Bool {
   forecast.weights == @weights
     and @allows(forecast.layout, forecast.columns, forecast.rows)
@@ -65,6 +67,7 @@ pub type Survey {
 }
   claim if @frame is some(frame) { frame.is_valid() and @request.is_met_by(frame) }
   claim holds(@all_night, @sheet.all_night, 0)
+  // The hours that have ended, and the one that hasn't, are the sheet's.
   claim @hours.size == night.hours and every n, slot in @hours {
     slot.stands_for(@sheet.earlier.get(n), @sheet.all_night, @frame, @request.weights)
   }
@@ -85,6 +88,7 @@ pub type Survey {
     @frame is none or @heading is none
   }
   claim if @frame is none and @sheet.current is some(section) { is_blank(section.grids) }
+  // The grid that's arriving is held whole, or else the tally has had all of it so far.
   claim match @arrival {
     :idle => @sheet.open is none and @sheet.readings == [] and (@tally?.count else 0) == 0
     :held(layer, grid) => @sheet.open == layer
@@ -96,52 +100,6 @@ pub type Survey {
       and tally.grids.of(layer) == @sheet.readings
   }
   claim every method { @request == old @request }
-
-spec fn is_blank(grids: Layers) -> Bool {
-  every layer: Layer { not grids.has(layer) }
-}
-
-spec fn readings_of(grid: [List<u8>]) -> [u8] { grid.flat_map(batch => batch) }
-
-// Whether the store has just these grids, leaving aside the first `done` layers.
-spec fn holds(store: Store, grids: Layers, done: Int) -> Bool {
-  every layer: Layer {
-    if Int(layer) >= done {
-      if store.get(layer) is some(grid) {
-        grids.get(layer) is some(given) and given.readings == readings_of(grid)
-      } else {
-        not grids.has(layer)
-      }
-    }
-  }
-}
-
-// Whether each layer that the tally has done was the grid that counts.
-spec fn has_taken(tally: Tally, section: Section, all_night: Layers) -> Bool {
-  tally.heading == section.heading and every layer: Layer {
-    if Int(layer) < tally.done {
-      tally.grids.of(layer)
-        == grid_that_counts(layer, section.grids, all_night, tally.frame.columns * tally.frame.rows)
-    }
-  }
-}
-
-spec fn Slot.stands_for(
-  self,
-  said: Section?,
-  all_night: Layers,
-  frame: Frame?,
-  weights: Weights,
-) -> Bool {
-  some(section) = said else return self is :absent
-  match self {
-    :absent => false
-    :unsized(heading) => heading == section.heading and is_blank(section.grids)
-    :scored(hour) => frame is some(size)
-      and hour.fits(size, weights)
-      and section.is_told_by(hour, all_night, size.columns * size.rows)
-  }
-}
 
 const unknown_readings = [score.missing; 4096]
 
@@ -291,19 +249,6 @@ pub fn Survey.finish(take self) -> Forecast? {
   Forecast.new(frame, @request.weights, hours)
 }
 
-spec fn is_right(
-  slot: Hour?,
-  said: Section?,
-  all_night: Layers,
-  frame: Frame,
-  weights: Weights,
-) -> Bool {
-  some(section) = said else return slot is none
-  slot is some(hour)
-    and hour.fits(frame, weights)
-    and section.is_told_by(hour, all_night, frame.columns * frame.rows)
-}
-
 fn frame_for(request: Request, columns: Side, rows: Side) -> Frame {
   claim result.is_valid()
     and result.columns == columns
@@ -364,12 +309,6 @@ fn finished(take tally: Tally, held: Store, all_night: Store, edit spare: List<P
   tally.finish(edit spare)
 }
 
-spec fn stored(layer: Layer, held: Store, all_night: Store, frame: Frame) -> [u8] {
-  some(grid) = (held.get(layer) else all_night.get(layer))
-    else return repeated_byte(score.missing, frame.columns * frame.rows)
-  readings_of(grid)
-}
-
 // Uses the hour's own grid if that's held, or else the all-night one, or else missing readings.
 fn score_next_layer(edit tally: Tally, held: Store, all_night: Store) {
   require tally.done < 5, tally.count == 0
@@ -386,7 +325,6 @@ fn score_next_layer(edit tally: Tally, held: Store, all_night: Store) {
   layer = Layer.all[tally.done]
   if (held.get(layer) else all_night.get(layer)) is some(grid) {
     for at, batch in grid {
-      invariant tally.is_same_hour(old tally) and tally.done == old tally.done
       invariant every other: Layer {
         tally.grids.of(other)
           == if other == layer { readings_of(grid[..at]) } else { (old tally).grids.of(other) }
@@ -397,7 +335,6 @@ fn score_next_layer(edit tally: Tally, held: Store, all_night: Store) {
   } else {
     size = tally.frame.columns * tally.frame.rows
     while tally.count < size {
-      invariant tally.is_same_hour(old tally) and tally.done == old tally.done
       invariant every other: Layer {
         if other != layer { tally.grids.of(other) == (old tally).grids.of(other) }
       }

@@ -80,16 +80,7 @@ pub fn Tally.add(edit self, readings: [u8]) {
 
   (layer, start, end) = (Layer.all[@done], @count, @count + readings.size)
   if @done == 0 { @points[start..end].fill(@sky_score) }
-  spec before = @points
   grids.hinder(edit @points[start..end], readings, @shares[@done])
-  prove every at in start..end {
-    @points[at] == layer.leaves(before[at], readings[at - start], @weights)
-  }
-
-  prove every at in start..end { before[at] == @grids.points_left(at, @sky_score, @weights) }
-  prove every later: Layer {
-    if Int(later) > Int(layer) { @grids.of(later).size == 0 }
-  }
 
   spec next = @grids.replaced(layer, @grids.of(layer) + readings)
   prove every at in 0..next.low.size {

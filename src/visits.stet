@@ -30,7 +30,7 @@ pub spec fn worth(plan: Plan, forecast: Forecast, stop: Stop, arrive: Int) -> In
 }
 
 // The sum of the stop's scores in each minute from noon to `end`.
-pub spec fn points_until(plan: Plan, forecast: Forecast, stop: Stop, end: Int) -> Int {
+spec fn points_until(plan: Plan, forecast: Forecast, stop: Stop, end: Int) -> Int {
   if end <= 0 { return 0 }
   points_until(plan, forecast, stop, end - 1) + score_at(plan, forecast, stop, end - 1)
 }

@@ -175,25 +175,5 @@ proof fn advice_follows_the_minutes(plan: Plan, worse: Forecast, better: Forecas
           and worth(plan, worse, stop, arrive) <= worth(plan, better, stop, arrive)
       }
     }
-  } by {
-    if is_allowed(plan, worse, stop, arrive) {
-      minutes_add_up(plan, worse, better, stop, arrive, arrive + plan.tour.stay_minutes)
-    }
   }
-}
-
-proof fn minutes_add_up(
-  plan: Plan,
-  worse: Forecast,
-  better: Forecast,
-  stop: Stop,
-  start: Int,
-  end: Int,
-) {
-  require no_minute_is_better(plan, worse, better, stop), 0 <= start <= end <= 60 * night.hours
-  claim visits.points_until(plan, worse, stop, end) - visits.points_until(plan, worse, stop, start)
-    <= visits.points_until(plan, better, stop, end) - visits.points_until(plan, better, stop, start)
-  decreases end
-
-  if start < end { minutes_add_up(plan, worse, better, stop, start, end - 1) }
 }

@@ -51,7 +51,7 @@ proof fn group_sizes_add_up(filled: u64, group: Int) {
     cases group
   }
 
-  claim 0 <= size_before(filled, group) <= 8 * group by { cases group }
+  claim 0 <= size_before(filled, group) <= 8 * group
 }
 
 // How many of the `count` slots from `start` aren't holes.
@@ -118,17 +118,14 @@ proof fn three_moves_close_up(closed: [u8], slots: [u8], group: Int) {
     if slots[8 * group + k] != hole {
       after_groups(slots, 8 * group + rank(slots, 8 * group, k)) == slots[8 * group + k]
     }
-  } by {
-    cases k
   }
 }
 
+// Rotating a word by whole bytes moves each of them that many places.
 proof fn a_half_turns(half: u32, bits: Int, places: Int) {
   require 0 <= places <= 4, bits == -8 * places or bits == 32 - 8 * places
   claim every k in 0..4 {
     byte_of(half.rotate_left(bits), k) == byte_of(half, (k + places) % 4)
-  } by {
-    cases places, k
   }
 }
 
@@ -136,8 +133,6 @@ proof fn a_group_turns(group: u64, turn: u64, places: Int) {
   require 0 <= places <= 4, turn == u32.wrap(-8 * places)
   claim every k in 0..8 {
     byte_of(group.rotate_left(Int.wrap(turn)), k) == byte_of(group, (k + places) % 8)
-  } by {
-    cases places, k
   }
 }
 
@@ -156,10 +151,9 @@ proof fn a_half_is_turned(slots: Codes, holes: Codes, before: Codes, after: Code
   }
 
   bits = Int(dot_product(holes, half_turns, 4 * k))
-  prove bits == -8 * places or bits == 32 - 8 * places by { cases k }
   a_half_turns(half, bits, places)
-  prove every j in 0..4 { byte_of(half, j) == before[4 * k + j] } by { cases j }
-  prove every j in 0..4 { after[4 * k + j] == byte_of(half.rotate_left(bits), j) } by { cases j }
+  prove every j in 0..4 { byte_of(half, j) == before[4 * k + j] }
+  prove every j in 0..4 { after[4 * k + j] == byte_of(half.rotate_left(bits), j) }
   prove every j in 0..4 {
     after[4 * k + j] == after_pairs(slots, 4 * k + (j + places) % 4)
   }
@@ -194,18 +188,11 @@ proof fn a_group_is_turned(
     cases k
   }
 
-  prove turns.load_le32(4 * (2 * k)) == u32.wrap(-8 * places)
-    and turns.load_le32(4 * (2 * k + 1)) == 0
-  prove turn == u32.wrap(-8 * places)
   a_group_turns(group, turn, places)
   loaded_word_has_bytes(before, 8 * k)
   loaded_word_has_bytes(after, 8 * k)
   prove every j in 0..8 {
     after[8 * k + j] == after_halves(slots, 8 * k + (j + places) % 8)
-  }
-
-  prove every at in 8 * k..8 * k + 8 { after[at] == after_groups(slots, at) } by {
-    prove after[8 * k + (at - 8 * k)] == after_halves(slots, 8 * k + (at - 8 * k + places) % 8)
   }
 }
 
@@ -220,11 +207,7 @@ proof fn pairs_keep_their_readings(codes: [u8], slots: [u8], count: Int) {
   claim unpacked(slots[..count]) == unpacked(codes[..2 * count])
   decreases count
 
-  if count > 0 {
-    pairs_keep_their_readings(codes, slots, count - 1)
-    prove slots[count - 1] == codes[2 * (count - 1)] + codes[2 * (count - 1) + 1]
-    unfold unpacked(codes[..2 * count]) 2
-  }
+  if count > 0 { pairs_keep_their_readings(codes, slots, count - 1) }
 }
 
 proof fn a_group_is_in_order(groups: [u8], closed: [u8], slots: [u8], start: Int, count: Int) {
@@ -254,23 +237,7 @@ proof fn groups_are_in_order(groups: [u8], closed: [u8], slots: [u8], filled: u6
     groups_are_in_order(groups, closed, slots, filled, group)
     three_moves_close_up(closed, slots, group)
     a_group_is_in_order(groups, closed, slots, 8 * group, 8)
-    a_group_counts_its_bits(filled, group)
     prove group_size(filled, group) == rank(slots, 8 * group, 8)
     unpacked_joins(slots, 0, 8 * group, 8 * count)
-  }
-}
-
-proof fn a_group_counts_its_bits(filled: u64, group: Int) {
-  require 0 <= group < 8
-  claim group_size(filled, group)
-      == Int(has_bit(filled, 8 * group))
-        + Int(has_bit(filled, 8 * group + 1))
-        + Int(has_bit(filled, 8 * group + 2))
-        + Int(has_bit(filled, 8 * group + 3))
-        + Int(has_bit(filled, 8 * group + 4))
-        + Int(has_bit(filled, 8 * group + 5))
-        + Int(has_bit(filled, 8 * group + 6))
-        + Int(has_bit(filled, 8 * group + 7)) by {
-    cases group
   }
 }

@@ -42,25 +42,6 @@ proof fn found_joins(text: [u8], start: Int, middle: Int, end: Int) {
 spec fn is_digit(byte: u8) -> Bool { '0' <= byte <= '9' }
 spec fn is_blank(byte: u8) -> Bool { byte == ' ' or byte == '\t' or byte == '\r' }
 
-proof fn the_tables_say(byte: u8) {
-  require byte < 64
-  claim as_ones[Int(byte & 63)]
-    == if is_digit(byte) {
-      byte - '0' + 2
-    } else if byte == '?' {
-      1
-    } else if is_blank(byte) {
-      0
-    } else {
-      255
-    }
-
-  claim as_tens[Int(byte & 63)] == if is_digit(byte) { 10 * (byte - '0') + 2 } else { 255 }
-  claim as_hundreds[Int(byte & 63)] == if byte == '1' { 100 } else if byte <= ' ' { 0 } else { 255 }
-
-  cases byte
-}
-
 // A usual byte is a blank, or else the last of a reading, which its code stands for.
 proof fn a_usual_byte(text: [u8], at: Int) {
   require is_usual_at(text, at)
@@ -82,11 +63,6 @@ proof fn a_usual_byte(text: [u8], at: Int) {
       true
     }
   }
-
-  unfold code_at(text, at)
-  the_tables_say(byte_at(text, at))
-  the_tables_say(byte_at(text, at - 1) & 63)
-  the_tables_say(byte_at(text, at - 2) & 63)
 }
 
 proof fn blanks_are_passed_over(text: [u8], start: Int, end: Int) {
@@ -94,10 +70,7 @@ proof fn blanks_are_passed_over(text: [u8], start: Int, end: Int) {
   claim found(text, start, end) == []
   decreases end - start
 
-  if start < end {
-    blanks_are_passed_over(text, start, end - 1)
-    a_usual_byte(text, end - 1)
-  }
+  if start < end { blanks_are_passed_over(text, start, end - 1) }
 }
 
 proof fn a_word_is_found(text: [u8], start: Int, end: Int) {
@@ -110,10 +83,6 @@ proof fn a_word_is_found(text: [u8], start: Int, end: Int) {
   if end > start + 1 { a_usual_byte(text, start + 1) }
   if end > start + 2 { a_usual_byte(text, start + 2) }
   if end > start + 3 { a_usual_byte(text, start + 3) }
-  prove end <= start + 3
-  unfold found(text, start, end) 4
-  unfold value_of_digits(text[start..end], 10) 4
-  cases end - start
 }
 
 proof fn words_are_found(text: [u8], start: Int, end: Int) {
@@ -123,26 +92,17 @@ proof fn words_are_found(text: [u8], start: Int, end: Int) {
   decreases end - start
 
   line = text[start..end]
-  prove every at in start..end { is_blank(text[at]) or is_digit(text[at]) or text[at] == '?' } by {
-    a_usual_byte(text, at)
-  }
+  prove every at in start..end { is_blank(text[at]) or is_digit(text[at]) or text[at] == '?' }
 
   first = start + line.word_start(0)
-  prove every at in start..first { byte_at(text, at) <= ' ' } by {
-    prove line[at - start] == text[at]
-  }
 
   blanks_are_passed_over(text, start, first)
   if first < end {
     after = start + line.word_end(first - start + 1)
-    prove every at in first..after { text[at] > ' ' } by { prove line[at - start] == text[at] }
     a_word_is_found(text, first, after)
     words_are_found(text, after, end)
     found_joins(text, start, first, after)
     found_joins(text, start, after, end)
-    prove line[first - start..after - start] == text[first..after]
-      and line[after - start..] == text[after..end]
-    prove line.word_list() == [text[first..after]] + text[after..end].word_list()
   }
 }
 
@@ -192,14 +152,6 @@ proof fn a_block_is_judged(window: [u8], front: Codes, back: Codes, text: [u8], 
     is_judged(front, window[..67]),
     is_judged(back, window[64..])
   claim are_codes(front, text, start) and are_codes(back, text, start + 64)
-
-  prove every k in 0..64 { front[k] == code_at(text, start + k) } by {
-    unfold code_at(text, start + k)
-  }
-
-  prove every k in 0..64 { back[k] == code_at(text, start + 64 + k) } by {
-    unfold code_at(text, start + 64 + k)
-  }
 }
 
 spec fn is_judged(codes: Codes, window: [u8]) -> Bool {
@@ -224,7 +176,6 @@ proof fn a_block_has_its_readings(
     == found(text, from, start) + unpacked(front) + unpacked(back)
 
   a_vector_has_its_readings(front, text, start, min(count, 64))
-  a_vector_has_its_readings(back, text, start + 64, max(count - 64, 0))
   found_joins(text, start, start + min(count, 64), start + count)
   found_joins(text, from, start, start + count)
 }
@@ -232,8 +183,6 @@ proof fn a_block_has_its_readings(
 proof fn usual_bytes_are_in_the_text(text: [u8], start: Int, end: Int) {
   require 0 <= start <= text.size, start <= end, are_usual(text, start, end)
   claim end <= text.size
-
-  if end > text.size { a_usual_byte(text, text.size) }
 }
 
 proof fn a_usual_line_is_found(text: [u8], start: Int, end: Int) {
@@ -241,11 +190,6 @@ proof fn a_usual_line_is_found(text: [u8], start: Int, end: Int) {
   require byte_at(text, start - 1) == '\n', byte_at(text, end) == '\n'
   claim end == start + text[start..].find_or_end('\n')
   claim is_bare_row(text[start..end]) and found(text, start, end) == readings_in(text[start..end])
-
-  usual_bytes_are_in_the_text(text, start, end)
-  prove every at in start..end { is_blank(text[at]) or is_digit(text[at]) or text[at] == '?' } by {
-    a_usual_byte(text, at)
-  }
 
   words_are_found(text, start, end)
 }
