@@ -8,8 +8,8 @@ SPEC.md leaves these open. Each has the answer that the program gives today.
 - **Does the bus visit both choices?** No. Each is a trip of its own, from the depot to one stop and back.
 
 ## Rules that must always hold
-1. More cloud never improves a score.
-2. A missing forecast never scores better than a real one would.
+1. More cloud never improves a score, and never turns CANCEL into GO.
+2. A missing forecast never scores better than a real one would, and never turns CANCEL into GO.
 3. The whole-number scores match a plain version exactly.
 4. We're never sent to a stop that isn't dark enough, or whose road isn't open.
 5. The bus is always back on time.

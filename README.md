@@ -76,16 +76,31 @@ A night of 16 hours in 1,000 by 700 cells (a 126 MB forecast), with 300 stops, t
 Reading and scoring both use SIMD, and take about twice as long without AVX-512. Each grid is scored as it's read, and a large file's hours are shared among the cores. A pipe is read on one core, so naming the file is about four times as quick. It's also quickest, and smallest, if each hour's grids come in the order low, middle, high, glow, aurora.
 
 ## What's proved, and what's tested
-These are proved for any plan and forecast, once they've been read:
-- More cloud never improves a cell's score. Nor does a missing reading or height, compared with any real one.
-- The SIMD code, used on an hour's five grids in order, gives every cell exactly the plain version's score.
-- A recommended stop has an open road, and the bus leaves no earlier than `depart` and is back by `return_by`. In each hour that the stay touches, the sun and the stop's glow are known and within your limits.
+These are proved for any plan, once it's been read, and any forecast that's accepted, as long as its file doesn't change while it's read.
+
+**Reading and scoring** (`source.read`, `Forecast` and `print_scores`)
+- Each hour has just the readings that the text gives it: its own grid, or else the all-night one, or else missing ones. No hour is lost or added. That holds for a file or a pipe, for any order of grids, and wherever the text is cut into buffers or among the cores.
+- Whenever the SIMD row reader takes a line, from anywhere in a buffer, it gives the readings that the line's words spell.
+- Every hour has all of its cells, and the SIMD code gives each exactly the plain version's score, with your weights. Those are the scores that `--scores` is given to print.
+- A stop gets the readings of the cell at its own column and row, and is only said to be outside the grid if it is.
+
+**The advice** (`advise` and `report.decision`)
+- A recommended stop has an open road, and the bus leaves no earlier than `depart` and is back by `return_by`. In each hour that the stay touches, the sun and the glow in the stop's own cell are known and within your limits.
 - The first choice reaches `min_score`, and no allowed visit scores more. The same goes for the second choice among the other stops.
+- Of equally good visits, the one with the shortest drive is chosen, then the stop that's listed first, and then the earliest time.
 - The advice is to cancel only if no allowed visit reaches `min_score`.
+- The output ends with that advice: CANCEL, or GO with each choice's name, score and four times. Those are on a 24-hour clock, allow for the drive each way, and are within the tour's times.
 
-These are only tested:
-- Reading the two files. That includes passing each grid to the SIMD code in its turn, picking out each stop's own readings, and cutting a file into parts. All of it is compared with a plain reader that keeps every grid.
-- That the formula is the one above. Separate plain versions in Stet and Python are compared with it, the second on 4.2 million scores from the built program.
-- How ties between stops are broken, and all that's printed: the maps, the table and the words and times of the advice.
+**A worse sky** (src/score.stet and src/worse_sky.stet)
+- More cloud never improves a cell's score, a visit's, or that of the first or the second choice, and never turns CANCEL into GO.
+- Nor does a missing reading or height, compared with any real one. An hour that's left out never improves a visit or the advice either.
 
-Indexes and sums that aren't proved safe are checked as the program runs.
+The proofs stop at these, which are only tested:
+- **Which forecasts are refused,** and with what message. No claim says that a valid one is accepted, or that one with no `end` line isn't. Both are compared with a plain reader, on generated and damaged forecasts. That the SIMD reader takes ordinary rows itself, and doesn't leave them to the slow one, is tested too.
+- **Reading the plan, and the time and heights on an `hour` line.** The claims take whatever those readers return. A time that's written as the advice prints it is proved to read back.
+- **That the plain version is the formula above,** including the amounts of twilight and moon. Separate versions in Stet and Python are compared with it, the second on 4.2 million scores and the advice for 1,000 stops from the built program.
+- **The rest of what's printed:** the digits and lines of `--scores`, the table of stops, and the maps. A map's tiles are proved to be made from the plain version's scores, but averaging and drawing them is only tested.
+
+Indexes and sums that aren't proved safe are checked as the program runs. So is that each layer has one reading for every cell, and that a large file's parts have the same size and their hours in order.
+
+The program never holds a whole night's grids, so the proofs keep them, at no cost when it runs. src/script.stet and src/sheet.stet say what a forecast's text means, and src/cuts.stet and src/proofs/ only have proofs.
