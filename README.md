@@ -96,7 +96,7 @@ These are proved for any plan, once it's been read, and any forecast that's acce
 - Nor does a missing reading or height, compared with any real one. An hour that's left out never improves a visit or the advice either.
 
 The proofs stop at these, which are only tested:
-- **Which forecasts are refused,** and with what message. No claim says that a valid one is accepted, or that one with no `end` line isn't. Both are compared with a plain reader, on generated and damaged forecasts. That the SIMD reader takes ordinary rows itself, and doesn't leave them to the slow one, is tested too.
+- **Which forecasts are refused,** and with what message. No claim says that a valid one is accepted, or that one with no `end` line, or with an hour or a grid twice, isn't. Both are compared with a plain reader, on generated and damaged forecasts. That the SIMD reader takes ordinary rows itself, and doesn't leave them to the slow one, is tested too.
 - **Reading the plan, and the time and heights on an `hour` line.** The claims take whatever those readers return. A time that's written as the advice prints it is proved to read back.
 - **That the plain version is the formula above,** including the amounts of twilight and moon. Separate versions in Stet and Python are compared with it, the second on 4.2 million scores and the advice for 1,000 stops from the built program.
 - **The rest of what's printed:** the digits and lines of `--scores`, the table of stops, and the maps. A map's tiles are proved to be made from the plain version's scores, but averaging and drawing them is only tested.
