@@ -68,6 +68,16 @@ test "bad input gives no advice" with scenarios {
   })
 }
 
+test "a stop whose road is closed can't be let in under the same name" with scenarios {
+  name = each("Hvalfjörður ", "Hvalfjo\u{308}rður", "HVALFJÖRÐUR", "Hval\u{ad}fjörður")
+  with_example(() => {
+    write_file("plan", example_plan.replace("Kaldidalur", name))
+    outcome = run_command("plan sky")
+    expect (outcome.exit_code, outcome.stdout) == (2, "")
+    expect outcome.stderr.ends_with(" is listed twice\n")
+  })
+}
+
 test "a reader that goes away ends the tool with 141" with scenarios {
   with_example(() => {
     process = start_command("plan sky")

@@ -38,6 +38,7 @@ test "a plan is read" {
 test refusal {
   "Grótta", "Þingvellir"   => "Þingvellir is listed twice"
   "Grótta", " "            => `"stops[1].name": can't be blank`
+  "Grótta", "\u{ad}"       => `"stops[1].name": can't be blank`
   `, "road": "closed"`, "" => `"stops[1].road": is needed`
   "closed", "icy"          => `"stops[1].road": must be open or closed`
   "max_glow", "max_glov"   => `"limits": line 5: max_glov isn't allowed here. Did you mean max_glow?`
