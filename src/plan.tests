@@ -1,3 +1,5 @@
+import random
+import unicode
 import ./samples
 
 const sample = """
@@ -48,6 +50,48 @@ test refusal {
   "01:30", "25:30"         => `"tour.return_by": must be a time from 00:00 to 23:59`
   "45", "-45"              => `"stops[0].drive_minutes": must be at least 0, and not too large`
   `"row": 2`, `"row": 0`   => `"stops[0].row": must be at least 1`
+}
+
+const spaces: List<Str> = [" ", "  ", "\t", "\u{a0}", "\u{2009}"]
+const unseen: List<Str> = ["\u{ad}", "\u{200b}", "\u{200e}", "\u{feff}", "\u{7f}"]
+
+fn now_and_then(edit rng: random.Rng, choices: [Str]) -> Text {
+  if rng.below(8) == 0 { choices[rng.below(choices.size)] } else { "" }
+}
+
+// The name as someone else might type it, or paste it from a web page.
+fn retyped(edit rng: random.Rng, name: Str) -> Text {
+  var text = now_and_then(edit rng, spaces)
+  for c in name.chars {
+    var typed: Text = if c == ' ' { spaces[rng.below(spaces.size)] } else { "{c}" }
+    if rng.below(8) == 0 { typed = unicode.upper(typed) }
+    if rng.below(2) == 0 { typed = unicode.nfd(typed) }
+    text.add(typed + now_and_then(edit rng, unseen))
+  }
+
+  text + now_and_then(edit rng, spaces)
+}
+
+const distinct_names: List<Str> = ["Grótta", "Vík", "Vik", "Stóra Laxá", "Stóra Laxá 2", "Ás"]
+
+test "stops are refused just if a reader would take two for the same" (seed: u32) {
+  var rng = random.new(seed), plan = read(sample)
+  picked = List.filled_by(2 + rng.below(3), _ => rng.below(distinct_names.size))
+  plan.stops = picked.map(n => Stop {
+    ..samples.stop(1 + rng.below(2), 10),
+    name: retyped(edit rng, distinct_names[n]),
+  })
+
+  if Set.of(picked).size == picked.size {
+    expect read(json.encode(plan)) == plan
+  } else {
+    expect read(json.encode(plan)) fails BadStop { problem: "is listed twice", .. }
+  }
+}
+
+test "a name needs something to see" {
+  name = each(unseen) + each("", " ", "\u{a0}") + each(unseen)
+  expect refusal("Grótta", name) == `"stops[1].name": can't be blank`
 }
 
 fn blank_forecast(columns: Size, rows: Size) -> Forecast { samples.evening(columns, [], rows) }
