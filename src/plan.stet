@@ -1,11 +1,12 @@
 // What the operator decides: her weights, her limits, the tour's times and her stops.
 import json { Json }
+import unicode
 import ./forecast { Degrees, Forecast, Place }
 import ./night { Time }
 import ./score { Percent, Weights }
 
 pub type Positive = Size where it >= 1
-pub type Name = Text where not it.is_blank(), "can't be blank"
+pub type Name = Text where not as_seen(it).is_empty(), "can't be blank"
 pub type Road = open | closed
 
 // No sky is dark while the sun is up, and no trip is worth a score of 0.
@@ -33,11 +34,23 @@ pub fn read(source: [u8]) -> Plan {
   // A stop that's listed twice could be both choices, or have a road that's both open and closed.
   var names = Set<Text>()
   for stop in plan.stops {
-    if names.has(stop.name) { fail BadStop { name: stop.name, problem: "is listed twice" } }
-    names.add(stop.name)
+    if not names.add(unicode.name_key(as_seen(stop.name))) {
+      fail BadStop { name: stop.name, problem: "is listed twice" }
+    }
   }
 
   plan
+}
+
+// The name's words, one space apart, without the characters that can't be seen.
+fn as_seen(name: Str) -> Text {
+  var seen = ""
+  for c in name.chars {
+    is_unseen = unicode.is_default_ignorable(c) or c.is_unsafe_to_print()
+    if c.is_space() or not is_unseen { seen.push_char(c) }
+  }
+
+  unicode.words(seen).join(" ")
 }
 
 pub fn Stop.place(self) -> Place { Place { column: @column, row: @row } }
