@@ -51,6 +51,14 @@ test "advice to cancel isn't a failure" with scenarios {
   })
 }
 
+test "a score that assumes a full moon is marked in the table" with scenarios {
+  with_example(() => {
+    sky = example_forecast.replace("moon 6 lit 55", each("moon 6 lit ?", "moon 6"))
+    expect run_command("plan -", input: sky).stdout
+      .contains("\nHvalfjörður   16     29     62     82 *   81     64 ")
+  })
+}
+
 test "bad input gives no advice" with scenarios {
   with_example(() => {
     expect run_command("x sky") == refused(`"x": no such file or folder`)
