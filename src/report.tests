@@ -1,5 +1,10 @@
+import random
+import ./forecast_file { Reader }
+import ./generated
 import ./plan { Stop }
 import ./samples { evening, hour, plan_with, stop }
+import ./score { Weights }
+import ./survey { Request }
 
 fn decision_for(stops: [Stop], scores: [u8]) -> Text {
   tour = plan_with(stops)
@@ -47,4 +52,35 @@ test "the table gives each stop's scores and verdict" {
     ( ) not known to be dark enough   * a cautious value stands in for a missing forecast
 
     """
+}
+
+// What the table says of a forecast that has one hour and one cell: its score, and if it's marked.
+fn entry_for(figures: [Text], weights: Weights) -> (Text, Bool) {
+  var text = "hour 20:00 sun {figures[0]} moon {figures[1]} lit {figures[2]}\n"
+  for at, name in ["low", "middle", "high", "glow", "aurora"] {
+    text.add("{name}\n{figures[3 + at]}\n")
+  }
+
+  tour = Plan { ..plan_with([Stop { ..stop(1, 10), name: "A" }]), weights }
+  var reader = Reader.new(Request { weights, places: [tour.stops[0].place()], most_tiles: 1 })
+  reader.add_lines(text + "end")
+  tonight = reader.finish()
+  table = stop_table(tour, tonight, advice.advise(tour, tonight))
+  entry = table.lines()[1][1..].trim().cut_text("  ").0
+  (entry.trim_chars(ascii_set("()* ")), entry.has('*'))
+}
+
+test "any gap that changes a score is marked, and a whole forecast isn't" (seed: u32) {
+  var rng = random.new(seed)
+  weights = generated.request(edit rng).weights
+  real = ["{-rng.below(30)}", "{rng.below(50) - 10}"] + List.filled_by(6, _ => "{rng.below(101)}")
+  (real_score, is_real_marked) = entry_for(real, weights)
+  expect not is_real_marked
+
+  for at in 0..real.size {
+    var gappy = copy real
+    gappy[at] = "?"
+    (cautious_score, is_marked) = entry_for(gappy, weights)
+    expect is_marked or cautious_score == real_score
+  }
 }
