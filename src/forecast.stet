@@ -9,15 +9,15 @@ pub type Degrees = Decimal(2)
 // Above the horizon, or below it if negative.
 pub type Height = Degrees where -90 <= it <= 90
 
-// A height is none if it's missing. `lit` is the share of the moon's face that the sun lights.
-pub data Heading { start: Time, sun: Height?, moon: Height?, lit: Percent }
+// A figure is none if it's missing. `lit` is the share of the moon's face that the sun lights.
+pub data Heading { start: Time, sun: Height?, moon: Height?, lit: Percent? }
 
 // `cells` has the readings at the forecast's places, and `tiles` the map's scores, row by row.
 // Only proofs have the whole `grids`.
 pub data Hour {
   sun: Height?,
   moon: Height?,
-  lit: Percent,
+  lit: Percent?,
   cells: List<Cell>,
   tiles: List<Percent>,
   grids: ProofOnly<Grids>,
@@ -173,10 +173,16 @@ pub fn Heading.light(self) -> Light { light(@sun, @moon, @lit) }
 
 pub fn Hour.light(self) -> Light { light(@sun, @moon, @lit) }
 
-pub fn light(sun: Height?, moon: Height?, lit: Percent) -> Light {
+// Whether a cautious value stands in for a missing figure. A moon that's down needs no `lit`.
+pub fn Hour.has_gap_in_light(self) -> Bool {
+  (some(_), some(moon)) = (@sun, @moon) else return true
+  @lit is none and moon.units > moonlight_begins
+}
+
+pub fn light(sun: Height?, moon: Height?, lit: Percent?) -> Light {
   Light {
     twilight: ramp(sun, twilight_begins, twilight_is_full, 100),
-    moon: ramp(moon, moonlight_begins, moonlight_is_full, lit),
+    moon: ramp(moon, moonlight_begins, moonlight_is_full, lit else 100),
   }
 }
 
@@ -187,14 +193,13 @@ inline fn ramp(height: Height?, from: Int, to: Int, most: Percent) -> Percent {
   u8((risen * most).ceil_div(to - from))
 }
 
-pub proof fn a_missing_height_is_the_brightest(sun: Height?, moon: Height?, lit: Percent) {
+pub proof fn a_missing_height_is_the_brightest(sun: Height?, moon: Height?, lit: Percent?) {
   claim light(none, moon, lit).twilight >= light(sun, moon, lit).twilight
   claim light(sun, none, lit).moon >= light(sun, moon, lit).moon
 }
 
-// A `lit` that's left out is 100.
-pub proof fn a_missing_share_is_the_brightest(sun: Height?, moon: Height?, lit: Percent) {
-  claim light(sun, moon, 100).moon >= light(sun, moon, lit).moon
+pub proof fn a_missing_share_is_the_brightest(sun: Height?, moon: Height?, lit: Percent?) {
+  claim light(sun, moon, none).moon >= light(sun, moon, lit).moon
 }
 
 test light {
@@ -205,5 +210,6 @@ test light {
   -9, 15, 40        => Light { twilight: 75, moon: 20 }
   -6, 30, 100       => Light { twilight: 100, moon: 100 }
   90, 90, 0         => Light { twilight: 100, moon: 0 }
+  -18, 15, none     => Light { twilight: 0, moon: 50 }
   none, none, 70    => Light { twilight: 100, moon: 70 }
 }

@@ -47,7 +47,8 @@ test "a grid before the first hour serves each hour that lacks its own" {
 
 test "heights may be missing, and the moon is full unless the forecast says otherwise" {
   hour = hour_of("hour 12:00 sun ? moon ? {each("", "lit ?")};low;0;end", 0)
-  expect hour.sun is none and hour.moon is none and hour.lit == 100
+  expect hour.sun is none and hour.moon is none and hour.lit is none
+  expect hour.light().moon == 100
 }
 
 test refusal {

@@ -32,8 +32,8 @@ fn height(word: Str) -> Height? {
   fail bad("{word} isn't a height from -90 to 90, with at most two decimals, or ?")
 }
 
-fn lit_share(word: Str) -> Percent {
-  if word == "?" { return 100 }
+fn lit_share(word: Str) -> Percent? {
+  if word == "?" { return none }
   if word.parse_digits(10) is some(share) and share <= 100 { return u8(share) }
   fail bad(not_a_percentage(word))
 }

@@ -7,7 +7,7 @@ import ./survey { Request }
 import ./tiles { Layout }
 
 // A forecast with every cell of every hour, row by row.
-pub data WholeHour { sun: Height?, moon: Height?, lit: Percent, cells: List<Cell> }
+pub data WholeHour { sun: Height?, moon: Height?, lit: Percent?, cells: List<Cell> }
 pub data WholeNight { columns: Size, rows: Size, hours: List<WholeHour?> }
 
 // All that the program keeps of a forecast, in a form that can be compared.
@@ -22,7 +22,7 @@ pub data Summary {
 pub data HourSummary {
   sun: Height?,
   moon: Height?,
-  lit: Percent,
+  lit: Percent?,
   cells: List<Cell>,
   tiles: List<Percent>,
 }
@@ -181,8 +181,9 @@ fn points_of_stay(plan: Plan, night: WholeNight, stop: Stop, arrive: Int) -> Int
 fn light_of(hour: WholeHour) -> Light {
   sun = hour.sun?.units else 9000
   moon = hour.moon?.units else 9000
+  lit = hour.lit else 100
   var twilight: u8 = 0, moonlight: u8 = 0
   while twilight < 100 and -1800 + 12 * Int(twilight) < sun { twilight += 1 }
-  while moonlight < hour.lit and 3000 * Int(moonlight) < moon * Int(hour.lit) { moonlight += 1 }
+  while moonlight < lit and 3000 * Int(moonlight) < moon * Int(lit) { moonlight += 1 }
   Light { twilight, moon: moonlight }
 }

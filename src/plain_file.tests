@@ -24,7 +24,7 @@ type Layer = low | middle | high | glow | aurora
 // The grids that follow an "hour" line, or that come before the first.
 type Layers = Map<Layer, List<u8>>
 
-data HourLine { start: Time, sun: Height?, moon: Height?, lit: Percent }
+data HourLine { start: Time, sun: Height?, moon: Height?, lit: Percent? }
 data Section { heading: HourLine, layers: Layers = Map() }
 
 // The grid whose rows are being read. `line` is where its name is.
@@ -111,8 +111,8 @@ fn Reader.height(self, word: Str) -> Height? {
   fail @invalid("{word} isn't a height from -90 to 90, with at most two decimals, or ?")
 }
 
-fn Reader.lit_share(self, word: Str) -> Percent {
-  if word == "?" { return 100 }
+fn Reader.lit_share(self, word: Str) -> Percent? {
+  if word == "?" { return none }
   if word.parse_digits(10) is some(share) and share <= 100 { return u8(share) }
   fail @invalid(not_a_percentage(word))
 }

@@ -84,3 +84,9 @@ test "any gap that changes a score is marked, and a whole forecast isn't" (seed:
     expect is_marked or cautious_score == real_score
   }
 }
+
+test "a moon that's down needs no `lit`" {
+  moon = each("-5", "0", "0.01")
+  figures: List<Text> = ["-30", moon, "?", "0", "0", "0", "0", "100"]
+  expect entry_for(figures, plan_with([]).weights) == ("100", moon == "0.01")
+}

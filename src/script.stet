@@ -44,7 +44,7 @@ pub spec fn heading_in(line: [u8]) -> Heading {
     return heading
   }
 
-  Heading { start: Time { minute: 0 }, sun: none, moon: none, lit: 100 }
+  Heading { start: Time { minute: 0 }, sun: none, moon: none, lit: none }
 }
 
 pub spec fn Script.closed(self) -> Script { Script { ..self, sheet: @sheet.end_grid() } }

@@ -100,7 +100,7 @@ fn sky(plan: Plan, hour: Hour, at: Size) -> Sky {
     score: score.cell_score(cell, hour.light(), plan.weights),
     // A missing glow is above every limit.
     is_dark: is_night and cell.glow <= plan.limits.max_glow,
-    has_gap: cell.has_gap() or hour.sun is none or hour.moon is none,
+    has_gap: cell.has_gap() or hour.has_gap_in_light(),
   }
 }
 

@@ -27,14 +27,15 @@ spec fn is_no_lower(more: [u8], less: [u8]) -> Bool {
   more.size == less.size and every at, reading in more { reading >= less[at] }
 }
 
-// Whether the forecasts are the same, except that any hour, height or reading may be missing.
+// Whether the forecasts are the same, except that any hour, height, `lit` or reading may be
+// missing.
 pub spec fn has_more_gaps(gappy: Forecast, real: Forecast) -> Bool {
   gappy.columns == real.columns and every n, slot in gappy.hours {
     if slot is some(worse) {
       real.hours[n] is some(better)
         and (worse.sun is none or worse.sun == better.sun)
         and (worse.moon is none or worse.moon == better.moon)
-        and (worse.lit == 100 or worse.lit == better.lit)
+        and (worse.lit is none or worse.lit == better.lit)
         and is_same_or_missing(worse.grids.low, better.grids.low)
         and is_same_or_missing(worse.grids.middle, better.grids.middle)
         and is_same_or_missing(worse.grids.high, better.grids.high)
