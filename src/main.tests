@@ -1,5 +1,6 @@
 // These tests run the real main on a simulated machine.
-import server/scenarios { CommandResult, run_command, start_command, write_file }
+import sim
+import server/scenarios { CommandResult, main_host, run_command, start_command, write_file }
 
 const example_plan: Str = embed "../example/plan.json"
 const example_forecast: Str = embed "../example/forecast.txt"
@@ -83,6 +84,33 @@ test "a stop whose road is closed can't be let in under the same name" with scen
     outcome = run_command("plan sky")
     expect (outcome.exit_code, outcome.stdout) == (2, "")
     expect outcome.stderr.ends_with(" is listed twice\n")
+  })
+}
+
+// Two hours, with a comment of `gap` bytes between them.
+fn two_hours(first_cloud: Int, second_cloud: Int, gap: Size) -> Text {
+  "middle\n0\nhigh\n0\nglow\n0\naurora\n100\nhour 22:00 sun -30 moon -5\nlow\n{first_cloud}\n"
+    + "#{"-".repeat(gap)}\nhour 23:00 sun -30 moon -5\nlow\n{second_cloud}\nend\n"
+}
+
+// Runs the command, and writes over the forecast just before one of its file operations. Returns
+// none if it has fewer.
+fn run_during_download(command: Str, operation: Int, sky: Str) -> CommandResult? {
+  (outcome, download) = sim.pause_at_file_operation(
+    operation,
+    1m,
+    () => run_command(command),
+    _ => main_host().edit_disk(disk => disk.write_file("sky", sky)),
+  )
+
+  download.map(_ => outcome)
+}
+
+test "an old forecast's first hour isn't joined to a new one's second" with scenarios {
+  with_example(() => {
+    write_file("sky", two_hours(10, 90, 200_000))
+    outcome = run_during_download("plan sky --scores", each(1..=20), two_hours(90, 10, 200_000))
+    expect outcome?.stdout != "hour 22:00\n 90\nhour 23:00\n 90\n"
   })
 }
 
