@@ -114,6 +114,26 @@ test "an old forecast's first hour isn't joined to a new one's second" with scen
   })
 }
 
+test "whenever the file changes, the scores are all old, all new or not given" with scenarios {
+  set_time_limit(120s)
+
+  // The larger forecast is read in parts. The new one is shorter, as long or longer.
+  gap = each(200_000, 2_100_000)
+  (before, after) = (two_hours(10, 90, gap), two_hours(90, 10, gap + each(-99, 0, 99)))
+  with_example(() => {
+    answers = [before, after].map(sky => run_command("plan - --scores", input: sky))
+    var operation = 1
+    loop {
+      write_file("sky", before)
+      outcome = run_during_download("plan sky --scores", operation, after) else break
+      expect answers.has(outcome) or (outcome.exit_code, outcome.stdout) == (2, "")
+      operation += 1
+    }
+
+    expect operation > 5
+  })
+}
+
 test "a reader that goes away ends the tool with 141" with scenarios {
   with_example(() => {
     process = start_command("plan sky")
