@@ -47,7 +47,23 @@ pub fn read(path: Path?, request: Request) -> Forecast {
 
   opened = if path is some(name) { io.open(name) } else { io.open_stdin() }
   file = opened else return read_in_order(io.stdin(), request)
-  size = if file.stat().kind is :file { file.size() } else { 0 }
+  before = file.stat()
+  if before.kind is not :file { return read_in_order(file.reader(), request) }
+
+  // A download that wrote over the file meanwhile would leave us with parts of two forecasts.
+  tonight = read_file(file, request)
+  if file.stat() != before { fail file.error(:changed) }
+  tonight
+}
+
+fn read_file(file: io.File, request: Request) -> Forecast {
+  claim every contents: List<u8> {
+    if succeeds and io.holds(file.name, contents) { is_read_from(contents, result) }
+  }
+
+  claim if succeeds { request.is_answered_by(result) }
+
+  size = file.size()
   if size >= 2 * least_part_size {
     jobs = min(cores.count(), size / least_part_size)
     if read_in_parts(file, size, jobs, request) is some(tonight) { return tonight }
