@@ -69,10 +69,20 @@ spec fn is_as_read(tour: Plan, tonight: Forecast) -> Bool {
     and identical(forecast, tonight)
 }
 
+spec fn has_printed_advice() -> Bool {
+  (last read_plan returned tour)
+    and (last read_forecast returned tonight)
+    and io.printed() is some(out)
+    and out.ends_with(report.decision(tour, advice.advise(tour, tonight)))
+}
+
 fn run(options: Options) {
   // What's printed is about the plan and the forecast that were read.
   claim before print_scores(plan, forecast) { is_as_read(plan, forecast) }
   claim before print_advice(plan, forecast, _) { is_as_read(plan, forecast) }
+
+  // Unless the scores were asked for, the output ends with the advice.
+  claim if succeeds and not options.scores { has_printed_advice() }
 
   tour = read_plan(options.plan)
   if options.scores {
@@ -131,6 +141,9 @@ fn print_advice(tour: Plan, tonight: Forecast, width: maps.Width) {
 }
 
 fn main() -> u8 {
+  // Nothing is printed after the advice.
+  claim never uses Stdout except [run, cli.read, cli.report]
+
   options = cli.read<Options>("aurora") catch e { return cli.report(e) }
   run(options) catch e {
     return match e {

@@ -60,6 +60,9 @@ pub fn Stop.is_on(self, forecast: Forecast) -> Bool { forecast.places.has(@place
 
 pub fn Plan.check_stops_are_on(self, forecast: Forecast) {
   claim succeeds == every stop in @stops { stop.is_on(forecast) }
+  claim if fails BadStop { name, .. } {
+    any stop in @stops { stop.name == name and not stop.is_on(forecast) }
+  }
 
   for stop in @stops {
     if not stop.is_on(forecast) {

@@ -25,7 +25,7 @@ pub fn decision(plan: Plan, advised: Advice) -> Text {
 
 // Whether the text is the advice in words.
 pub spec fn says(text: [u8], plan: Plan, advised: Advice) -> Bool {
-  some(first) = advised.first else return text.starts_with("CANCEL: ")
+  some(first) = advised.first else return text == cancel_text(plan)
   second = if advised.second is some(choice) {
     trip_text(plan, choice)
   } else {
@@ -33,6 +33,12 @@ pub spec fn says(text: [u8], plan: Plan, advised: Advice) -> Bool {
   }
 
   text == "GO\nFirst choice:  ".bytes + trip_text(plan, first) + "Second choice: ".bytes + second
+}
+
+spec fn cancel_text(plan: Plan) -> [u8] {
+  "CANCEL: no stop is open, dark and near enough with a score of ".bytes
+    + signed_decimal(plan.limits.min_score)
+    + " or more.\n".bytes
 }
 
 spec fn trip_text(plan: Plan, choice: Choice) -> [u8] {
