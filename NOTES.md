@@ -3,8 +3,10 @@
 ## Open questions
 SPEC.md leaves these open. Each has the answer that the program gives today.
 - **How cautious is a cautious value?** It's the worst possible one: full cloud, full glow, no aurora, broad daylight, and a high, full moon. So one missing layer can cancel a trip.
+- **May an all-night grid stand in for cloud or aurora?** Yes, as for glow, and the table has no `*` for it. So if the night has a clear `low` grid, and an hour loses its own overcast one, CANCEL can turn into GO. The alternative is to allow only `glow` for all night, or to refuse a layer that's given both ways.
 - **Does "dark enough" cover town glow as well as the sun?** Yes, and the plan has a limit for each. The moon only lowers the score.
-- **When do an hour's figures apply?** For the 60 minutes from its start, with no blending. Near dusk and dawn, the operator should give the sun's highest point in that hour.
+- **When do an hour's figures apply?** For the 60 minutes from its start, with no blending. So with the sun at -14° at 05:00 and -7.5° at 06:00, a stay until 06:00 passes a limit of -12°, unless the operator gives each hour's highest sun. The alternative is to test the next hour's sun as well, which would rule out the forecast's last hour.
+- **Is it tonight's forecast?** The file has no date, so yesterday's is accepted. The alternative is a date in both the plan and the forecast.
 - **Does the bus visit both choices?** No. Each is a trip of its own, from the depot to one stop and back.
 
 ## Rules that must always hold

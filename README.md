@@ -12,7 +12,7 @@ That prints a map for each hour, a table of the stops, and then the advice. [exa
     Second choice: Þingvellir, score 72
       Depart at 22:30, watch from 23:15 to 00:45, and be back at 01:30.
 
-`--width 120` fits the maps to a wider terminal, `--scores` prints every cell's score instead, and `-` reads the forecast from standard input. The exit code is 0 for GO and for CANCEL, 2 for bad input, and 3 if the output couldn't be written.
+`--width 120` fits the maps to a wider terminal, `--scores` prints every cell's score instead, and `-` reads the forecast from standard input. The exit code is 0 for GO and for CANCEL, 2 for bad input, 3 if the output couldn't be written, and 141 if it went to a pipe that was closed.
 
 ## The plan
 A JSON file like [example/plan.json](example/plan.json), in which every field is needed.
@@ -49,9 +49,11 @@ A text file like [example/forecast.txt](example/forecast.txt). This one has two 
     end
 
 - The grids are `low`, `middle` and `high` cloud, town `glow` and `aurora` strength. They're all the same size, and hold whole numbers from 0 to 100.
-- Hours go in order. Heights are in degrees, with up to two decimals. `lit` is the percentage of the moon that's lit, and 100 if it's left out.
-- A `?`, or a grid that's left out, is a missing forecast. It counts as the worst that it could be.
+- Hours go in order. Each one's figures apply for the 60 minutes from its start, so toward dawn, give the sun's highest point in that hour.
+- Heights are in degrees, with up to two decimals. `lit` is the percentage of the moon that's lit, and 100 if it's left out.
+- A `?`, or a grid that's left out and has no all-night one, is a missing forecast. It counts as the worst that it could be.
 - The last line is `end`, so that a file that was cut short is refused.
+- A file that changes while it's read is refused too, but a write that had already begun can be missed. So download to another name, and then rename it.
 
 ## The score
 A cell starts with 100 points. Each hindrance in turn takes away *weight × amount / 100* percent of what's left. That percentage, and then the points, are rounded to the nearest whole number, with halves going up.
@@ -84,7 +86,7 @@ These are proved for any plan, once it's been read, and any forecast that's acce
 - Every hour has all of its cells, and the SIMD code gives each exactly the plain version's score, with your weights. Those are the scores that `--scores` is given to print.
 - A stop gets the readings of the cell at its own column and row, and is only said to be outside the grid if it is.
 
-**The advice** (`advise` and `report.decision`)
+**The advice** (`advise`, `report.decision` and `run`)
 - A recommended stop has an open road, and the bus leaves no earlier than `depart` and is back by `return_by`. In each hour that the stay touches, the sun and the glow in the stop's own cell are known and within your limits.
 - The first choice reaches `min_score`, and no allowed visit scores more. The same goes for the second choice among the other stops.
 - Of equally good visits, the one with the shortest drive is chosen, then the stop that's listed first, and then the earliest time.
@@ -93,13 +95,13 @@ These are proved for any plan, once it's been read, and any forecast that's acce
 
 **A worse sky** (src/score.stet and src/worse_sky.stet)
 - More cloud never improves a cell's score, a visit's, or that of the first or the second choice, and never turns CANCEL into GO.
-- Nor does a missing reading or height, compared with any real one. An hour that's left out never improves a visit or the advice either.
+- Nor does a missing reading, height or `lit`, compared with any real one. An hour that's left out never improves a visit or the advice either. A grid that's left out can, if a better all-night one then serves in its place.
 
 The proofs stop at these, which are only tested:
-- **Which forecasts are refused,** and with what message. No claim says that a valid one is accepted, or that one with no `end` line, or with an hour or a grid twice, isn't. Both are compared with a plain reader, on generated and damaged forecasts. That the SIMD reader takes ordinary rows itself, and doesn't leave them to the slow one, is tested too.
-- **Reading the plan, and the time and heights on an `hour` line.** The claims take whatever those readers return. A time that's written as the advice prints it is proved to read back.
+- **Which forecasts are refused,** and with what message. No claim says that a valid one is accepted, or that one with no `end` line, or with an hour or a grid twice, isn't. Both are compared with a plain reader, on generated and damaged forecasts. That the SIMD reader takes ordinary rows itself, and doesn't leave them to the slow one, is tested too. So is refusing a file that changes while it's read.
+- **Reading the plan, and the figures on an `hour` line.** The claims take whatever those readers return. They tell stops apart by their place in the list, so refusing one that's listed twice is only tested. A time that's written as the advice prints it is proved to read back.
 - **That the plain version is the formula above,** including the amounts of twilight and moon. Separate versions in Stet and Python are compared with it, the second on 4.2 million scores and the advice for 1,000 stops from the built program.
-- **The rest of what's printed:** the digits and lines of `--scores`, the table of stops, and the maps. A map's tiles are proved to be made from the plain version's scores, but averaging and drawing them is only tested.
+- **The rest of what's printed:** the digits and lines of `--scores`, the table of stops with its `*` marks, and the maps. A map's tiles are proved to be made from the plain version's scores, but averaging and drawing them is only tested.
 
 Indexes and sums that aren't proved safe are checked as the program runs. So is that each layer has one reading for every cell, and that a large file's parts have the same size and their hours in order.
 
