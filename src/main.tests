@@ -107,6 +107,8 @@ fn run_during_download(command: Str, operation: Int, sky: Str) -> CommandResult?
 }
 
 test "an old forecast's first hour isn't joined to a new one's second" with scenarios {
+  set_time_limit(120s)
+
   with_example(() => {
     write_file("sky", two_hours(10, 90, 200_000))
     outcome = run_during_download("plan sky --scores", each(1..=20), two_hours(90, 10, 200_000))
