@@ -1,13 +1,7 @@
 # Notes
 
 ## Open questions
-SPEC.md leaves these open. Each has the answer that the program gives today.
-- **How cautious is a cautious value?** It's the worst possible one: full cloud, full glow, no aurora, broad daylight, and a high, full moon. So one missing layer can cancel a trip.
-- **May an all-night grid stand in for cloud or aurora?** Yes, as for glow, and the table has no `*` for it. So if the night has a clear `low` grid, and an hour loses its own overcast one, CANCEL can turn into GO. The alternative is to allow only `glow` for all night, or to refuse a layer that's given both ways.
-- **Does "dark enough" cover town glow as well as the sun?** Yes, and the plan has a limit for each. The moon only lowers the score.
-- **When do an hour's figures apply?** For the 60 minutes from its start, with no blending. So with the sun at -14° at 05:00 and -7.5° at 06:00, a stay until 06:00 passes a limit of -12°, unless the operator gives each hour's highest sun. The alternative is to test the next hour's sun as well, which would rule out the forecast's last hour.
-- **Is it tonight's forecast?** The file has no date, so yesterday's is accepted. The alternative is a date in both the plan and the forecast.
-- **Does the bus visit both choices?** No. Each is a trip of its own, from the depot to one stop and back.
+None.
 
 ## Rules that must always hold
 1. More cloud never improves a score, and never turns CANCEL into GO.
@@ -16,9 +10,18 @@ SPEC.md leaves these open. Each has the answer that the program gives today.
 4. We're never sent to a stop that isn't dark enough, or whose road isn't open.
 5. The bus is always back on time.
 6. The first choice is the best visit that we could make, and the second is the best at another stop.
-7. We're told to cancel only if no visit is both possible and good enough.
+7. We're told to cancel only if no visit, and no two-stop trip, is both possible and good enough.
+8. A two-stop trip uses only listed, open roads, watches only in the dark, and is back on time.
+9. No allowed two-stop trip beats the one offered, and links never change the first or second choice.
+10. More cloud, or a missing forecast, never improves a trip's score or turns CANCEL into GO.
 
 ## Other rules
+- A cautious value is the worst possible one: full cloud, full glow, no aurora, broad daylight, and a high, full moon. So one missing layer can cancel a trip.
+- An all-night grid of any layer is the operator's forecast, and never a gap. The table has no `*` for it.
+- "Dark enough" covers the sun and the town glow. The moon only lowers the score.
+- An hour is dark or not by its own sun alone, whatever the next hour's is.
+- The forecast has no date, so yesterday's is accepted.
+- The first and second choices are each a trip of their own, from the depot to one stop and back.
 - Of equally good times, the earliest is chosen. Of equally good stops, it's the one with the shorter drive, and then the one that's listed first. Averages are compared before they're rounded.
 - The bus leaves just in time to arrive, and may be back at exactly `return_by`.
 - No stay touches an hour that the forecast leaves out, or whose sun height or glow at that stop is missing, whatever the weights and limits are.
@@ -29,3 +32,11 @@ SPEC.md leaves these open. Each has the answer that the program gives today.
 - A plan with no stops gives CANCEL. A forecast with no hours or no grids is an error.
 - The table's `*` marks a missing `lit` only if the moon is above the horizon.
 - A grid that's too large for `--width`, across or down, is drawn as averages of square blocks. The advice always uses the stop's own cell.
+
+### Two stops
+- A link serves both ways, and names its stops as a reader sees them, by the rule above. They're printed as in `stops`. A link to an unknown stop, from a stop to itself, or between a pair that's already linked either way is an error, even with `--scores`.
+- A trip goes from the depot to one end of a link, along it, and home by the second stop's own drive, and never waits. Its stays add up to `stay_minutes`, and each is at least `min_stay_minutes`. The drive between them needs neither darkness nor a forecast.
+- Of equally good trips, the one with the least driving in all is best, and then the link that's listed first, the earliest departure, the direction as listed and the earliest move. Averages are compared before they're rounded.
+- The best trip is offered if its score reaches `min_score`, and is at least `min_gain` above the printed score of any first choice. An offer is GO even with no first choice.
+- Each link has a line with its best trip, or else with the first that applies of `road closed`, `too far to be back on time` and `not dark for long enough`.
+- A tile of a map shows the first two of 1, 2, A and B that it holds, ahead of o and x.
