@@ -38,6 +38,9 @@ fn read_plan(file: cli.File) -> Plan {
       io.Error(error) => BadInput { message: "{error}" }
       json.Error(error) => BadInput { message: "plan: {error}" }
       plan.BadStop(stop) => bad_stop(stop)
+      plan.BadTwoStops(bad) => BadInput {
+        message: "plan: \"two_stops.{bad.field}\": {bad.problem}",
+      }
     }
   }
 }

@@ -87,6 +87,15 @@ test "a stop whose road is closed can't be let in under the same name" with scen
   })
 }
 
+test "a bad two_stops gives no advice, and no scores" with scenarios {
+  two_stops = `"two_stops": { "min_stay_minutes": 46, "min_gain": 5, "links": [] }, "stops"`
+  with_example(() => {
+    write_file("plan", example_plan.replace(`"stops"`, two_stops))
+    expect run_command(each("plan sky", "plan sky --scores"))
+      == refused(`plan: "two_stops.min_stay_minutes": must be at most half of stay_minutes`)
+  })
+}
+
 // Two hours, with a comment of `gap` bytes between them.
 fn two_hours(first_cloud: Int, second_cloud: Int, gap: Size) -> Text {
   "middle\n0\nhigh\n0\nglow\n0\naurora\n100\nhour 22:00 sun -30 moon -5\nlow\n{first_cloud}\n"

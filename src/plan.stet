@@ -1,4 +1,4 @@
-// What the operator decides: her weights, her limits, the tour's times and her stops.
+// What the operator decides: her weights, her limits, the tour's times, her stops and their links.
 import json { Json }
 import unicode
 import ./forecast { Degrees, Forecast, Place }
@@ -22,25 +22,94 @@ pub data Tour { depart: Time, return_by: Time, stay_minutes: Positive }
 // Columns and rows count from 1, at the top left. The drive takes as long in each direction.
 pub data Stop { name: Name, column: Positive, row: Positive, drive_minutes: Size, road: Road }
 
-pub data Plan { weights: Weights, limits: Limits, tour: Tour, stops: List<Stop> }
+// A road between two stops, which are positions in the plan's stops. It serves both ways.
+pub data Link { from: Size, to: Size, drive_minutes: Size, road: Road }
 
-pub Plan is Json
+pub data TwoStops { min_stay_minutes: Positive, min_gain: ScoreLimit, links: List<Link> }
+
+pub data Plan {
+  weights: Weights,
+  limits: Limits,
+  tour: Tour,
+  stops: List<Stop>,
+  two_stops: TwoStops? = none,
+}
+  where if two_stops is some(rules) {
+    every link in rules.links { link.from < stops.size and link.to < stops.size }
+  }
+
+// The plan as it's written, in which links give their stops by name.
+data WrittenPlan {
+  weights: Weights,
+  limits: Limits,
+  tour: Tour,
+  stops: List<Stop>,
+  two_stops: WrittenTwoStops? = none,
+}
+
+data WrittenTwoStops { min_stay_minutes: Positive, min_gain: ScoreLimit, links: List<WrittenLink> }
+data WrittenLink { between: [Name; 2], drive_minutes: Size, road: Road }
+
+WrittenPlan is Json { null_is_none = false }
 
 pub data BadStop { name: Text, problem: Text }
 
+// `field` is a path inside `two_stops`.
+pub data BadTwoStops { field: Text, problem: Text }
+
 pub fn read(source: [u8]) -> Plan {
-  plan = json.decode_strict<Plan>(source)
+  WrittenPlan { weights, limits, tour, stops, two_stops } = json.decode_strict<WrittenPlan>(source)
 
   // A stop that's listed twice could be both choices, or have a road that's both open and closed.
-  var names = Set<Text>()
-  for stop in plan.stops {
-    if not names.add(unicode.name_key(as_seen(stop.name))) {
+  var positions = Map<Text, Size>()
+  for position, stop in stops {
+    if positions.get_or_insert(key_of(stop.name), position) != position {
       fail BadStop { name: stop.name, problem: "is listed twice" }
     }
   }
 
-  plan
+  some(WrittenTwoStops { min_stay_minutes, min_gain, links }) = two_stops
+    else return Plan { weights, limits, tour, stops }
+  if 2 * min_stay_minutes > tour.stay_minutes {
+    fail BadTwoStops { field: "min_stay_minutes", problem: "must be at most half of stay_minutes" }
+  }
+
+  rules = TwoStops { min_stay_minutes, min_gain, links: find_links(links, stops, positions) }
+  Plan { weights, limits, tour, stops, two_stops: rules }
 }
+
+// `positions` has each stop's position, by the key of its name.
+fn find_links(written: [WrittenLink], stops: [Stop], positions: Map<Text, Size>) -> List<Link> {
+  var links = List<Link>(), pairs = Set<(Size, Size)>()
+  for index, link in written {
+    [one, other] = link.between
+    (start, end) = (positions.get(key_of(one)), positions.get(key_of(other)))
+    first = if start is some(at) { stops[at].name } else { one }
+    second = if end is some(at) { stops[at].name } else { other }
+    from = start else fail bad_link(index, first, second, "{first} isn't a stop")
+    to = end else fail bad_link(index, first, second, "{second} isn't a stop")
+    if from == to { fail bad_link(index, first, second, "they're the same stop") }
+
+    // A pair that's linked twice could have a road that's both open and closed.
+    if not pairs.add((min(from, to), max(from, to))) {
+      fail bad_link(index, first, second, "they're already linked")
+    }
+
+    links.push(Link { from, to, drive_minutes: link.drive_minutes, road: link.road })
+  }
+
+  links
+}
+
+fn bad_link(index: Int, first: Str, second: Str, reason: Str) -> BadTwoStops {
+  BadTwoStops {
+    field: "links[{index}].between",
+    problem: "can't link {first} and {second}, as {reason}",
+  }
+}
+
+// Names that a reader would take for the same have the same key.
+fn key_of(name: Str) -> Text { unicode.name_key(as_seen(name)) }
 
 // The name's words, one space apart, without the characters that can't be seen.
 fn as_seen(name: Str) -> Text {

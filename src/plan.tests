@@ -17,11 +17,14 @@ const sample = """
   """
 
 // What's wrong with the sample once `from` is replaced by `to`.
-fn refusal(from: Str, to: Str) -> Text {
-  _ = read(sample.replace(from, to)) catch e {
+fn refusal(from: Str, to: Str) -> Text { problem_in(sample.replace(from, to)) }
+
+fn problem_in(source: Str) -> Text {
+  _ = read(source) catch e {
     return match e {
       json.Error(error) => "{error}"
       BadStop(stop) => "{stop.name} {stop.problem}"
+      BadTwoStops(bad) => "{bad.field}: {bad.problem}"
     }
   }
 
@@ -74,6 +77,11 @@ fn retyped(edit rng: random.Rng, name: Str) -> Text {
 
 const distinct_names: List<Str> = ["Grótta", "Vík", "Vik", "Stóra Laxá", "Stóra Laxá 2", "Ás"]
 
+fn written(plan: Plan, two_stops: WrittenTwoStops? = none) -> Text {
+  Plan { weights, limits, tour, stops, .. } = plan
+  json.encode(WrittenPlan { weights, limits, tour, stops, two_stops })
+}
+
 test "stops are refused just if a reader would take two for the same" (seed: u32) {
   var rng = random.new(seed), plan = read(sample)
   picked = List.filled_by(2 + rng.below(3), _ => rng.below(distinct_names.size))
@@ -83,15 +91,89 @@ test "stops are refused just if a reader would take two for the same" (seed: u32
   })
 
   if Set.of(picked).size == picked.size {
-    expect read(json.encode(plan)) == plan
+    expect read(written(plan)) == plan
   } else {
-    expect read(json.encode(plan)) fails BadStop { problem: "is listed twice", .. }
+    expect read(written(plan)) fails BadStop { problem: "is listed twice", .. }
   }
 }
 
 test "a name needs something to see" {
   name = each(unseen) + each("", " ", "\u{a0}") + each(unseen)
   expect refusal("Grótta", name) == `"stops[1].name": can't be blank`
+}
+
+const one_link = `{ "between": ["Grótta", "þingvellir "], "drive_minutes": 0, "road": "open" }`
+
+fn with_two_stops(two_stops: Str) -> Text {
+  sample.replace(`"stops":`, `"two_stops": ` + two_stops + `, "stops":`)
+}
+
+const two_stops_sample: Text =
+  `{ "min_stay_minutes": 45, "min_gain": 5, "links": [` + one_link + "] }"
+
+test "two_stops is read, and may be left out" {
+  links: List<Link> = [Link { from: 1, to: 0, drive_minutes: 0, road: :open }]
+  expect read(with_two_stops(two_stops_sample)).two_stops
+    == TwoStops { min_stay_minutes: 45, min_gain: 5, links }
+  expect read(sample).two_stops is none
+}
+
+fn two_stops_refusal(from: Str, to: Str) -> Text {
+  problem_in(with_two_stops(two_stops_sample.replace(from, to)))
+}
+
+test two_stops_refusal {
+  one_link, ""             => "accepted"
+  ": 5,", ": 100,"         => "accepted"
+  two_stops_sample, "null" => `"two_stops": is null`
+  "45", "46"               => "min_stay_minutes: must be at most half of stay_minutes"
+  "45", "0"                => `"two_stops.min_stay_minutes": must be at least 1`
+  ": 5,", ": 0,"           => `"two_stops.min_gain": must be 1 to 100`
+  ": 5,", ": 101,"         => `"two_stops.min_gain": must be 1 to 100`
+  `"min_gain": 5,`, ""     => `"two_stops.min_gain": is needed`
+  "open", "icy"            => `"two_stops.links[0].road": must be open or closed`
+  `, "road": "open"`, ""   => `"two_stops.links[0].road": is needed`
+  `"Grótta", `, ""         => `"two_stops.links[0].between": has the wrong number of items`
+  "Grótta", " "            => `"two_stops.links[0].between[0]": can't be blank`
+}
+
+test "the list of links is needed" {
+  expect problem_in(with_two_stops(`{ "min_stay_minutes": 45, "min_gain": 5 }`))
+    == `"two_stops.links": is needed`
+}
+
+test "a bad link is refused with both names, as in the stops" {
+  expect two_stops_refusal("Grótta", "Grotta")
+    == "links[0].between: can't link Grotta and Þingvellir, as Grotta isn't a stop"
+  expect two_stops_refusal("þingvellir ", "Vík")
+    == "links[0].between: can't link Grótta and Vík, as Vík isn't a stop"
+  expect two_stops_refusal("Grótta", "ÞINGVELLIR")
+    == "links[0].between: can't link Þingvellir and Þingvellir, as they're the same stop"
+  expect two_stops_refusal(one_link, "{one_link}, {one_link}")
+    == "links[1].between: can't link Grótta and Þingvellir, as they're already linked"
+}
+
+test "links are refused just if a stop is unknown, or a stop or a pair repeats" (seed: u32) {
+  var rng = random.new(seed), plan = read(sample)
+
+  // The last of the names isn't a stop's.
+  known = distinct_names.size - 1
+  plan.stops = distinct_names[..known].map(name => Stop { ..samples.stop(1, 10), name })
+  pairs = List.filled_by(rng.below(4), _ => (rng.below(known + 1), rng.below(known + 1)))
+  links = pairs.map(((from, to)) => WrittenLink {
+    between: [retyped(edit rng, distinct_names[from]), retyped(edit rng, distinct_names[to])],
+    drive_minutes: 5,
+    road: :open,
+  })
+
+  source = written(plan, WrittenTwoStops { min_stay_minutes: 1, min_gain: 1, links })
+  both_ways = pairs + pairs.map(((from, to)) => (to, from))
+  if Set.of(both_ways).size == both_ways.size and both_ways.all(pair => pair.0 < known) {
+    expect read(source).two_stops?.links
+      == pairs.map(((from, to)) => Link { from, to, drive_minutes: 5, road: :open })
+  } else {
+    expect read(source) fails BadTwoStops { .. }
+  }
 }
 
 fn blank_forecast(columns: Size, rows: Size) -> Forecast { samples.evening(columns, [], rows) }
