@@ -1,8 +1,11 @@
-// Random forecasts and requests for tests.
+// Random forecasts, plans and requests for tests.
 import random { Rng }
 import ./forecast { Place }
-import ./night { clock }
-import ./score { Weights }
+import ./model { WholeHour, WholeNight }
+import ./night { Time, clock }
+import ./plan { Link, Plan, Road, Stop, Tour, TwoStops }
+import ./samples
+import ./score { Cell, Weights }
 import ./survey { Request }
 
 fn one_of(edit rng: Rng, choices: [Str]) -> Text { choices[rng.below(choices.size)] }
@@ -83,4 +86,63 @@ pub fn damaged(edit rng: Rng, text: [u8]) -> List<u8> {
   }
 
   lines.flat_map(line => concat([line, "\n"]))
+}
+
+// A plan with links, and a night for it. They have few different scores and drives, so ties are
+// common. The tour may begin at noon, or end just before it.
+pub fn linked_night(edit rng: Rng) -> (Plan, WholeNight) {
+  stops = List.filled_by(2 + rng.below(3), n => Stop {
+    ..samples.stop(n + 1, [0, 7, 7, 30][rng.below(4)]),
+    road: road(edit rng),
+  })
+
+  var links = List<Link>()
+  for to in 0..stops.size {
+    for from in 0..to {
+      drive_minutes = [0, 7, 7, 23, 60, 75][rng.below(6)]
+      link = Link { from, to, drive_minutes, road: road(edit rng) }
+      if rng.below(4) > 0 {
+        links.push(if rng.below(2) == 0 { link } else { link.reversed() })
+      }
+    }
+  }
+
+  rng.shuffle(edit links)
+  (length, stay_minutes) = (60 + rng.below(240), 2 + rng.below(140))
+  depart = [0, 1439 - length, rng.below(1440 - length)][rng.below(3)]
+  var trial = samples.plan_with(stops)
+  trial.limits.min_score = u8(30 + rng.below(60))
+  trial.tour = Tour {
+    depart: Time { minute: depart },
+    return_by: Time { minute: depart + length },
+    stay_minutes,
+  }
+
+  trial.two_stops = TwoStops {
+    min_stay_minutes: 1 + rng.below(stay_minutes / 2),
+    min_gain: u8(1 + rng.below(8)),
+    links,
+  }
+
+  step = [1, 45, 45, 90][rng.below(4)]
+  sky = List.filled_by(24, _ => patchy_hour(edit rng, stops.size, step))
+  (trial, WholeNight { columns: stops.size, rows: 1, hours: sky })
+}
+
+fn road(edit rng: Rng) -> Road {
+  if rng.below(12) == 0 { :closed } else { :open }
+}
+
+// The cloud comes in multiples of `step`.
+fn patchy_hour(edit rng: Rng, columns: Size, step: Int) -> WholeHour? {
+  if rng.below(12) == 0 { return none }
+  cells = List.filled_by(columns, _ => Cell {
+    low: u8(step * rng.below(100 / step + 1)),
+    middle: 0,
+    high: 0,
+    glow: if rng.below(8) == 0 { 26 } else { 25 },
+    aurora: if rng.below(20) == 0 { score.missing } else { 100 },
+  })
+
+  WholeHour { sun: if rng.below(12) == 0 { -11.99 } else { -12 }, moon: -10, lit: 100, cells }
 }

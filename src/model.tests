@@ -149,7 +149,7 @@ pub fn choices(plan: Plan, night: WholeNight) -> List<Trip> {
       }
 
       arrive = leave + stop.drive_minutes
-      points = points_of_stay(plan, night, stop, arrive) else continue
+      points = points_of_stay(plan, night, stop, arrive, plan.tour.stay_minutes) else continue
       if points >= Int(plan.limits.min_score) * plan.tour.stay_minutes {
         trips.push((index, arrive, points))
       }
@@ -162,12 +162,61 @@ pub fn choices(plan: Plan, night: WholeNight) -> List<Trip> {
   [first, second]
 }
 
+// The stops' positions, the minutes of arriving at the first and of leaving it, and the sum of the
+// scores in each minute that's watched.
+pub data TwoStopTrip { first: Int, second: Int, arrive: Int, leave: Int, points: Int }
+
+// Tries the links at these positions in both directions, with every start and every split.
+pub fn best_trip(plan: Plan, night: WholeNight, links: [Int]) -> TwoStopTrip? {
+  rules = try plan.two_stops
+  (stay, least) = (plan.tour.stay_minutes, rules.min_stay_minutes)
+  var found = List<(List<Int>, TwoStopTrip)>()
+  for index in links {
+    link = rules.links[index]
+    for direction, (first, second) in [(link.from, link.to), (link.to, link.from)] {
+      (a, b) = (plan.stops[first], plan.stops[second])
+      if a.road != :open or link.road != :open or b.road != :open { continue }
+      driving = a.drive_minutes + link.drive_minutes + b.drive_minutes
+      (at_a, at_b) = (scores_by_minute(plan, night, a), scores_by_minute(plan, night, b))
+      for depart in plan.tour.depart.minute..plan.tour.return_by.minute {
+        if depart + driving + stay > plan.tour.return_by.minute { break }
+        for first_stay in least..stay - least + 1 {
+          arrive = depart + a.drive_minutes
+          leave = arrive + first_stay
+          before = total(at_a[arrive..leave]) else continue
+          after = total(at_b[leave + link.drive_minutes..][..stay - first_stay]) else continue
+          points = before + after
+          found.push(
+            (
+              [-points, driving, index, depart, direction, leave],
+              TwoStopTrip { first, second, arrive, leave, points },
+            )
+          )
+        }
+      }
+    }
+  }
+
+  found.min_by(entry => entry.0[..])?.1
+}
+
+// A minute has none if it isn't dark enough.
+fn scores_by_minute(plan: Plan, night: WholeNight, stop: Stop) -> List<Int?> {
+  List.filled_by(24 * 60, minute => points_of_stay(plan, night, stop, minute, 1))
+}
+
+fn total(scores: [Int?]) -> Int? {
+  var points = 0
+  for score in scores { points += try score }
+  points
+}
+
 // Returns none if any of the stay isn't dark enough.
-fn points_of_stay(plan: Plan, night: WholeNight, stop: Stop, arrive: Int) -> Int? {
+fn points_of_stay(plan: Plan, night: WholeNight, stop: Stop, arrive: Int, stay: Int) -> Int? {
   at = (stop.row - 1) * night.columns + (stop.column - 1)
   var points = 0
   for n, slot in night.hours {
-    minutes = min(arrive + plan.tour.stay_minutes, 60 * n + 60) - max(arrive, 60 * n)
+    minutes = min(arrive + stay, 60 * n + 60) - max(arrive, 60 * n)
     if minutes <= 0 { continue }
     hour = try slot
     cell = hour.cells[at]

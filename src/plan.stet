@@ -122,6 +122,12 @@ fn as_seen(name: Str) -> Text {
   unicode.words(seen).join(" ")
 }
 
+pub fn Link.reversed(self) -> Link { Link { ..self, from: @to, to: @from } }
+
+pub fn Plan.has_ends_of(self, link: Link) -> Bool {
+  link.from < @stops.size and link.to < @stops.size
+}
+
 pub fn Stop.place(self) -> Place { Place { column: @column, row: @row } }
 
 // The forecast has to have been read with the stop among its requested places.

@@ -1,10 +1,11 @@
 // Plans and forecasts for tests.
 import ./forecast { Forecast, Height, Place }
-import ./model { WholeHour, WholeNight }
+import ./model { TwoStopTrip, WholeHour, WholeNight }
 import ./night { Time }
-import ./plan { Limits, Plan, Stop, Tour }
+import ./plan { Limits, Link, Plan, Stop, Tour, TwoStops }
 import ./score { Cell, Weights }
 import ./survey { Request }
+import ./trips { Trip }
 
 pub fn at(clock: Str) -> Time { Time.read(clock) else panic("that isn't a time") }
 
@@ -20,6 +21,18 @@ pub fn plan_with(stops: [Stop]) -> Plan {
 
 pub fn stop(column: Size, drive_minutes: Size) -> Stop {
   Stop { name: "Stop {column}", column, row: 1, drive_minutes, road: :open }
+}
+
+// Like `plan_with`, but the bus may move on after 20 minutes.
+pub fn linked(stops: [Stop], links: [Link], min_gain: u8 = 5) -> Plan {
+  Plan {
+    ..plan_with(stops),
+    two_stops: TwoStops { min_stay_minutes: 20, min_gain, links: copy links },
+  }
+}
+
+pub fn link(from: Size, to: Size, drive_minutes: Size) -> Link {
+  Link { from, to, drive_minutes, road: :open }
 }
 
 // One row of cells, which have these scores under the weights of `plan_with`.
@@ -53,4 +66,15 @@ pub fn evening(
 
 pub fn every_place(columns: Size, rows: Size) -> List<Place> {
   List.filled_by(columns * rows, at => Place { column: at % columns + 1, row: at / columns + 1 })
+}
+
+pub fn forecast_for(plan: Plan, night: WholeNight) -> Forecast {
+  places = plan.stops.map(each_stop => each_stop.place())
+  model.forecast_of(night, Request { weights: plan.weights, places, most_tiles: 1 })
+}
+
+// The trip as the plain version gives it.
+pub fn plain_trip(trip: Trip) -> TwoStopTrip {
+  Trip { route, arrive, leave, points } = trip
+  TwoStopTrip { first: route.from, second: route.to, arrive, leave, points }
 }

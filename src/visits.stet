@@ -150,7 +150,7 @@ pub fn best_visit(plan: Plan, forecast: Forecast, stop: Stop) -> Verdict {
 }
 
 // The sum of the scores in each minute from `start` up to `end`.
-fn points_between(hours: [Sky], start: Int, end: Int) -> Int {
+pub fn points_between(hours: [Sky], start: Int, end: Int) -> Int {
   require 0 <= start <= end <= 60 * hours.size
   claim result == sum_until(hours, end) - sum_until(hours, start)
 
