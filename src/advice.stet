@@ -1,13 +1,24 @@
-// Chooses the first and second stops, or advises canceling.
+// Chooses the first and second stops and any two-stop trip, or advises canceling.
 import ./forecast { Forecast }
-import ./plan { Plan }
+import ./plan { Plan, TwoStops }
+import ./trips { Trip }
 import ./visits { Verdict, Visit }
 
 // `stop` is a position in the plan's stops.
 pub data Choice { stop: Size, visit: Visit }
 
-// There's a verdict for each stop. With no first choice, the advice is to cancel.
-pub data Advice { verdicts: List<Verdict>, first: Choice?, second: Choice? }
+// `link` is a position in the plan's links.
+pub data Offer { link: Size, trip: Trip }
+
+// There's a verdict for each stop, and for each link. With no first choice and no offer, the advice
+// is to cancel.
+pub data Advice {
+  verdicts: List<Verdict>,
+  first: Choice?,
+  second: Choice?,
+  link_verdicts: List<trips.Verdict>,
+  offer: Offer?,
+}
 
 pub fn advise(plan: Plan, forecast: Forecast) -> Advice {
   require every stop in plan.stops { stop.is_on(forecast) }
@@ -22,7 +33,12 @@ pub fn advise(plan: Plan, forecast: Forecast) -> Advice {
   verdicts = plan.stops.map(stop => visits.best_visit(plan, forecast, stop))
   first = best_choice(plan, verdicts, none)
   second = best_choice(plan, verdicts, first?.stop)
-  Advice { verdicts, first, second }
+  some(rules) = plan.two_stops
+    else return Advice { verdicts, first, second, link_verdicts: [], offer: none }
+  link_verdicts = rules.links.map(link => trips.best_trip(plan, forecast, rules, link))
+  var offer = best_of_links(plan, link_verdicts)
+  if offer is some(best) and not is_worth_offering(plan, rules, best.trip, first) { offer = none }
+  Advice { verdicts, first, second, link_verdicts, offer }
 }
 
 // Whether the choice is an allowed visit that reaches the minimum score, and no allowed visit is
@@ -86,7 +102,7 @@ fn best_choice(plan: Plan, verdicts: [Verdict], taken: Size?) -> Choice? {
   var best: Choice? = none
   for stop, verdict in verdicts {
     :visit(visit) = verdict else continue
-    if stop == taken or not is_good_enough(plan, visit) { continue }
+    if stop == taken or not is_good_enough(plan, visit.points) { continue }
     choice = Choice { stop, visit }
     if best is some(leader) and rank(plan, leader) >= rank(plan, choice) { continue }
     best = choice
@@ -122,9 +138,32 @@ fn rank(plan: Plan, choice: Choice) -> (Int, Int) {
   (choice.visit.points, -plan.stops[choice.stop].drive_minutes)
 }
 
-pub fn is_good_enough(plan: Plan, visit: Visit) -> Bool {
-  average_score(plan, visit) >= plan.limits.min_score
+// A tie goes to the least driving in all, and then to the link that's listed first.
+fn best_of_links(plan: Plan, verdicts: [trips.Verdict]) -> Offer? {
+  var best: Offer? = none
+  for link, verdict in verdicts {
+    :trip(trip) = verdict else continue
+    if best is some(leader) and trip_rank(plan, leader.trip) >= trip_rank(plan, trip) { continue }
+    best = Offer { link, trip }
+  }
+
+  best
 }
 
-// Rounds down, so a visit never seems to reach a minimum that it misses.
-pub fn average_score(plan: Plan, visit: Visit) -> Int { visit.points / plan.tour.stay_minutes }
+fn trip_rank(plan: Plan, trip: Trip) -> (Int, Int) {
+  (trip.points, -trips.driving_minutes(plan, trip.route))
+}
+
+// The gain is between the scores as they're printed.
+fn is_worth_offering(plan: Plan, rules: TwoStops, trip: Trip, first: Choice?) -> Bool {
+  if not is_good_enough(plan, trip.points) { return false }
+  some(choice) = first else return true
+  average_score(plan, trip.points) >= average_score(plan, choice.visit.points) + rules.min_gain
+}
+
+pub fn is_good_enough(plan: Plan, points: Int) -> Bool {
+  average_score(plan, points) >= plan.limits.min_score
+}
+
+// Rounds down, so a visit or a trip never seems to reach a minimum that it misses.
+pub fn average_score(plan: Plan, points: Int) -> Int { points / plan.tour.stay_minutes }

@@ -1,9 +1,10 @@
 import random
 import ./forecast { Height }
+import ./generated
 import ./model { WholeHour, WholeNight }
 import ./night { Time }
-import ./plan { Limits, Stop, Tour }
-import ./samples { evening, hour, plan_with, stop }
+import ./plan { Limits, Link, Stop, Tour }
+import ./samples { evening, hour, link, linked, plan_with, stop }
 import ./score { Cell, Weights }
 import ./survey { Request }
 
@@ -95,4 +96,47 @@ test "the advice matches a search of every stop and minute" (seed: u32, weights:
     slot => slot.map(choice => (Int(choice.stop), Int(choice.visit.arrive), choice.visit.points))
   )
   expect trips == model.choices(trial, tonight)
+}
+
+// The position of the link that's offered, when the first cell has `early` until 22:00, and the
+// others have `late` from then on. The best single stop has that for an hour, and a trip for all 90
+// minutes.
+fn offered(links: [Link], early: u8, late: u8, min_gain: u8 = 5) -> Size? {
+  tour = linked([stop(1, 10), stop(2, 10), stop(3, 10), stop(4, 5)], links, min_gain)
+  hours = [hour([0; 4]), hour([early, 0, 0, 0]), hour([0, late, late, late])]
+  advise(tour, evening(4, hours)).offer?.link
+}
+
+test "the gain is between the printed scores" {
+  // The first choice averages 52.67, and the trip 78 1/3.
+  expect offered([link(0, 1, 0)], 79, 77, min_gain: 26) == 0
+  expect offered([link(0, 1, 0)], 79, 77, min_gain: 27) is none
+}
+
+test "with no first choice, a trip only has to reach the minimum score" {
+  expect offered([link(0, 1, 0)], 30, 30, min_gain: 100) == 0
+  expect offered([link(0, 1, 0)], 30, 29, min_gain: 1) is none
+}
+
+test "a tie goes to the least driving in all, and then to the first link" {
+  expect offered([link(0, 1, 10), link(0, 2, 9)], 90, 90) == 1
+  expect offered([link(0, 1, 10), link(0, 3, 14)], 90, 90) == 1
+  expect offered([link(0, 1, 10), link(0, 3, 15)], 90, 90) == 0
+}
+
+test "trips are compared before they're rounded" {
+  tour = linked([stop(1, 10), stop(2, 10), stop(3, 10)], [link(0, 1, 0), link(0, 2, 5)])
+  tonight = evening(3, [none, hour([90, 0, 0]), hour([0, 60, 61])])
+  expect advise(tour, tonight).offer.map(offer => (offer.link, offer.trip.points / 90)) == (1, 80)
+}
+
+test "the offer matches a search of every link, and the choices are as without links" (seed: u32) {
+  var rng = random.new(seed)
+  (trial, tonight) = generated.linked_night(edit rng)
+  forecast = samples.forecast_for(trial, tonight)
+  advice = advise(trial, forecast)
+  expect advice.offer.map(offer => samples.plain_trip(offer.trip)) == model.offer(trial, tonight)
+
+  unlinked = advise(Plan { ..trial, two_stops: none }, forecast)
+  expect (advice.first, advice.second) == (unlinked.first, unlinked.second)
 }

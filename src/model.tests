@@ -166,6 +166,19 @@ pub fn choices(plan: Plan, night: WholeNight) -> List<Trip> {
 // scores in each minute that's watched.
 pub data TwoStopTrip { first: Int, second: Int, arrive: Int, leave: Int, points: Int }
 
+pub fn offer(plan: Plan, night: WholeNight) -> TwoStopTrip? {
+  rules = try plan.two_stops
+  best = try best_trip(plan, night, List.filled_by(rules.links.size, index => index))
+  stay = plan.tour.stay_minutes
+  if best.points / stay < plan.limits.min_score { return none }
+  if choices(plan, night).first() is some(first)
+      and best.points / stay - first.2 / stay < rules.min_gain {
+    return none
+  }
+
+  best
+}
+
 // Tries the links at these positions in both directions, with every start and every split.
 pub fn best_trip(plan: Plan, night: WholeNight, links: [Int]) -> TwoStopTrip? {
   rules = try plan.two_stops

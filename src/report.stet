@@ -4,35 +4,67 @@ import unicode
 import ./advice { Advice, Choice }
 import ./forecast { Forecast }
 import ./night { clock, clock_face }
-import ./plan { Plan, Stop }
+import ./plan { Link, Plan, Stop }
+import ./trips { Trip }
 import ./visits { Sky, Verdict }
 
 pub fn decision(plan: Plan, advised: Advice) -> Text {
   proved require keeps_to_the_tour(plan, advised.first) and keeps_to_the_tour(plan, advised.second)
+  proved require if advised.offer is some(offer) { move_keeps_to_the_tour(plan, offer.trip) }
   claim says(result, plan, advised)
 
   minimum = plan.limits.min_score
-  first = advised.first
-    else return "CANCEL: no stop is open, dark and near enough with a score of {minimum} or more.\n"
+  if advised.first is none and advised.offer is none {
+    return "CANCEL: no stop is open, dark and near enough with a score of {minimum} or more.\n"
+  }
+
+  first = if advised.first is some(choice) {
+    itinerary(plan, choice)
+  } else {
+    "none, as no single stop will do.\n"
+  }
+
   second = if advised.second is some(choice) {
     itinerary(plan, choice)
   } else {
     "none, as no other stop will do.\n"
   }
 
-  "GO\nFirst choice:  {itinerary(plan, first)}Second choice: {second}"
+  two_stops = if advised.offer is some(offer) {
+    "Two stops:     {two_stop_itinerary(plan, offer.trip)}"
+  } else if plan.two_stops is not none {
+    "Two stops:     none, as no move is worth making.\n"
+  } else {
+    ""
+  }
+
+  "GO\nFirst choice:  {first}Second choice: {second}{two_stops}"
 }
 
 // Whether the text is the advice in words.
 pub spec fn says(text: [u8], plan: Plan, advised: Advice) -> Bool {
-  some(first) = advised.first else return text == cancel_text(plan)
+  if advised.first is none and advised.offer is none { return text == cancel_text(plan) }
+  first = if advised.first is some(choice) {
+    trip_text(plan, choice)
+  } else {
+    "none, as no single stop will do.\n".bytes
+  }
+
   second = if advised.second is some(choice) {
     trip_text(plan, choice)
   } else {
     "none, as no other stop will do.\n".bytes
   }
 
-  text == "GO\nFirst choice:  ".bytes + trip_text(plan, first) + "Second choice: ".bytes + second
+  two_stops = if advised.offer is some(offer) {
+    "Two stops:     ".bytes + move_text(plan, offer.trip)
+  } else if plan.two_stops is not none {
+    "Two stops:     none, as no move is worth making.\n".bytes
+  } else {
+    "".bytes
+  }
+
+  text == "GO\nFirst choice:  ".bytes + first + "Second choice: ".bytes + second + two_stops
 }
 
 spec fn cancel_text(plan: Plan) -> [u8] {
@@ -83,10 +115,86 @@ fn itinerary(plan: Plan, choice: Choice) -> Text {
   stop = plan.stops[choice.stop]
   arrive = choice.visit.arrive
   leave = arrive + plan.tour.stay_minutes
-  "{printf.replace_control_chars(stop.name)}, score {advice.average_score(plan, choice.visit)}\n"
+  "{printf.replace_control_chars(stop.name)}, score {advice.average_score(plan, choice.visit.points)}\n"
     + "  Depart at {clock(arrive - stop.drive_minutes)}, "
     + "watch from {clock(arrive)} to {clock(leave)}, "
     + "and be back at {clock(leave + stop.drive_minutes)}.\n"
+}
+
+spec fn move_text(plan: Plan, trip: Trip) -> [u8] {
+  some(first) = plan.stops.get(trip.route.from) else return []
+  some(second) = plan.stops.get(trip.route.to) else return []
+  times = move_timetable(plan, first, second, trip)
+  printf.replace_control_chars(first.name).bytes
+    + ", then ".bytes
+    + printf.replace_control_chars(second.name).bytes
+    + ", score ".bytes
+    + signed_decimal(trip.points / plan.tour.stay_minutes)
+    + "\n  Depart at ".bytes
+    + clock_face(times.depart)
+    + ", and watch from ".bytes
+    + clock_face(times.arrive)
+    + " to ".bytes
+    + clock_face(times.leave)
+    + ".\n  Drive on, watch from ".bytes
+    + clock_face(times.resume)
+    + " to ".bytes
+    + clock_face(times.finish)
+    + ", and be back at ".bytes
+    + clock_face(times.back)
+    + ".\n".bytes
+}
+
+// The six times that are printed for a two-stop trip, in minutes since noon.
+spec data MoveTimetable {
+  depart: Int,
+  arrive: Int,
+  leave: Int,
+  resume: Int,
+  finish: Int,
+  back: Int,
+}
+
+spec fn move_timetable(plan: Plan, first: Stop, second: Stop, trip: Trip) -> MoveTimetable {
+  finish = trip.arrive + plan.tour.stay_minutes + trip.route.drive_minutes
+  MoveTimetable {
+    depart: trip.arrive - first.drive_minutes,
+    arrive: trip.arrive,
+    leave: trip.leave,
+    resume: trip.leave + trip.route.drive_minutes,
+    finish,
+    back: finish + second.drive_minutes,
+  }
+}
+
+// A driver who follows the printed times has just long enough for each of the three drives, watches
+// for the whole stay, and is back on time.
+spec fn move_keeps_to_the_tour(plan: Plan, trip: Trip) -> Bool {
+  some(first) = plan.stops.get(trip.route.from) else return false
+  some(second) = plan.stops.get(trip.route.to) else return false
+  times = move_timetable(plan, first, second, trip)
+  plan.tour.depart.minute <= times.depart
+    and times.depart + first.drive_minutes == times.arrive < times.leave
+    and times.leave + trip.route.drive_minutes == times.resume < times.finish
+    and times.finish + second.drive_minutes == times.back <= plan.tour.return_by.minute
+    and times.leave - times.arrive + times.finish - times.resume == plan.tour.stay_minutes
+}
+
+fn two_stop_itinerary(plan: Plan, trip: Trip) -> Text {
+  proved require move_keeps_to_the_tour(plan, trip)
+  claim result == move_text(plan, trip)
+
+  Trip { route, arrive, leave, points } = trip
+  finish = arrive + plan.tour.stay_minutes + route.drive_minutes
+  "{stop_names(plan, route)}, score {advice.average_score(plan, points)}\n"
+    + "  Depart at {clock(trip.depart(plan))}, and watch from {clock(arrive)} to {clock(leave)}.\n"
+    + "  Drive on, watch from {clock(leave + route.drive_minutes)} to {clock(finish)}, "
+    + "and be back at {clock(finish + plan.stops[route.to].drive_minutes)}.\n"
+}
+
+fn stop_names(plan: Plan, route: Link) -> Text {
+  first = printf.replace_control_chars(plan.stops[route.from].name)
+  "{first}, then {printf.replace_control_chars(plan.stops[route.to].name)}"
 }
 
 // Each stop's score in each hour that the forecast or the tour covers, and its verdict.
@@ -138,8 +246,8 @@ fn verdict_text(plan: Plan, verdict: Verdict) -> Text {
     :too_far => "too far to be back on time"
     :not_dark => "not dark for long enough"
     :visit(visit) => {
-      summary = "{advice.average_score(plan, visit)} from {clock(visit.arrive)}"
-      if advice.is_good_enough(plan, visit) { summary } else { "{summary}, too low" }
+      summary = "{advice.average_score(plan, visit.points)} from {clock(visit.arrive)}"
+      if advice.is_good_enough(plan, visit.points) { summary } else { "{summary}, too low" }
     }
   }
 }

@@ -2,7 +2,7 @@ import random
 import ./forecast_file { Reader }
 import ./generated
 import ./plan { Stop }
-import ./samples { evening, hour, plan_with, stop }
+import ./samples { evening, hour, link, linked, plan_with, stop }
 import ./score { Weights }
 import ./survey { Request }
 
@@ -30,6 +30,53 @@ expect decision_for([stop(1, 10)], [29])
 
 test "a name can't add a line of its own" {
   expect decision_for([Stop { ..stop(1, 10), name: "a\nCANCEL" }], [40]).lines().size == 4
+}
+
+// The decision when the clear sky, which scores `clear`, moves to the second stop at 22:00.
+fn drifting(tour: Plan, clear: u8) -> Text {
+  decision(tour, advice.advise(tour, evening(2, [none, hour([clear, 0]), hour([0, clear])])))
+}
+
+fn two_stops(min_gain: u8 = 5) -> Plan {
+  linked([stop(1, 10), stop(2, 20)], [link(1, 0, 15)], min_gain)
+}
+
+test "an offer comes after the choices, with its times" {
+  expect drifting(two_stops(), 90) == """
+    GO
+    First choice:  Stop 1, score 60
+      Depart at 20:50, watch from 21:00 to 22:30, and be back at 22:40.
+    Second choice: Stop 2, score 60
+      Depart at 21:10, watch from 21:30 to 23:00, and be back at 23:20.
+    Two stops:     Stop 1, then Stop 2, score 90
+      Depart at 20:50, and watch from 21:00 to 21:45.
+      Drive on, watch from 22:00 to 22:45, and be back at 23:05.
+
+    """
+}
+
+test "an offer is GO even if no single stop will do" {
+  expect drifting(two_stops(), 30).starts_with("""
+    GO
+    First choice:  none, as no single stop will do.
+    Second choice: none, as no other stop will do.
+    Two stops:     Stop 1, then Stop 2, score 30
+
+    """)
+}
+
+test "with no offer, GO says so, and CANCEL doesn't" {
+  tour = each(two_stops(min_gain: 31), linked(two_stops().stops, []))
+  unlinked = Plan { ..tour, two_stops: none }
+  expect drifting(tour, 90)
+    == drifting(unlinked, 90) + "Two stops:     none, as no move is worth making.\n"
+  expect drifting(tour, 29) == drifting(unlinked, 29)
+}
+
+test "a name in an offer can't add a line of its own" {
+  var tour = two_stops()
+  tour.stops[each(0, 1)].name = "a\nCANCEL"
+  expect drifting(tour, 90).lines().size == 8
 }
 
 test "the table gives each stop's scores and verdict" {
