@@ -139,6 +139,7 @@ fn print_advice(tour: Plan, tonight: Forecast, width: maps.Width) {
     add("\n")
     add(report.stop_table(tour, tonight, advised))
     add("\n")
+    add(report.link_lines(tour, advised))
     add(report.decision(tour, advised))
   })
 }

@@ -3,7 +3,7 @@ import printf
 import unicode
 import ./advice { Advice, Choice }
 import ./forecast { Forecast }
-import ./night { clock, clock_face }
+import ./night { Minute, clock, clock_face }
 import ./plan { Link, Plan, Stop }
 import ./trips { Trip }
 import ./visits { Sky, Verdict }
@@ -240,14 +240,36 @@ fn add_sky(edit line: Text, sky: Sky, width: Int) {
   line.add(if sky.has_gap { "*  " } else { "   " })
 }
 
+const road_closed = "road closed"
+const too_far = "too far to be back on time"
+const not_dark = "not dark for long enough"
+
 fn verdict_text(plan: Plan, verdict: Verdict) -> Text {
   match verdict {
-    :road_closed => "road closed"
-    :too_far => "too far to be back on time"
-    :not_dark => "not dark for long enough"
-    :visit(visit) => {
-      summary = "{advice.average_score(plan, visit.points)} from {clock(visit.arrive)}"
-      if advice.is_good_enough(plan, visit.points) { summary } else { "{summary}, too low" }
-    }
+    :road_closed => road_closed
+    :too_far => too_far
+    :not_dark => not_dark
+    :visit(visit) => summary(plan, visit.points, visit.arrive)
   }
+}
+
+fn summary(plan: Plan, points: Int, arrive: Minute) -> Text {
+  text = "{advice.average_score(plan, points)} from {clock(arrive)}"
+  if advice.is_good_enough(plan, points) { text } else { "{text}, too low" }
+}
+
+// A line for each link with its verdict, and then a blank one. It's empty if there are no links.
+pub fn link_lines(plan: Plan, advised: Advice) -> Text {
+  some(rules) = plan.two_stops else return ""
+  var lines = ""
+  for index, link in rules.links {
+    lines.add(match advised.link_verdicts[index] {
+      :road_closed => "{stop_names(plan, link)}: {road_closed}\n"
+      :too_far => "{stop_names(plan, link)}: {too_far}\n"
+      :not_dark => "{stop_names(plan, link)}: {not_dark}\n"
+      :trip(trip) => "{stop_names(plan, trip.route)}: {summary(plan, trip.points, trip.arrive)}\n"
+    })
+  }
+
+  if lines.is_empty() { lines } else { lines + "\n" }
 }

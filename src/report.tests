@@ -101,6 +101,36 @@ test "the table gives each stop's scores and verdict" {
     """
 }
 
+fn lines_for(tour: Plan) -> Text {
+  link_lines(tour, advice.advise(tour, evening(3, [none, hour([90, 0, 0]), hour([0, 60, 0])])))
+}
+
+test "each link has a line, with its stops as visited, or else as listed" {
+  stops = [
+    stop(1, 10),
+    stop(2, 20),
+    stop(3, 30),
+    Stop { ..stop(3, 0), name: "a\nb", road: :closed },
+  ]
+  links = [link(1, 0, 15), link(2, 1, 0), link(2, 0, 31), link(3, 0, 0)]
+  var tour = linked(stops, links)
+  tour.limits.min_score = 41
+  expect lines_for(tour) == """
+    Stop 1, then Stop 2: 80 from 21:00
+    Stop 3, then Stop 2: 40 from 21:30, too low
+    Stop 3, then Stop 1: not dark for long enough
+    {printf.replace_control_chars("a\nb")}, then Stop 1: road closed
+
+
+    """
+  expect lines_for(linked(stops, [link(1, 0, 241)]))
+    == "Stop 2, then Stop 1: too far to be back on time\n\n"
+}
+
+test "with no links, there are no lines for them" {
+  expect lines_for(each(plan_with([stop(1, 10)]), linked([stop(1, 10)], []))) == ""
+}
+
 // What the table says of a forecast that has one hour and one cell: its score, and if it's marked.
 fn entry_for(figures: [Text], weights: Weights) -> (Text, Bool) {
   var text = "hour 20:00 sun {figures[0]} moon {figures[1]} lit {figures[2]}\n"
