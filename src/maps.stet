@@ -15,6 +15,8 @@ const title_width = 7
 const legend = "Score  ·· 1-19  ░░ 20-39  ▒▒ 40-59  ▓▓ 60-79  ██ 80-100\n"
   + "Stops  1 first choice  2 second choice  o other  x road closed\n"
 
+const trip_legend = "Trip   A first stop  B second stop\n"
+
 // A tile is two characters wide, so that it looks square.
 table shade(points: Int) -> Str {
   0       => "  "
@@ -49,6 +51,7 @@ pub fn draw(plan: Plan, forecast: Forecast, advised: Advice, width: Width) -> Te
   }
 
   page.add(legend)
+  if advised.offer is not none { page.add(trip_legend) }
   if layout.scale > 1 {
     page.add("Each tile is the average of {layout.scale} by {layout.scale} cells.\n")
   }
@@ -58,28 +61,46 @@ pub fn draw(plan: Plan, forecast: Forecast, advised: Advice, width: Width) -> Te
 
 data HourMap { title: Text, scores: [Percent] }
 
-table Mark | text: Str {
-  closed   | "x "
-  open     | "o "
-  second   | "2 "
-  first    | "1 "
-  both     | "12"
+table Sign   | text: Str {
+  blank      | " "
+  closed     | "x"
+  open       | "o"
+  first      | "1"
+  second     | "2"
+  trip_start | "A"
+  trip_end   | "B"
 }
 
-// Each tile's mark, if it has stops. Where stops share a tile, the choices come first, and then
-// open roads.
+data Mark { left: Sign, right: Sign = :blank }
+
+// Each tile's mark, if it has stops. Where stops share a tile, it shows the first two of 1, 2, A
+// and B, or else an open road before a closed one.
 fn stop_marks(plan: Plan, advised: Advice, layout: Layout) -> List<Mark?> {
   var marks = List<Mark?>.filled(layout.columns * layout.rows, none)
   for stop in plan.stops {
     edit mark = marks[tile_of(layout, stop)]
-    if stop.road is :open { mark = Mark.open } else if mark is none { mark = Mark.closed }
+    if stop.road is :open {
+      mark = Mark { left: :open }
+    } else if mark is none {
+      mark = Mark { left: :closed }
+    }
   }
 
-  first = advised.first.map(choice => tile_of(layout, plan.stops[choice.stop]))
-  second = advised.second.map(choice => tile_of(layout, plan.stops[choice.stop]))
-  if second is some(tile) { marks[tile] = Mark.second }
-  if first is some(tile) {
-    marks[tile] = if first == second { Mark.both } else { Mark.first }
+  route = advised.offer?.trip.route
+  advised_stops = [
+    (Sign.first, advised.first?.stop),
+    (Sign.second, advised.second?.stop),
+    (Sign.trip_start, route?.from),
+    (Sign.trip_end, route?.to),
+  ]
+
+  for (sign, index) in advised_stops {
+    edit mark = marks[tile_of(layout, plan.stops[index else continue])]
+    match mark {
+      none | some(Mark { left: :open | :closed, .. }) => mark = Mark { left: sign }
+      some(Mark { left, right: :blank }) => mark = Mark { left, right: sign }
+      else => {}
+    }
   }
 
   marks
@@ -99,7 +120,12 @@ fn add_band(edit page: Text, band: [HourMap], marks: [Mark?], layout: Layout) {
       if index > 0 { page.add(gap) }
       page.add("│")
       for tile in row * layout.columns..(row + 1) * layout.columns {
-        page.add(if marks[tile] is some(mark) { mark.text } else { shade(map.scores[tile]) })
+        if marks[tile] is some(mark) {
+          page.add(mark.left.text)
+          page.add(mark.right.text)
+        } else {
+          page.add(shade(map.scores[tile]))
+        }
       }
 
       page.add("{padding}│")

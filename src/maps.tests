@@ -1,5 +1,8 @@
+import ./advice { Choice, Offer }
 import ./plan { Stop }
-import ./samples { evening, hour, plan_with, stop }
+import ./samples { evening, hour, link, plan_with, stop }
+import ./trips { Trip }
+import ./visits { Visit }
 
 fn drawn(stops: [Stop], tonight: Forecast, width: Width) -> Text {
   tour = plan_with(stops)
@@ -31,6 +34,34 @@ test "a wide grid is averaged, and neither choice hides the other" {
   page = drawn([stop(1, 0), stop(2, 0)], tonight, 20)
   expect page.lines()[1] == "│12▒▒      ██│"
   expect page.ends_with("Each tile is the average of 2 by 2 cells.\n")
+}
+
+// The marks when the choices and the trip's stops are in these columns. Each column also has an
+// open stop and a closed one.
+fn marked(first: Size, second: Size, a: Size, b: Size) -> Text {
+  others =
+    [1, 2, 3, 4].flat_map(column => [stop(column, 0), Stop { ..stop(column, 0), road: :closed }])
+  tour = plan_with([first, second, a, b].map(column => stop(column, 0)) + others)
+  visit = Visit { arrive: 0, points: 0 }
+  advised = Advice {
+    verdicts: [],
+    first: Choice { stop: 0, visit },
+    second: Choice { stop: 1, visit },
+    link_verdicts: [],
+    offer: Offer { link: 0, trip: Trip { route: link(2, 3, 0), arrive: 0, leave: 0, points: 0 } },
+  }
+
+  draw(tour, evening(4, [hour([0; 4])]), advised, 80).lines()[1]
+}
+
+test marked {
+  1, 2, 4, 3 => "│1 2 B A │"
+  1, 2, 1, 2 => "│1A2Bo o │"
+  1, 2, 2, 1 => "│1B2Ao o │"
+  1, 2, 3, 3 => "│1 2 ABo │"
+  1, 2, 2, 2 => "│1 2Ao o │"
+  1, 1, 1, 4 => "│12o o B │"
+  2, 2, 2, 2 => "│o 12o o │"
 }
 
 test "a map of any shape fits the width" (across: u8, down: u8, spare: u8) {
