@@ -30,7 +30,7 @@ pub spec fn worth(plan: Plan, forecast: Forecast, stop: Stop, arrive: Int) -> In
 }
 
 // The sum of the stop's scores in each minute from noon to `end`.
-spec fn points_until(plan: Plan, forecast: Forecast, stop: Stop, end: Int) -> Int {
+pub spec fn points_until(plan: Plan, forecast: Forecast, stop: Stop, end: Int) -> Int {
   if end <= 0 { return 0 }
   points_until(plan, forecast, stop, end - 1) + score_at(plan, forecast, stop, end - 1)
 }
@@ -166,12 +166,12 @@ pub fn points_between(hours: [Sky], start: Int, end: Int) -> Int {
 }
 
 // Like `points_until`, but from the stop's skies.
-spec fn sum_until(hours: [Sky], end: Int) -> Int {
+pub spec fn sum_until(hours: [Sky], end: Int) -> Int {
   if end <= 0 or end > 60 * hours.size { return 0 }
   sum_until(hours, end - 1) + hours[(end - 1) / 60].score
 }
 
-proof fn sums_agree(plan: Plan, forecast: Forecast, stop: Stop, hours: [Sky]) {
+pub proof fn sums_agree(plan: Plan, forecast: Forecast, stop: Stop, hours: [Sky]) {
   require every minute in 0..60 * hours.size {
     hours[minute / 60].score == score_at(plan, forecast, stop, minute)
   }
@@ -181,7 +181,7 @@ proof fn sums_agree(plan: Plan, forecast: Forecast, stop: Stop, hours: [Sky]) {
   }
 }
 
-proof fn an_hour_is_even(hours: [Sky], start: Int, end: Int) {
+pub proof fn an_hour_is_even(hours: [Sky], start: Int, end: Int) {
   require 0 <= start < 60 * hours.size, start <= end <= start / 60 * 60 + 60
   claim sum_until(hours, end) - sum_until(hours, start) == (end - start) * hours[start / 60].score
   decreases end - start
