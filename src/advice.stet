@@ -1,6 +1,6 @@
 // Chooses the first and second stops and any two-stop trip, or advises canceling.
 import ./forecast { Forecast }
-import ./plan { Plan, TwoStops }
+import ./plan { Link, Plan, TwoStops }
 import ./trips { Trip }
 import ./visits { Verdict, Visit }
 
@@ -29,6 +29,14 @@ pub fn advise(plan: Plan, forecast: Forecast) -> Advice {
   claim wins_its_ties(plan, forecast, result.first, none)
   claim wins_its_ties(plan, forecast, result.second, result.first?.stop)
   claim is_harmless(plan, forecast, result.first) and is_harmless(plan, forecast, result.second)
+  claim judges_each_link(plan, forecast, result.link_verdicts)
+  claim if result.offer is some(offer) {
+    is_best_trip(plan, forecast, offer)
+      and is_worth_a_move(plan, offer.trip.points, result.first)
+      and is_harmless_trip(plan, forecast, offer.trip)
+  }
+
+  claim if result.offer is none { no_move_is_worth_it(plan, forecast, result.first) }
 
   verdicts = plan.stops.map(stop => visits.best_visit(plan, forecast, stop))
   first = best_choice(plan, verdicts, none)
@@ -89,9 +97,94 @@ spec fn is_harmless(plan: Plan, forecast: Forecast, choice: Choice?) -> Bool {
   place.road != :closed
     and leaving + place.drive_minutes <= plan.tour.return_by.minute
     and visit.points > 0
-    and every minute in visit.arrive..leaving {
-      forecast.hours.get(minute / 60) is some(some(hour)) and hour.sun is some(sun) and sun <= 0
+    and every minute in visit.arrive..leaving { is_after_sunset(forecast, minute) }
+}
+
+pub spec fn judges_each_link(plan: Plan, forecast: Forecast, verdicts: [trips.Verdict]) -> Bool {
+  some(rules) = plan.two_stops else return verdicts.size == 0
+  verdicts.size == rules.links.size and every index, link in rules.links {
+    trips.is_best_along(plan, forecast, link, verdicts[index])
+  }
+}
+
+// Whether the offer is an allowed trip along its link, and no allowed trip along any link comes
+// before it.
+spec fn is_best_trip(plan: Plan, forecast: Forecast, offer: Offer) -> Bool {
+  some(rules) = plan.two_stops else return false
+  some(chosen) = rules.links.get(offer.link) else return false
+  trip = offer.trip
+  trips.follows(trip.route, chosen)
+    and trip.is_possible(plan, forecast)
+    and every index, link in rules.links {
+      every route: Link, arrive: Int, leave: Int {
+        if trips.follows(route, link) and trips.is_allowed(plan, forecast, route, arrive, leave) {
+          order(plan, forecast, offer.link, chosen, trip.route, trip.arrive, trip.leave)
+            <= order(plan, forecast, index, link, route, arrive, leave)
+        }
+      }
     }
+}
+
+// The most points come first, and then the least driving in all, the link that's listed first, the
+// earliest departure, the direction as listed and the earliest move.
+spec fn order(
+  plan: Plan,
+  forecast: Forecast,
+  index: Int,
+  link: Link,
+  route: Link,
+  arrive: Int,
+  leave: Int,
+) -> (Int, Int, Int, Int, Int, Int) {
+  (
+    -trips.worth(plan, forecast, route, arrive, leave),
+    trips.drive_in_all(plan, route),
+    index,
+    arrive - trips.drive_out(plan, route),
+    Int(route != link),
+    leave,
+  )
+}
+
+// Whether the trip's printed score reaches the minimum, and gains enough on any first choice's.
+spec fn is_worth_a_move(plan: Plan, points: Int, first: Choice?) -> Bool {
+  some(rules) = plan.two_stops else return false
+  stay = plan.tour.stay_minutes
+  points / stay >= plan.limits.min_score
+    and if first is some(choice) { points / stay - choice.visit.points / stay >= rules.min_gain }
+}
+
+spec fn no_move_is_worth_it(plan: Plan, forecast: Forecast, first: Choice?) -> Bool {
+  some(rules) = plan.two_stops else return true
+  every link in rules.links {
+    every route: Link, arrive: Int, leave: Int {
+      if trips.follows(route, link) and trips.is_allowed(plan, forecast, route, arrive, leave) {
+        not is_worth_a_move(plan, trips.worth(plan, forecast, route, arrive, leave), first)
+      }
+    }
+  }
+}
+
+// Whatever the operator's limits are, the bus moves along a road that she listed, no road is
+// closed, the bus isn't late, the sun isn't up while we watch, and there's something to see.
+spec fn is_harmless_trip(plan: Plan, forecast: Forecast, trip: Trip) -> Bool {
+  some(rules) = plan.two_stops else return false
+  some(first) = plan.stops.get(trip.route.from) else return false
+  some(second) = plan.stops.get(trip.route.to) else return false
+  drive = trip.route.drive_minutes
+  finish = trip.arrive + plan.tour.stay_minutes + drive
+  (any link in rules.links { trips.follows(trip.route, link) and link.road != :closed })
+    and first.road != :closed
+    and second.road != :closed
+    and finish + second.drive_minutes <= plan.tour.return_by.minute
+    and trip.points > 0
+    and every minute in trip.arrive..finish {
+      trip.leave <= minute < trip.leave + drive or is_after_sunset(forecast, minute)
+    }
+}
+
+spec fn is_after_sunset(forecast: Forecast, minute: Int) -> Bool {
+  forecast.hours.get(minute / 60) is some(some(hour)) and hour.sun is some(sun) and sun <= 0
 }
 
 // A tie goes to the shorter drive, and then to the stop that's listed first.
@@ -140,14 +233,36 @@ fn rank(plan: Plan, choice: Choice) -> (Int, Int) {
 
 // A tie goes to the least driving in all, and then to the link that's listed first.
 fn best_of_links(plan: Plan, verdicts: [trips.Verdict]) -> Offer? {
+  require every verdict in verdicts {
+    if verdict is :trip(trip) { plan.has_ends_of(trip.route) }
+  }
+
+  claim leads_the_links(plan, verdicts, verdicts.size, result)
+
   var best: Offer? = none
   for link, verdict in verdicts {
+    invariant leads_the_links(plan, verdicts, link, best)
+
     :trip(trip) = verdict else continue
     if best is some(leader) and trip_rank(plan, leader.trip) >= trip_rank(plan, trip) { continue }
     best = Offer { link, trip }
   }
 
   best
+}
+
+// Whether `best` is the best of the trips in the first `count` verdicts.
+spec fn leads_the_links(plan: Plan, verdicts: [trips.Verdict], count: Int, best: Offer?) -> Bool {
+  require 0 <= count <= verdicts.size
+
+  (if best is some(Offer { link, trip }) { link < count and verdicts[link] == :trip(trip) })
+    and every index in 0..count {
+      if verdicts[index] is :trip(other) {
+        best is some(Offer { link, trip })
+          and (-trip.points, trips.drive_in_all(plan, trip.route), link)
+            <= (-other.points, trips.drive_in_all(plan, other.route), index)
+      }
+    }
 }
 
 fn trip_rank(plan: Plan, trip: Trip) -> (Int, Int) {
