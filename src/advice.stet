@@ -49,6 +49,33 @@ pub fn advise(plan: Plan, forecast: Forecast) -> Advice {
   Advice { verdicts, first, second, link_verdicts, offer }
 }
 
+// With other links, or with no `two_stops` at all, the choices are the same.
+pub proof fn links_never_change_the_choices(plan: Plan, other: Plan, forecast: Forecast) {
+  require (plan.weights, plan.limits, plan.tour) == (other.weights, other.limits, other.tour)
+  require plan.stops == other.stops, every stop in plan.stops { stop.is_on(forecast) }
+  claim advise(plan, forecast).first == advise(other, forecast).first
+  claim advise(plan, forecast).second == advise(other, forecast).second
+
+  prove every stop in plan.stops {
+    every end: Int {
+      visits.points_until(plan, forecast, stop, end)
+        == visits.points_until(other, forecast, stop, end)
+    }
+  }
+
+  prove every stop in plan.stops {
+    every arrive: Int {
+      visits.is_allowed(plan, forecast, stop, arrive)
+          == visits.is_allowed(other, forecast, stop, arrive)
+        and if visits.is_allowed(plan, forecast, stop, arrive) {
+          visits.worth(plan, forecast, stop, arrive) == visits.worth(other, forecast, stop, arrive)
+        }
+    }
+  }
+
+  prove advise(plan, forecast).first == advise(other, forecast).first
+}
+
 // Whether the choice is an allowed visit that reaches the minimum score, and no allowed visit is
 // worth more. If there's no choice, none may reach the minimum. The stop `taken` is left out.
 spec fn is_best(plan: Plan, forecast: Forecast, choice: Choice?, taken: Size?) -> Bool {

@@ -1,10 +1,11 @@
-// Neither more cloud nor a gap in the forecast can make a visit or the advice better.
+// Neither more cloud nor a gap in the forecast can make a visit, a trip or the advice better.
 import ./advice { Advice, advise }
 import ./forecast { Forecast }
 import ./night
-import ./plan { Plan, Stop }
+import ./plan { Link, Plan, Stop }
 import ./score
-import ./visits { is_allowed, is_dark_at, score_at, worth }
+import ./trips
+import ./visits { is_allowed, is_dark_at, points_until, score_at, worth }
 
 // Whether the forecasts are the same, except that any of the cloud readings may be higher.
 pub spec fn has_more_cloud(cloudier: Forecast, clearer: Forecast) -> Bool {
@@ -62,7 +63,38 @@ pub spec fn no_visit_is_better(plan: Plan, worse: Forecast, better: Forecast) ->
   }
 }
 
-// CANCEL doesn't turn into GO, no second choice appears, and neither choice scores more.
+// The same goes for any two-stop trip.
+pub spec fn no_trip_is_better(plan: Plan, worse: Forecast, better: Forecast) -> Bool {
+  every route: Link, arrive: Int, leave: Int {
+    if trips.is_allowed(plan, worse, route, arrive, leave) {
+      trips.is_allowed(plan, better, route, arrive, leave)
+        and trips.worth(plan, worse, route, arrive, leave)
+          <= trips.worth(plan, better, route, arrive, leave)
+    }
+  }
+}
+
+// No link's best trip scores more, and an offer doesn't turn CANCEL into GO. One may appear beside
+// a first choice, if that loses more than the trip does.
+pub spec fn has_no_better_trips(worse: Advice, better: Advice) -> Bool {
+  worse.link_verdicts.size == better.link_verdicts.size
+    and (every index, verdict in worse.link_verdicts {
+      scores_no_more(verdict, better.link_verdicts[index])
+    })
+    and if worse.offer is some(offer) {
+      if better.offer is some(rival) {
+        offer.trip.points <= rival.trip.points
+      } else {
+        better.first is not none
+      }
+    }
+}
+
+pub spec fn scores_no_more(worse: trips.Verdict, better: trips.Verdict) -> Bool {
+  if worse is :trip(trip) { better is :trip(rival) and trip.points <= rival.points }
+}
+
+// No first or second choice appears, and neither scores more.
 pub spec fn is_no_better(worse: Advice, better: Advice) -> Bool {
   (if worse.first is some(choice) {
     better.first is some(rival) and choice.visit.points <= rival.visit.points
@@ -81,12 +113,15 @@ pub proof fn more_cloud_never_improves_the_advice(
   require every stop in plan.stops { stop.is_on(cloudier) and stop.is_on(clearer) }
   claim no_visit_is_better(plan, cloudier, clearer)
   claim is_no_better(advise(plan, cloudier), advise(plan, clearer))
+  claim no_trip_is_better(plan, cloudier, clearer)
+  claim has_no_better_trips(advise(plan, cloudier), advise(plan, clearer))
 
   prove every stop in plan.stops { no_minute_is_better(plan, cloudier, clearer, stop) } by {
     cloud_by_the_minute(plan, cloudier, clearer, stop)
   }
 
   advice_follows_the_minutes(plan, cloudier, clearer)
+  trips_follow_the_minutes(plan, cloudier, clearer)
 }
 
 pub proof fn a_gap_never_improves_the_advice(plan: Plan, gappy: Forecast, real: Forecast) {
@@ -94,12 +129,15 @@ pub proof fn a_gap_never_improves_the_advice(plan: Plan, gappy: Forecast, real: 
   require every stop in plan.stops { stop.is_on(gappy) and stop.is_on(real) }
   claim no_visit_is_better(plan, gappy, real)
   claim is_no_better(advise(plan, gappy), advise(plan, real))
+  claim no_trip_is_better(plan, gappy, real)
+  claim has_no_better_trips(advise(plan, gappy), advise(plan, real))
 
   prove every stop in plan.stops { no_minute_is_better(plan, gappy, real, stop) } by {
     gaps_by_the_minute(plan, gappy, real, stop)
   }
 
   advice_follows_the_minutes(plan, gappy, real)
+  trips_follow_the_minutes(plan, gappy, real)
 }
 
 spec fn no_minute_is_better(plan: Plan, worse: Forecast, better: Forecast, stop: Stop) -> Bool {
@@ -177,4 +215,87 @@ proof fn advice_follows_the_minutes(plan: Plan, worse: Forecast, better: Forecas
       }
     }
   }
+}
+
+proof fn trips_follow_the_minutes(plan: Plan, worse: Forecast, better: Forecast) {
+  require every stop in plan.stops { stop.is_on(worse) and stop.is_on(better) }
+  require every stop in plan.stops { no_minute_is_better(plan, worse, better, stop) }
+  claim no_trip_is_better(plan, worse, better)
+  claim has_no_better_trips(advise(plan, worse), advise(plan, better))
+
+  prove every route: Link, arrive: Int, leave: Int {
+    if trips.is_allowed(plan, worse, route, arrive, leave) {
+      trips.is_allowed(plan, better, route, arrive, leave)
+        and trips.worth(plan, worse, route, arrive, leave)
+          <= trips.worth(plan, better, route, arrive, leave)
+    }
+  } by {
+    spec finish = arrive + plan.tour.stay_minutes + route.drive_minutes
+    no_stay_is_better(plan, worse, better, plan.stops[route.from], arrive, leave)
+    no_stay_is_better(
+      plan,
+      worse,
+      better,
+      plan.stops[route.to],
+      leave + route.drive_minutes,
+      finish,
+    )
+  }
+
+  if plan.two_stops is some(rules)
+      and advise(plan, worse) returns low
+      and advise(plan, better) returns high {
+    prove every index, verdict in low.link_verdicts {
+      scores_no_more(verdict, high.link_verdicts[index])
+    } by {
+      links_follow_the_trips(
+        plan,
+        worse,
+        better,
+        rules.links[index],
+        verdict,
+        high.link_verdicts[index],
+      )
+    }
+
+    if low.offer is some(offer) {
+      spec trip = offer.trip
+      prove trips.follows(trip.route, rules.links[offer.link])
+      prove trips.is_allowed(plan, better, trip.route, trip.arrive, trip.leave)
+      spec points = trips.worth(plan, better, trip.route, trip.arrive, trip.leave)
+      prove trip.points <= points
+      prove if high.offer is some(rival) { points <= rival.trip.points }
+      prove points / plan.tour.stay_minutes >= plan.limits.min_score
+      prove high.offer is not none or high.first is not none
+    }
+  }
+}
+
+proof fn links_follow_the_trips(
+  plan: Plan,
+  worse: Forecast,
+  better: Forecast,
+  link: Link,
+  low: trips.Verdict,
+  high: trips.Verdict,
+) {
+  require no_trip_is_better(plan, worse, better)
+  require trips.is_best_along(plan, worse, link, low), trips.is_best_along(plan, better, link, high)
+  claim scores_no_more(low, high)
+}
+
+proof fn no_stay_is_better(
+  plan: Plan,
+  worse: Forecast,
+  better: Forecast,
+  stop: Stop,
+  start: Int,
+  end: Int,
+) {
+  require no_minute_is_better(plan, worse, better, stop), 0 <= start <= end <= 60 * night.hours
+  claim points_until(plan, worse, stop, end) - points_until(plan, worse, stop, start)
+    <= points_until(plan, better, stop, end) - points_until(plan, better, stop, start)
+  decreases end - start
+
+  if start < end { no_stay_is_better(plan, worse, better, stop, start, end - 1) }
 }
