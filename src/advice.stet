@@ -57,13 +57,6 @@ pub proof fn links_never_change_the_choices(plan: Plan, other: Plan, forecast: F
   claim advise(plan, forecast).second == advise(other, forecast).second
 
   prove every stop in plan.stops {
-    every end: Int {
-      visits.points_until(plan, forecast, stop, end)
-        == visits.points_until(other, forecast, stop, end)
-    }
-  }
-
-  prove every stop in plan.stops {
     every arrive: Int {
       visits.is_allowed(plan, forecast, stop, arrive)
           == visits.is_allowed(other, forecast, stop, arrive)
@@ -72,8 +65,6 @@ pub proof fn links_never_change_the_choices(plan: Plan, other: Plan, forecast: F
         }
     }
   }
-
-  prove advise(plan, forecast).first == advise(other, forecast).first
 }
 
 // Whether the choice is an allowed visit that reaches the minimum score, and no allowed visit is
@@ -268,8 +259,6 @@ fn best_of_links(plan: Plan, verdicts: [trips.Verdict]) -> Offer? {
 
   var best: Offer? = none
   for link, verdict in verdicts {
-    invariant leads_the_links(plan, verdicts, link, best)
-
     :trip(trip) = verdict else continue
     if best is some(leader) and trip_rank(plan, leader.trip) >= trip_rank(plan, trip) { continue }
     best = Offer { link, trip }

@@ -233,6 +233,8 @@ fn Stays.best_move(self, arrive: Int) -> Move? {
   end = arrive + @total + @drive
   earliest = max(arrive + @least, dark_since(@second, arrive + @drive, end) - @drive)
   latest = min(arrive + @total - @least, dark_until(@first, arrive, arrive + @total))
+
+  // So darkness needs no more thought.
   prove every other: Int { @allows(arrive, other) == (earliest <= other <= latest) }
   if earliest > latest { return none }
 
