@@ -38,5 +38,6 @@ None.
 - A trip goes from the depot to one end of a link, along it, and home by the second stop's own drive, and never waits. Its stays add up to `stay_minutes`, and each is at least `min_stay_minutes`. The drive between them needs neither darkness nor a forecast.
 - Of equally good trips, the one with the least driving in all is best, and then the link that's listed first, the earliest departure, the direction as listed and the earliest move. Averages are compared before they're rounded.
 - The best trip is offered if its score reaches `min_score`, and is at least `min_gain` above the printed score of any first choice. An offer is GO even with no first choice.
+- `"two_stops": null` is an error. To do without, leave it out.
 - Each link has a line with its best trip, or else with the first that applies of `road closed`, `too far to be back on time` and `not dark for long enough`.
 - A tile of a map shows the first two of 1, 2, A and B that it holds, ahead of o and x.

@@ -15,7 +15,7 @@ That prints a map for each hour, a table of the stops, and then the advice. [exa
 `--width 120` fits the maps to a wider terminal, `--scores` prints every cell's score instead, and `-` reads the forecast from standard input. The exit code is 0 for GO and for CANCEL, 2 for bad input, 3 if the output couldn't be written, and 141 if it went to a pipe that was closed.
 
 ## The plan
-A JSON file like [example/plan.json](example/plan.json), in which every field is needed.
+A JSON file like [example/plan.json](example/plan.json), in which every field but `two_stops` is needed.
 
 | Field | What it holds |
 |-|-|
@@ -23,6 +23,7 @@ A JSON file like [example/plan.json](example/plan.json), in which every field is
 | `limits` | `min_score`, the least that's worth a trip, from 1 to 100. `max_sun`, from -90 to 0 degrees, and `max_glow`, from 0 to 100, say what's dark enough |
 | `tour` | `depart`, the earliest that the bus may leave, `return_by`, and `stay_minutes` at the stop |
 | `stops` | For each, its `name`, its `column` and `row` counted from 1 at the top left, `drive_minutes` one way, and `road`, which is `open` or `closed` |
+| `two_stops` | Lets the bus move on to a second stop. See [Two stops](#two-stops) |
 
 A night runs from noon to noon, so 01:30 is after 20:00.
 
@@ -67,6 +68,26 @@ A cell starts with 100 points. Each hindrance in turn takes away *weight × amou
 
 A visit's score is its average over the minutes of the stay, rounded down. Each stop is tried at every minute.
 
+## Two stops
+When cloud drifts, the bus can follow the clear sky. Add this to the plan, with every field.
+
+    "two_stops": { "min_stay_minutes": 30, "min_gain": 5, "links": [
+      { "between": ["Hvalfjörður", "Þingvellir"], "drive_minutes": 25, "road": "open" } ] }
+
+| Field | What it holds |
+|-|-|
+| `min_stay_minutes` | The least time at each stop, from 1 to half of `stay_minutes` |
+| `min_gain` | How far a trip's score has to be above the first choice's, from 1 to 100 |
+| `links` | For each, the two stops that it's `between`, `drive_minutes`, which may be 0, and `road`. It serves both ways, so list a pair only once |
+
+A trip drives to one end of a link, watches, drives the link, watches, and drives home. It never waits, and its two stays add up to `stay_minutes`. All three roads have to be open and both stays dark, but the drive between needs no forecast. Both directions, every start and every split are considered, and the score is the average over the minutes watched, rounded down.
+
+After the table, each link has a line with its best trip, or why it has none. The best of all is offered after the second choice, and marked A and B on the maps, if it reaches `min_score` and gains `min_gain` on any first choice. An offer is GO even if no single stop will do.
+
+    Two stops:     Hvalfjörður, then Þingvellir, score 81
+      Depart at 21:10, and watch from 22:00 to 23:00.
+      Drive on, watch from 23:25 to 23:55, and be back at 00:40.
+
 ## Speed
 A night of 16 hours in 1,000 by 700 cells (a 126 MB forecast), with 300 stops, takes this on four cores of a recent Xeon. [bench/midwinter.py](bench/midwinter.py) makes that night and times it.
 
@@ -74,6 +95,8 @@ A night of 16 hours in 1,000 by 700 cells (a 126 MB forecast), with 300 stops, t
 |-|-|-|
 | The maps and the advice | 24 ms | 7 MB |
 | `--scores` into a file | 42 ms | 18 MB |
+
+With a 16-hour tour and a 180-minute stay, 1,000 links add about 0.15 s to the advice.
 
 Reading and scoring both use SIMD, and take about twice as long without AVX-512. Each grid is scored as it's read, and a large file's hours are shared among the cores. A pipe is read on one core, so naming the file is about four times as quick. It's also quickest, and smallest, if each hour's grids come in the order low, middle, high, glow, aurora.
 
@@ -90,18 +113,25 @@ These are proved for any plan, once it's been read, and any forecast that's acce
 - A recommended stop has an open road, and the bus leaves no earlier than `depart` and is back by `return_by`. In each hour that the stay touches, the sun and the glow in the stop's own cell are known and within your limits.
 - The first choice reaches `min_score`, and no allowed visit scores more. The same goes for the second choice among the other stops.
 - Of equally good visits, the one with the shortest drive is chosen, then the stop that's listed first, and then the earliest time.
-- The advice is to cancel only if no allowed visit reaches `min_score`.
-- The output ends with that advice: CANCEL, or GO with each choice's name, score and four times. Those are on a 24-hour clock, allow for the drive each way, and are within the tour's times.
+- The advice is to cancel only if no allowed visit or two-stop trip reaches `min_score`.
+- The output ends with that advice: CANCEL, or GO with each choice's name, score and four times, and any offer's names, score and six times. Those are on a 24-hour clock, allow for each drive, and are within the tour's times.
+
+**Two stops** (`advise` and `trips.best_trip`)
+- An offered trip follows a listed link, and its road and both stops' roads are open. Both stays are dark by the rule above, are at least `min_stay_minutes`, and add up to `stay_minutes`. The bus leaves no earlier than `depart`, and is back by `return_by`.
+- No allowed trip beats it, along any link, in either direction, with any start or split. Ties go to the least driving in all, the link that's listed first, the earliest departure, the direction as listed, and then the earliest move.
+- There's an offer just if some allowed trip's score reaches `min_score`, and is at least `min_gain` above any first choice's.
+- Each link's own best trip is found in the same way, or else the first reason that applies. Printing those lines is only tested.
+- Links never change the first or the second choice.
 
 **A worse sky** (src/score.stet and src/worse_sky.stet)
-- More cloud never improves a cell's score, a visit's, or that of the first or the second choice, and never turns CANCEL into GO.
-- Nor does a missing reading, height or `lit`, compared with any real one. An hour that's left out never improves a visit or the advice either. A grid that's left out can, if a better all-night one then serves in its place.
+- More cloud never improves a cell's score, a visit's, a two-stop trip's, or that of the first or the second choice, and never turns CANCEL into GO. It can bring an offer beside a first choice, if that loses more than the trip does.
+- Nor does a missing reading, height or `lit`, compared with any real one. An hour that's left out never improves a visit, a trip or the advice either. An all-night grid is a forecast and not a gap, so leaving out an hour's own grid can raise a score, if the all-night one is better.
 
 The proofs stop at these, which are only tested:
 - **Which forecasts are refused,** and with what message. No claim says that a valid one is accepted, or that one with no `end` line, or with an hour or a grid twice, isn't. Both are compared with a plain reader, on generated and damaged forecasts. That the SIMD reader takes ordinary rows itself, and doesn't leave them to the slow one, is tested too. So is refusing a file that changes while it's read.
-- **Reading the plan, and the figures on an `hour` line.** The claims take whatever those readers return. They tell stops apart by their place in the list, so refusing one that's listed twice is only tested. A time that's written as the advice prints it is proved to read back.
-- **That the plain version is the formula above,** including the amounts of twilight and moon. Separate versions in Stet and Python are compared with it, the second on 4.2 million scores and the advice for 1,000 stops from the built program.
-- **The rest of what's printed:** the digits and lines of `--scores`, the table of stops with its `*` marks, and the maps. A map's tiles are proved to be made from the plain version's scores, but averaging and drawing them is only tested.
+- **Reading the plan, and the figures on an `hour` line.** The claims take whatever those readers return. They tell stops apart by their place in the list, so refusing one that's listed twice is only tested. So is finding a link's stops by name, and refusing a bad `two_stops`. A time that's written as the advice prints it is proved to read back.
+- **That the plain version is the formula above,** including the amounts of twilight and moon. Separate versions in Stet and Python are compared with it, the second on 4.2 million scores, the advice for 1,000 stops and the trips along 1,000 links from the built program.
+- **The rest of what's printed:** the digits and lines of `--scores`, the table of stops with its `*` marks, the links' lines, and the maps with their marks. A map's tiles are proved to be made from the plain version's scores, but averaging and drawing them is only tested.
 
 Indexes and sums that aren't proved safe are checked as the program runs. So is that each layer has one reading for every cell, and that a large file's parts have the same size and their hours in order.
 
