@@ -1,7 +1,9 @@
 # Notes
 
 ## Open questions
-None.
+The ticket for staying on ends it only at a poor score, a left-out hour or `extra_minutes`. On some nights that breaks a rule below, and there the rule is kept.
+- **May staying on bring the bus back after `return_by`?** For now, no (rules 5 and 8). It ends in time for the drive home, even if the sky holds.
+- **May it go on into an hour that scores well but isn't dark enough?** For now, no (rules 4 and 8). That can happen toward dawn, or when twilight or glow has little weight.
 
 ## Rules that must always hold
 1. More cloud never improves a score, and never turns CANCEL into GO.
@@ -14,6 +16,8 @@ None.
 8. A two-stop trip uses only listed, open roads, watches only in the dark, and is back on time.
 9. No allowed two-stop trip beats the one offered, and links never change the first or second choice.
 10. More cloud, or a missing forecast, never improves a trip's score or turns CANCEL into GO.
+11. Staying on never changes which stops and trips are advised, or their scores and planned times.
+12. We're never told to stay on under a sky that scores less than `min_score`.
 
 ## Other rules
 - A cautious value is the worst possible one: full cloud, full glow, no aurora, broad daylight, and a high, full moon. So one missing layer can cancel a trip.
@@ -41,3 +45,9 @@ None.
 - `"two_stops": null` is an error. To do without, leave it out.
 - Each link has a line with its best trip, or else with the first that applies of `road closed`, `too far to be back on time` and `not dark for long enough`.
 - A tile of a map shows the first two of 1, 2, A and B that it holds, ahead of o and x.
+
+### Staying on
+- `extra_minutes` is a whole number from 1 to 180. Anything else, `null` included, is an error, even with `--scores`.
+- With it, each choice and any offer has a line that says how long we could stay on, at the stop where its planned watching ends.
+- Minutes are added one by one, up to `extra_minutes`. It ends at the first whose own hour scores under `min_score`, is left out or isn't dark enough, or that would make the bus late. It may be back at exactly `return_by`.
+- The line doesn't say which of those ended it.
