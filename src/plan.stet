@@ -15,9 +15,15 @@ pub type ScoreLimit = u8 where 1 <= it <= 100
 
 pub data Limits { min_score: ScoreLimit, max_sun: SunLimit, max_glow: Percent }
 
-// The bus may leave at `depart` or later.
-pub data Tour { depart: Time, return_by: Time, stay_minutes: Positive }
-  where depart.minute < return_by.minute, "return_by must be after depart, and before noon"
+pub type ExtraMinutes = Int where 1 <= it <= 180
+
+// The bus may leave at `depart` or later. `extra_minutes` is the most that's added to a stay.
+pub data Tour {
+  depart: Time,
+  return_by: Time,
+  stay_minutes: Positive,
+  extra_minutes: ExtraMinutes? = none,
+} where depart.minute < return_by.minute, "return_by must be after depart, and before noon"
 
 // Columns and rows count from 1, at the top left. The drive takes as long in each direction.
 pub data Stop { name: Name, column: Positive, row: Positive, drive_minutes: Size, road: Road }
@@ -51,6 +57,7 @@ data WrittenTwoStops { min_stay_minutes: Positive, min_gain: ScoreLimit, links: 
 data WrittenLink { between: [Name; 2], drive_minutes: Size, road: Road }
 
 WrittenPlan is Json { null_is_none = false }
+Tour is Json { null_is_none = false }
 
 pub data BadStop { name: Text, problem: Text }
 

@@ -55,6 +55,30 @@ test refusal {
   `"row": 2`, `"row": 0`   => `"stops[0].row": must be at least 1`
 }
 
+fn with_extra_minutes(value: Str) -> Text {
+  sample.replace(`"stay_minutes":`, `"extra_minutes": ` + value + `, "stay_minutes":`)
+}
+
+test "extra_minutes is read, and may be left out" {
+  minutes = each(1, 45, 180)
+  expect read(with_extra_minutes("{minutes}")).tour.extra_minutes == minutes
+  expect read(sample).tour.extra_minutes is none
+}
+
+fn extra_minutes_refusal(value: Str) -> Text { problem_in(with_extra_minutes(value)) }
+
+test extra_minutes_refusal {
+  "0"    => `"tour.extra_minutes": must be 1 to 180`
+  "181"  => `"tour.extra_minutes": must be 1 to 180`
+  "-1"   => `"tour.extra_minutes": must be 1 to 180`
+  "null" => `"tour.extra_minutes": is null`
+}
+
+test "extra_minutes has to be a whole number" {
+  value = each("1.5", `"45"`, "true", "[45]", "\{}", "99999999999999999999")
+  expect extra_minutes_refusal(value).starts_with(`"tour.extra_minutes": `)
+}
+
 const spaces: List<Str> = [" ", "  ", "\t", "\u{a0}", "\u{2009}"]
 const unseen: List<Str> = ["\u{ad}", "\u{200b}", "\u{200e}", "\u{feff}", "\u{7f}"]
 
