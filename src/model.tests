@@ -213,6 +213,21 @@ pub fn best_trip(plan: Plan, night: WholeNight, links: [Int]) -> TwoStopTrip? {
   found.min_by(entry => entry.0[..])?.1
 }
 
+// Tries every length of staying on from `finish`, and returns the longest that breaks no rule.
+pub fn added_minutes(plan: Plan, night: WholeNight, stop: Stop, finish: Int) -> Int {
+  scores = scores_by_minute(plan, night, stop)
+  for added in reverse 1..(plan.tour.extra_minutes else 0) + 1 {
+    if finish + added + stop.drive_minutes <= plan.tour.return_by.minute
+        and scores[finish..finish + added].all(
+          slot => slot is some(n) and n >= plan.limits.min_score
+        ) {
+      return added
+    }
+  }
+
+  0
+}
+
 // A minute has none if it isn't dark enough.
 fn scores_by_minute(plan: Plan, night: WholeNight, stop: Stop) -> List<Int?> {
   List.filled_by(24 * 60, minute => points_of_stay(plan, night, stop, minute, 1))

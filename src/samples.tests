@@ -2,7 +2,7 @@
 import ./forecast { Forecast, Height, Place }
 import ./model { TwoStopTrip, WholeHour, WholeNight }
 import ./night { Time }
-import ./plan { Limits, Link, Plan, Stop, Tour, TwoStops }
+import ./plan { ExtraMinutes, Limits, Link, Plan, Stop, Tour, TwoStops }
 import ./score { Cell, Weights }
 import ./survey { Request }
 import ./trips { Trip }
@@ -29,6 +29,10 @@ pub fn linked(stops: [Stop], links: [Link], min_gain: u8 = 5) -> Plan {
     ..plan_with(stops),
     two_stops: TwoStops { min_stay_minutes: 20, min_gain, links: copy links },
   }
+}
+
+pub fn with_extra(plan: Plan, extra_minutes: ExtraMinutes?) -> Plan {
+  Plan { ..plan, tour: Tour { ..plan.tour, extra_minutes } }
 }
 
 pub fn link(from: Size, to: Size, drive_minutes: Size) -> Link {

@@ -1,0 +1,72 @@
+import random
+import ./generated
+import ./model { WholeHour }
+import ./night { clock }
+import ./plan { ExtraMinutes }
+import ./samples { at, evening, hour, plan_with, stop, with_extra }
+import ./score
+
+// The first of the hours begins at 20:00. The minimum score is 30, and the bus is due at 02:00.
+fn leaves_at(finish: Str, most: ExtraMinutes?, hours: [WholeHour?], drive: Size = 20) -> Text {
+  tour = with_extra(plan_with([]), most)
+  clock(until(tour, evening(1, hours), stop(1, drive), at(finish).minute))
+}
+
+fn scoring(scores: [u8]) -> List<WholeHour?> { scores.map(points => hour([points])) }
+
+test "under a good sky, it lasts for extra_minutes" {
+  expect leaves_at("20:30", 1, scoring([50; 6])) == "20:31"
+  expect leaves_at("20:30", 180, scoring([50; 6])) == "23:30"
+  expect leaves_at("20:30", none, scoring([50; 6])) == "20:30"
+}
+
+test "each hour has to reach the minimum itself, and a better one after it doesn't count" {
+  expect leaves_at("20:30", 180, scoring([100, 30, 29, 100])) == "22:00"
+}
+
+test "the first added minute goes by its own hour" {
+  expect leaves_at("21:00", 30, scoring([100, 29])) == "21:00"
+  expect leaves_at("21:00", 30, scoring([29, 100])) == "21:30"
+  expect leaves_at("20:59", 30, scoring([29, 100])) == "20:59"
+}
+
+test "an hour that's left out, or may not be dark, ends it whatever it scores" {
+  doubtful = each(
+    hour([100], sun: -11.99),
+    hour([100], sun: none),
+    hour([100], glow: 26),
+    hour([100], glow: score.missing),
+    none,
+  )
+
+  expect leaves_at("20:30", 180, [hour([100]), doubtful, hour([100])]) == "21:00"
+}
+
+test "the sun and the glow may be just at their limits" {
+  expect leaves_at("20:30", 90, [hour([50], sun: -12), hour([50], glow: 25)]) == "22:00"
+}
+
+test "it ends in time for the drive home" {
+  expect leaves_at(each("23:00", "01:39", "01:40"), 180, scoring([100; 9])) == "01:40"
+  expect leaves_at("01:00", 180, scoring([100; 9]), drive: 0) == "02:00"
+}
+
+test "it doesn't run past the end of the night" {
+  var tour = with_extra(plan_with([]), 180)
+  tour.tour.return_by = at("11:59")
+  tonight = evening(1, scoring([100; 16]))
+  expect clock(until(tour, tonight, stop(1, 0), at(each("11:00", "11:59")).minute)) == "11:59"
+}
+
+test "it matches the plain version, at any stop and time of the tour" (seed: u32) {
+  var rng = random.new(seed)
+  (linked, tonight) = generated.linked_night(edit rng)
+  trial = with_extra(linked, 1 + rng.below(180))
+  forecast = samples.forecast_for(trial, tonight)
+  for place in trial.stops {
+    for finish in trial.tour.depart.minute..=trial.tour.return_by.minute by 7 {
+      expect until(trial, forecast, place, finish) - finish
+        == model.added_minutes(trial, tonight, place, finish)
+    }
+  }
+}
