@@ -76,7 +76,7 @@ spec fn has_printed_advice() -> Bool {
   (last read_plan returned tour)
     and (last read_forecast returned tonight)
     and io.printed() is some(out)
-    and out.ends_with(report.decision(tour, advice.advise(tour, tonight)))
+    and out.ends_with(report.decision(tour, tonight, advice.advise(tour, tonight)))
 }
 
 fn run(options: Options) {
@@ -129,7 +129,8 @@ fn print_advice(tour: Plan, tonight: Forecast, width: maps.Width) {
 
   // The output ends with the advice.
   claim if succeeds {
-    io.printed() is some(out) and out.ends_with(report.decision(tour, advice.advise(tour, tonight)))
+    io.printed() is some(out)
+      and out.ends_with(report.decision(tour, tonight, advice.advise(tour, tonight)))
   }
 
   tour.check_stops_are_on(tonight) catch e { fail bad_stop(e) }
@@ -140,7 +141,7 @@ fn print_advice(tour: Plan, tonight: Forecast, width: maps.Width) {
     add(report.stop_table(tour, tonight, advised))
     add("\n")
     add(report.link_lines(tour, advised))
-    add(report.decision(tour, advised))
+    add(report.decision(tour, tonight, advised))
   })
 }
 

@@ -5,13 +5,14 @@ import ./advice { Advice, Choice }
 import ./forecast { Forecast }
 import ./night { Minute, clock, clock_face }
 import ./plan { Link, Plan, Stop }
+import ./staying_on
 import ./trips { Trip }
 import ./visits { Sky, Verdict }
 
-pub fn decision(plan: Plan, advised: Advice) -> Text {
+pub fn decision(plan: Plan, forecast: Forecast, advised: Advice) -> Text {
   proved require keeps_to_the_tour(plan, advised.first) and keeps_to_the_tour(plan, advised.second)
   proved require if advised.offer is some(offer) { move_keeps_to_the_tour(plan, offer.trip) }
-  claim says(result, plan, advised)
+  claim says(result, plan, forecast, advised)
 
   minimum = plan.limits.min_score
   if advised.first is none and advised.offer is none {
@@ -19,19 +20,19 @@ pub fn decision(plan: Plan, advised: Advice) -> Text {
   }
 
   first = if advised.first is some(choice) {
-    itinerary(plan, choice)
+    itinerary(plan, forecast, choice)
   } else {
     "none, as no single stop will do.\n"
   }
 
   second = if advised.second is some(choice) {
-    itinerary(plan, choice)
+    itinerary(plan, forecast, choice)
   } else {
     "none, as no other stop will do.\n"
   }
 
   two_stops = if advised.offer is some(offer) {
-    "Two stops:     {two_stop_itinerary(plan, offer.trip)}"
+    "Two stops:     {two_stop_itinerary(plan, forecast, offer.trip)}"
   } else if plan.two_stops is not none {
     "Two stops:     none, as no move is worth making.\n"
   } else {
@@ -42,22 +43,22 @@ pub fn decision(plan: Plan, advised: Advice) -> Text {
 }
 
 // Whether the text is the advice in words.
-pub spec fn says(text: [u8], plan: Plan, advised: Advice) -> Bool {
+pub spec fn says(text: [u8], plan: Plan, forecast: Forecast, advised: Advice) -> Bool {
   if advised.first is none and advised.offer is none { return text == cancel_text(plan) }
   first = if advised.first is some(choice) {
-    trip_text(plan, choice)
+    trip_text(plan, forecast, choice)
   } else {
     "none, as no single stop will do.\n".bytes
   }
 
   second = if advised.second is some(choice) {
-    trip_text(plan, choice)
+    trip_text(plan, forecast, choice)
   } else {
     "none, as no other stop will do.\n".bytes
   }
 
   two_stops = if advised.offer is some(offer) {
-    "Two stops:     ".bytes + move_text(plan, offer.trip)
+    "Two stops:     ".bytes + move_text(plan, forecast, offer.trip)
   } else if plan.two_stops is not none {
     "Two stops:     none, as no move is worth making.\n".bytes
   } else {
@@ -73,7 +74,7 @@ spec fn cancel_text(plan: Plan) -> [u8] {
     + " or more.\n".bytes
 }
 
-spec fn trip_text(plan: Plan, choice: Choice) -> [u8] {
+spec fn trip_text(plan: Plan, forecast: Forecast, choice: Choice) -> [u8] {
   some(stop) = plan.stops.get(choice.stop) else return []
   times = timetable(plan, stop, choice.visit.arrive)
   printf.replace_control_chars(stop.name).bytes
@@ -88,6 +89,7 @@ spec fn trip_text(plan: Plan, choice: Choice) -> [u8] {
     + ", and be back at ".bytes
     + clock_face(times.back)
     + ".\n".bytes
+    + stay_on_text(plan, forecast, stop, times.leave)
 }
 
 // The four times that are printed for a choice, in minutes since noon.
@@ -108,9 +110,9 @@ spec fn keeps_to_the_tour(plan: Plan, choice: Choice?) -> Bool {
     and times.leave + stop.drive_minutes <= times.back <= plan.tour.return_by.minute
 }
 
-fn itinerary(plan: Plan, choice: Choice) -> Text {
+fn itinerary(plan: Plan, forecast: Forecast, choice: Choice) -> Text {
   proved require keeps_to_the_tour(plan, choice)
-  claim result == trip_text(plan, choice)
+  claim result == trip_text(plan, forecast, choice)
 
   stop = plan.stops[choice.stop]
   arrive = choice.visit.arrive
@@ -119,9 +121,10 @@ fn itinerary(plan: Plan, choice: Choice) -> Text {
     + "  Depart at {clock(arrive - stop.drive_minutes)}, "
     + "watch from {clock(arrive)} to {clock(leave)}, "
     + "and be back at {clock(leave + stop.drive_minutes)}.\n"
+    + stay_on_line(plan, forecast, stop, leave)
 }
 
-spec fn move_text(plan: Plan, trip: Trip) -> [u8] {
+spec fn move_text(plan: Plan, forecast: Forecast, trip: Trip) -> [u8] {
   some(first) = plan.stops.get(trip.route.from) else return []
   some(second) = plan.stops.get(trip.route.to) else return []
   times = move_timetable(plan, first, second, trip)
@@ -143,6 +146,7 @@ spec fn move_text(plan: Plan, trip: Trip) -> [u8] {
     + ", and be back at ".bytes
     + clock_face(times.back)
     + ".\n".bytes
+    + stay_on_text(plan, forecast, second, times.finish)
 }
 
 // The six times that are printed for a two-stop trip, in minutes since noon.
@@ -180,16 +184,40 @@ spec fn move_keeps_to_the_tour(plan: Plan, trip: Trip) -> Bool {
     and times.leave - times.arrive + times.finish - times.resume == plan.tour.stay_minutes
 }
 
-fn two_stop_itinerary(plan: Plan, trip: Trip) -> Text {
+fn two_stop_itinerary(plan: Plan, forecast: Forecast, trip: Trip) -> Text {
   proved require move_keeps_to_the_tour(plan, trip)
-  claim result == move_text(plan, trip)
+  claim result == move_text(plan, forecast, trip)
 
   Trip { route, arrive, leave, points } = trip
+  second = plan.stops[route.to]
   finish = arrive + plan.tour.stay_minutes + route.drive_minutes
   "{stop_names(plan, route)}, score {advice.average_score(plan, points)}\n"
     + "  Depart at {clock(trip.depart(plan))}, and watch from {clock(arrive)} to {clock(leave)}.\n"
     + "  Drive on, watch from {clock(leave + route.drive_minutes)} to {clock(finish)}, "
-    + "and be back at {clock(finish + plan.stops[route.to].drive_minutes)}.\n"
+    + "and be back at {clock(finish + second.drive_minutes)}.\n"
+    + stay_on_line(plan, forecast, second, finish)
+}
+
+spec fn stay_on_text(plan: Plan, forecast: Forecast, stop: Stop, finish: Int) -> [u8] {
+  some(most) = plan.tour.extra_minutes else return []
+  added = staying_on.added(plan, forecast, stop, finish, most)
+  if added == 0 { return "  Don't stay on.\n".bytes }
+  "  If it's lively, stay on until ".bytes
+    + clock_face(finish + added)
+    + ", and be back at ".bytes
+    + clock_face(finish + added + stop.drive_minutes)
+    + ".\n".bytes
+}
+
+// `finish` is when the planned watching ends, at this stop.
+fn stay_on_line(plan: Plan, forecast: Forecast, stop: Stop, finish: Minute) -> Text {
+  claim result == stay_on_text(plan, forecast, stop, finish)
+
+  if plan.tour.extra_minutes is none { return "" }
+  leave = staying_on.until(plan, forecast, stop, finish)
+  if leave == finish { return "  Don't stay on.\n" }
+  "  If it's lively, stay on until {clock(leave)}, "
+    + "and be back at {clock(leave + stop.drive_minutes)}.\n"
 }
 
 fn stop_names(plan: Plan, route: Link) -> Text {

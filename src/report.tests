@@ -2,13 +2,16 @@ import random
 import ./forecast_file { Reader }
 import ./generated
 import ./plan { Stop }
-import ./samples { evening, hour, link, linked, plan_with, stop }
+import ./samples { evening, hour, link, linked, plan_with, stop, with_extra }
 import ./score { Weights }
 import ./survey { Request }
 
+fn advice_in_words(tour: Plan, tonight: Forecast) -> Text {
+  decision(tour, tonight, advice.advise(tour, tonight))
+}
+
 fn decision_for(stops: [Stop], scores: [u8]) -> Text {
-  tour = plan_with(stops)
-  decision(tour, advice.advise(tour, evening(scores.size, List.filled(6, hour(scores)))))
+  advice_in_words(plan_with(stops), evening(scores.size, List.filled(6, hour(scores))))
 }
 
 test "both choices come with their times" {
@@ -34,7 +37,7 @@ test "a name can't add a line of its own" {
 
 // The decision when the clear sky, which scores `clear`, moves to the second stop at 22:00.
 fn drifting(tour: Plan, clear: u8) -> Text {
-  decision(tour, advice.advise(tour, evening(2, [none, hour([clear, 0]), hour([0, clear])])))
+  advice_in_words(tour, evening(2, [none, hour([clear, 0]), hour([0, clear])]))
 }
 
 fn two_stops(min_gain: u8 = 5) -> Plan {
@@ -77,6 +80,56 @@ test "a name in an offer can't add a line of its own" {
   var tour = two_stops()
   tour.stops[each(0, 1)].name = "a\nCANCEL"
   expect drifting(tour, 90).lines().size == 8
+}
+
+test "each choice and the offer say how long to stay on, where their watching ends" {
+  expect drifting(with_extra(two_stops(), 60), 90) == """
+    GO
+    First choice:  Stop 1, score 60
+      Depart at 20:50, watch from 21:00 to 22:30, and be back at 22:40.
+      Don't stay on.
+    Second choice: Stop 2, score 60
+      Depart at 21:10, watch from 21:30 to 23:00, and be back at 23:20.
+      Don't stay on.
+    Two stops:     Stop 1, then Stop 2, score 90
+      Depart at 20:50, and watch from 21:00 to 21:45.
+      Drive on, watch from 22:00 to 22:45, and be back at 23:05.
+      If it's lively, stay on until 23:00, and be back at 23:20.
+
+    """
+}
+
+test "a clear sky doesn't keep the bus out after return_by" {
+  tour = with_extra(plan_with([stop(1, 100), stop(2, 135)]), 180)
+  expect advice_in_words(tour, evening(2, List.filled(9, hour([40, 50])))) == """
+    GO
+    First choice:  Stop 2, score 50
+      Depart at 20:00, watch from 22:15 to 23:45, and be back at 02:00.
+      Don't stay on.
+    Second choice: Stop 1, score 40
+      Depart at 20:00, watch from 21:40 to 23:10, and be back at 00:50.
+      If it's lively, stay on until 00:20, and be back at 02:00.
+
+    """
+}
+
+test "extra_minutes adds a line for each choice and offer, and changes no other" (seed: u32) {
+  var rng = random.new(seed)
+  (tour, sky) = generated.linked_night(edit rng)
+  tonight = samples.forecast_for(tour, sky)
+  longer = with_extra(tour, 1 + rng.below(180))
+  expect advice.advise(longer, tonight) == advice.advise(tour, tonight)
+
+  var expected = List<Text>()
+  for line in advice_in_words(tour, tonight).lines() {
+    expected.push(line)
+    if line.contains("be back at") { expected.push("added") }
+  }
+
+  expect advice_in_words(longer, tonight)
+      .lines()
+      .map(line => if line.contains("stay on") { "added" } else { "{line}" })
+    == expected
 }
 
 test "the table gives each stop's scores and verdict" {
