@@ -67,6 +67,25 @@ pub proof fn links_never_change_the_choices(plan: Plan, other: Plan, forecast: F
   }
 }
 
+// With another `extra_minutes`, or with none, the choices and the offer are the same.
+pub proof fn staying_on_never_changes_the_advice(plan: Plan, other: Plan, forecast: Forecast) {
+  require (plan.weights, plan.limits, plan.stops) == (other.weights, other.limits, other.stops)
+  require plan.two_stops == other.two_stops
+  require (plan.tour.depart, plan.tour.return_by, plan.tour.stay_minutes)
+    == (other.tour.depart, other.tour.return_by, other.tour.stay_minutes)
+  require every stop in plan.stops { stop.is_on(forecast) }
+  claim advise(plan, forecast).first == advise(other, forecast).first
+  claim advise(plan, forecast).second == advise(other, forecast).second
+  claim advise(plan, forecast).offer == advise(other, forecast).offer
+
+  prove every stop in plan.stops {
+    every end: Int {
+      visits.points_until(plan, forecast, stop, end)
+        == visits.points_until(other, forecast, stop, end)
+    }
+  }
+}
+
 // Whether the choice is an allowed visit that reaches the minimum score, and no allowed visit is
 // worth more. If there's no choice, none may reach the minimum. The stop `taken` is left out.
 spec fn is_best(plan: Plan, forecast: Forecast, choice: Choice?, taken: Size?) -> Bool {

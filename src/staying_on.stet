@@ -27,6 +27,13 @@ pub fn until(plan: Plan, forecast: Forecast, stop: Stop, finish: Minute) -> Minu
   require stop.is_on(forecast)
   claim result == finish + added(plan, forecast, stop, finish, plan.tour.extra_minutes else 0)
 
+  // Staying on never makes the bus late, or keeps it under a poor sky or one that isn't dark.
+  claim result == finish or result + stop.drive_minutes <= plan.tour.return_by.minute
+  claim every minute in finish..result {
+    score_at(plan, forecast, stop, minute) >= plan.limits.min_score
+      and is_dark_at(plan, forecast, stop, minute)
+  }
+
   some(most) = plan.tour.extra_minutes else return finish
   latest = min(finish + most, plan.tour.return_by.minute - stop.drive_minutes)
   hours = visits.skies(plan, forecast, stop)
