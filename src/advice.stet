@@ -77,13 +77,6 @@ pub proof fn staying_on_never_changes_the_advice(plan: Plan, other: Plan, foreca
   claim advise(plan, forecast).first == advise(other, forecast).first
   claim advise(plan, forecast).second == advise(other, forecast).second
   claim advise(plan, forecast).offer == advise(other, forecast).offer
-
-  prove every stop in plan.stops {
-    every end: Int {
-      visits.points_until(plan, forecast, stop, end)
-        == visits.points_until(other, forecast, stop, end)
-    }
-  }
 }
 
 // Whether the choice is an allowed visit that reaches the minimum score, and no allowed visit is
