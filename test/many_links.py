@@ -5,10 +5,11 @@ import itertools
 import json
 import os
 import random
+import re
 import resource
 import subprocess
 
-STOPS, LINKS, STAY, MIN_STAY, MIN_SCORE = 300, 1000, 180, 1, 80
+STOPS, LINKS, STAY, MIN_STAY, MIN_SCORE, EXTRA = 300, 1000, 180, 1, 80, 180
 HOURS = range(5, 21)  # Counted from noon, as the minutes are.
 DEPART, RETURN_BY = 60 * HOURS.start, 60 * HOURS.stop
 NOT_DARK = -(10**6)  # A minute that isn't dark outweighs any stay's points.
@@ -39,6 +40,14 @@ def trips_along(index):
             if points >= 0:
                 leave = arrive + MIN_STAY + moves.index(most)
                 yield -points, driving, index, depart, direction, leave, first, second
+
+
+def stay_on_line(stop, finish):
+    minutes = range(finish, min(finish + EXTRA, RETURN_BY - drives[stop]))
+    leave = finish + len(list(itertools.takewhile(lambda m: scores[m // 60][stop] >= MIN_SCORE, minutes)))
+    if leave == finish:
+        return "  Don't stay on."
+    return f"  If it's lively, stay on until {clock_of(leave)}, and be back at {clock_of(leave + drives[stop])}."
 
 
 scores = {
@@ -102,3 +111,19 @@ assert advice.endswith(
     f"  Drive on, watch from {clock_of(leave + links[index][2])} to {clock_of(back - drives[second])}, "
     f"and be back at {clock_of(back)}.\n"
 ), advice
+
+# With the most extra_minutes, the only change is a line after each choice and the offer.
+plan["tour"]["extra_minutes"] = EXTRA
+with open("plan.json", "w") as file:
+    json.dump(plan, file)
+
+expected = []
+for line in output.splitlines():
+    expected.append(line)
+    if named := re.search(r"Stop (\d+), score", line):
+        stop = int(named[1])
+    if times := re.search(r"to (\d\d):(\d\d), and be back", line):
+        expected.append(stay_on_line(stop, (int(times[1]) + 12) % 24 * 60 + int(times[2])))
+longer = subprocess.run(command, check=True, capture_output=True, encoding="utf-8").stdout
+assert longer.splitlines() == expected, longer[-700:]
+assert longer.count("stay on") == 3
