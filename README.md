@@ -15,13 +15,13 @@ That prints a map for each hour, a table of the stops, and then the advice. [exa
 `--width 120` fits the maps to a wider terminal, `--scores` prints every cell's score instead, and `-` reads the forecast from standard input. The exit code is 0 for GO and for CANCEL, 2 for bad input, 3 if the output couldn't be written, and 141 if it went to a pipe that was closed.
 
 ## The plan
-A JSON file like [example/plan.json](example/plan.json), in which every field but `two_stops` is needed.
+A JSON file like [example/plan.json](example/plan.json), in which every field but `extra_minutes` and `two_stops` is needed.
 
 | Field | What it holds |
 |-|-|
 | `weights` | `twilight`, `moon`, `low`, `middle`, `high`, `glow` and `aurora`, each from 0 (ignore it) to 100 (at its worst, it leaves nothing to see) |
 | `limits` | `min_score`, the least that's worth a trip, from 1 to 100. `max_sun`, from -90 to 0 degrees, and `max_glow`, from 0 to 100, say what's dark enough |
-| `tour` | `depart`, the earliest that the bus may leave, `return_by`, and `stay_minutes` at the stop |
+| `tour` | `depart`, the earliest that the bus may leave, `return_by`, and `stay_minutes` at the stop. For `extra_minutes`, see [Staying on](#staying-on) |
 | `stops` | For each, its `name`, its `column` and `row` counted from 1 at the top left, `drive_minutes` one way, and `road`, which is `open` or `closed` |
 | `two_stops` | Lets the bus move on to a second stop. See [Two stops](#two-stops) |
 
@@ -88,6 +88,15 @@ After the table, each link has a line with its best trip, or why it has none. Th
       Depart at 21:10, and watch from 22:00 to 23:00.
       Drive on, watch from 23:25 to 23:55, and be back at 00:40.
 
+## Staying on
+For when the guests beg for more, add `extra_minutes` to the plan's `tour`. It's the most that you'd add to a stay, from 1 to 180. Each choice, and any two-stop offer, then gets one more line.
+
+    First choice:  Hvalfjörður, score 86
+      Depart at 21:10, watch from 22:00 to 23:30, and be back at 00:20.
+      If it's lively, stay on until 00:00, and be back at 00:50.
+
+Staying on begins when the planned watching ends, at the same stop, which for a two-stop trip is the second. It lasts while each minute's own hour reaches `min_score` there, with no averaging. An hour that's left out or isn't dark enough ends it too, and it always ends in time to be back by `return_by`. If not one minute can be added, the line is `Don't stay on.`
+
 ## Speed
 A night of 16 hours in 1,000 by 700 cells (a 126 MB forecast), with 300 stops, takes this on four cores of a recent Xeon. [bench/midwinter.py](bench/midwinter.py) makes that night and times it.
 
@@ -123,13 +132,19 @@ These are proved for any plan, once it's been read, and any forecast that's acce
 - Each link's own best trip is found in the same way, or else the first reason that applies. Printing those lines is only tested.
 - Links never change the first or the second choice.
 
+**Staying on** (`staying_on.until`, `report.decision` and src/advice.stet)
+- In every added minute, the stop's own cell reaches `min_score` and is dark by the rule above. The bus is still back by `return_by`.
+- It lasts for as long as that allows, without a break, up to `extra_minutes`.
+- With `extra_minutes`, each choice and any offer is followed by its line, for the stop and the time at which its watching ends. The line gives that time to leave, and the return by that stop's own drive, or else says not to stay on. Without it, there's no such line.
+- `extra_minutes` never changes the choices or the offer, or their scores and planned times. That the rest of the output stays the same is only tested.
+
 **A worse sky** (src/score.stet and src/worse_sky.stet)
 - More cloud never improves a cell's score, a visit's, a two-stop trip's, or that of the first or the second choice, and never turns CANCEL into GO. It can bring an offer beside a first choice, if that loses more than the trip does.
 - Nor does a missing reading, height or `lit`, compared with any real one. An hour that's left out never improves a visit, a trip or the advice either. An all-night grid is a forecast and not a gap, so leaving out an hour's own grid can raise a score, if the all-night one is better.
 
 The proofs stop at these, which are only tested:
 - **Which forecasts are refused,** and with what message. No claim says that a valid one is accepted, or that one with no `end` line, or with an hour or a grid twice, isn't. Both are compared with a plain reader, on generated and damaged forecasts. That the SIMD reader takes ordinary rows itself, and doesn't leave them to the slow one, is tested too. So is refusing a file that changes while it's read.
-- **Reading the plan, and the figures on an `hour` line.** The claims take whatever those readers return. They tell stops apart by their place in the list, so refusing one that's listed twice is only tested. So is finding a link's stops by name, and refusing a bad `two_stops`. A time that's written as the advice prints it is proved to read back.
+- **Reading the plan, and the figures on an `hour` line.** The claims take whatever those readers return. They tell stops apart by their place in the list, so refusing one that's listed twice is only tested. So is finding a link's stops by name, and refusing a bad `two_stops` or `extra_minutes`. A time that's written as the advice prints it is proved to read back.
 - **That the plain version is the formula above,** including the amounts of twilight and moon. Separate versions in Stet and Python are compared with it, the second on 4.2 million scores, the advice for 1,000 stops and the trips along 1,000 links from the built program.
 - **The rest of what's printed:** the digits and lines of `--scores`, the table of stops with its `*` marks, the links' lines, and the maps with their marks. A map's tiles are proved to be made from the plain version's scores, but averaging and drawing them is only tested.
 
