@@ -110,37 +110,40 @@ With a 16-hour tour and a 180-minute stay, 1,000 links add about 0.15 s to the a
 Reading and scoring both use SIMD, and take about twice as long without AVX-512. Each grid is scored as it's read, and a large file's hours are shared among the cores. A pipe is read on one core, so naming the file is about four times as quick. It's also quickest, and smallest, if each hour's grids come in the order low, middle, high, glow, aurora.
 
 ## What's proved, and what's tested
-These are proved for any plan, once it's been read, and any forecast that's accepted, as long as its file doesn't change while it's read.
+These are proved for any plan, once it's been read, and any forecast that's accepted, as long as its file doesn't change while it's read. They say that an answer is right, and not that there always is one: that the program doesn't hang or crash is only tested.
+
+Visits and trips are ranked by their averages before rounding. So two that print the same score may not tie, and the one with the longer drive can win. `min_gain` goes by the printed scores.
 
 **Reading and scoring** (`source.read`, `Forecast` and `print_scores`)
-- Each hour has just the readings that the text gives it: its own grid, or else the all-night one, or else missing ones. No hour is lost or added. That holds for a file or a pipe, for any order of grids, and wherever the text is cut into buffers or among the cores.
-- Whenever the SIMD row reader takes a line, from anywhere in a buffer, it gives the readings that the line's words spell.
+- Each hour has just the readings that the text gives it: its own grid, or else the all-night one, or else missing ones. No hour is lost or added. That holds for a file or a pipe, for any order of grids, and however the reading is shared among the cores.
+- The SIMD code reads each row's numbers just as they're written.
 - Every hour has all of its cells, and the SIMD code gives each exactly the plain version's score, with your weights. Those are the scores that `--scores` is given to print.
 - A stop gets the readings of the cell at its own column and row, and is only said to be outside the grid if it is.
 
 **The advice** (`advise`, `report.decision` and `run`)
-- A recommended stop has an open road, and the bus leaves no earlier than `depart` and is back by `return_by`. In each hour that the stay touches, the sun and the glow in the stop's own cell are known and within your limits.
+- Only an *allowed* visit is recommended. Its road is open, the bus leaves no earlier than `depart` and is back by `return_by`, and the stay is *dark*: each hour that it touches has a forecast for the sun and for the stop's own glow, and both are within your limits.
 - The first choice reaches `min_score`, and no allowed visit scores more. The same goes for the second choice among the other stops.
 - Of equally good visits, the one with the shortest drive is chosen, then the stop that's listed first, and then the earliest time.
 - The advice is to cancel only if no allowed visit or two-stop trip reaches `min_score`.
 - The output ends with that advice: CANCEL, or GO with each choice's name, score and four times, and any offer's names, score and six times. Those are on a 24-hour clock, allow for each drive, and are within the tour's times.
 
 **Two stops** (`advise` and `trips.best_trip`)
-- An offered trip follows a listed link, and its road and both stops' roads are open. Both stays are dark by the rule above, are at least `min_stay_minutes`, and add up to `stay_minutes`. The bus leaves no earlier than `depart`, and is back by `return_by`.
+- Only an *allowed* trip is offered. It follows a listed link, and that road and both stops' roads are open. Both stays are dark, are at least `min_stay_minutes`, and add up to `stay_minutes`. The bus leaves no earlier than `depart`, and is back by `return_by`.
 - No allowed trip beats it, along any link, in either direction, with any start or split. Ties go to the least driving in all, the link that's listed first, the earliest departure, the direction as listed, and then the earliest move.
-- There's an offer just if some allowed trip's score reaches `min_score`, and is at least `min_gain` above any first choice's.
-- Each link's own best trip is found in the same way, or else the first reason that applies. Printing those lines is only tested.
+- The best trip is offered if its score reaches `min_score` and is at least `min_gain` above any first choice's, and never otherwise.
+- Each link gets its own best trip, or else the right reason for having none. Printing those lines is only tested.
 - Links never change the first or the second choice.
 
 **Staying on** (`staying_on.until`, `report.decision` and src/advice.stet)
-- In every added minute, the stop's own cell reaches `min_score` and is dark by the rule above. The bus is still back by `return_by`.
+- In every added minute, the stop's own cell reaches `min_score` and is dark. The bus is still back by `return_by`.
 - It lasts for as long as that allows, without a break, up to `extra_minutes`.
-- With `extra_minutes`, each choice and any offer is followed by its line, for the stop and the time at which its watching ends. The line gives that time to leave, and the return by that stop's own drive, or else says not to stay on. Without it, there's no such line.
+- With `extra_minutes`, each choice and any offer is followed by a line that says when staying on ends and when the bus is then back, or else not to stay on. For a two-stop trip, that's at the second stop. Without `extra_minutes`, there's no such line.
 - `extra_minutes` never changes the choices or the offer, or their scores and planned times. That the rest of the output stays the same is only tested.
 
 **A worse sky** (src/score.stet and src/worse_sky.stet)
-- More cloud never improves a cell's score, a visit's, a two-stop trip's, or that of the first or the second choice, and never turns CANCEL into GO. It can bring an offer beside a first choice, if that loses more than the trip does.
-- Nor does a missing reading, height or `lit`, compared with any real one. An hour that's left out never improves a visit, a trip or the advice either. An all-night grid is a forecast and not a gap, so leaving out an hour's own grid can raise a score, if the all-night one is better.
+- More cloud never improves a cell's score, a visit's, a two-stop trip's, or that of the first or the second choice, and never turns CANCEL into GO.
+- The same goes for a missing reading, height, `lit` or whole hour, compared with any real one. But an all-night grid is a forecast and not a gap, so leaving out an hour's own grid can raise a score and turn CANCEL into GO, if the all-night one is better.
+- A worse sky can still change the rest of the advice. It can bring a two-stop offer, if the first choice loses more than the trip does. It can also move a visit earlier, and so leave time to stay on.
 
 The proofs stop at these, which are only tested:
 - **Which forecasts are refused,** and with what message. No claim says that a valid one is accepted, or that one with no `end` line, or with an hour or a grid twice, isn't. Both are compared with a plain reader, on generated and damaged forecasts. That the SIMD reader takes ordinary rows itself, and doesn't leave them to the slow one, is tested too. So is refusing a file that changes while it's read.
