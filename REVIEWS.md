@@ -18,3 +18,37 @@ All of it was on the built program.
 
 ### A blemish
 A name with an invisible direction mark, as can come with text that's pasted from a web page, is clean in the table but not in the advice. `"Hvalfjörður\u200e"` gives `First choice:  Hvalfjörður�, score 83`. The advice itself is right.
+
+## 2027-01-07, at a7c2114
+**One bug found, which few runs would meet.** This review looked where the one above didn't.
+
+### The bug: on some kinds of standard input, a forecast that changes while it's read gives advice
+**Input.** Take example/plan.json, and two forecasts of 1,000 by 700 cells, with every reading padded to three columns (56 MB each). Each begins with all-night `aurora`, `glow`, `middle` and `high` grids, the last three all 0. Then come the hours from 16:00 to 07:00, each with `sun -30 moon -5` and its own `low` grid.
+- The old one has `aurora` at 100 and `low` at 100. Alone, it gives CANCEL.
+- The new one has `aurora` at 0 and `low` at 0. Alone, it gives CANCEL too.
+
+Put the old one in live.txt, and run either of these. For the first, both files have a line with the date on top, which the script takes off.
+
+    { read day; tmp/main example/plan.json -; } < live.txt
+    tmp/main example/plan.json - <> live.txt
+
+Once the program has read 4 MB (`rchar` in /proc/PID/io), write the new forecast over live.txt in place, in one write. Or stop the program there, `cp` the new one over live.txt, and let it go on.
+
+**The right answer** is a refusal, with exit code 2. NOTES.md says "A forecast file whose size or time changes while it's read is an error", and README.md excepts only a write that had already begun. A plain `- < live.txt` was refused all 30 times.
+
+**What it did.** It printed GO and `First choice:  Grótta, score 100`, and exited with 0, though both forecasts say to cancel. For each kind of input, that happened 20 times out of 20 with the write in place, and 10 out of 10 with the pause. A `cp` with no pause was always refused, for a short row. Naming the file avoids it.
+
+### What I tried
+All of it was on the built program. The first two were compared with a brute-force version of my own, and all matched.
+- **6,000 nights that were made to favor two stops:** 3,060 had an offer, and 407 of those had no first choice. I compared the advice, staying on, the links' lines and the maps with their marks.
+- **210 forecasts of odd shapes, on 1, 2, 3, 7 and 64 cores,** from 1 by 30,000 cells to 70,000 by 2, and 166 of them over 2 MB. They had tabs, leading zeros, Windows line endings, and comments that look like `hour` lines or are 150 KB long. I compared `--scores` too, and also ran 42 of them under valgrind, which has no AVX-512.
+- **Ways to run it:** a terminal, a socket, non-blocking input and output, a byte at a time, closed streams, stopping and resuming, a limit on the output's size, a file name that isn't UTF-8, and odd options.
+- **Names and numbers:** wide letters, escapes and line breaks in names, and drives and stays of 2^56 minutes.
+- **Slow cases:** nights of 150 MB or more in one row, in one column, with leading zeros or with a comment on every row each take under a second. 1,000 links with `min_stay_minutes` at 1 take 0.18 s.
+
+### For the owner to decide
+1. **If the forecast's grid changes, the stops silently get other places' weather.** Only a stop that's outside the grid is refused. With each cell of example/forecast.txt split into four, and the same plan, Grótta goes from `not dark for long enough` to `54 from 22:00`, and the first choice leaves 30 minutes earlier. Should the plan give the grid's size?
+2. **The advice doesn't say when it rests on missing forecasts.** Only the table's `*` does. With every `aurora` grid taken out of the example, it's the usual CANCEL, as for a cloudy night. With the `aurora` weight at 60 as well, it's GO, Hvalfjörður, score 37, with no aurora forecast at all. Both follow your rule on cautious values. Should the advice have a line about it?
+
+### A blemish
+A grid with commas between its numbers is rightly refused, but the message quotes the whole row, which is 3 KB for 1,000 cells.
