@@ -1,0 +1,81 @@
+#!/usr/bin/env python3
+# Pauses the built program, $PROGRAM, partway through a forecast, and changes the file. A simulated
+# machine can't do this, since its standard input is never a file.
+import os
+import shutil
+import signal
+import subprocess
+
+COLUMNS, ROWS = 1000, 700
+PAUSE_AFTER = 4_000_000
+DATE = b"2027-01-07\n"
+HERE = os.path.dirname(os.path.abspath(__file__))
+
+
+def forecast(aurora, low):
+    def grid(name, reading):
+        return f"{name}\n" + (" ".join([f"{reading:3}"] * COLUMNS) + "\n") * ROWS
+
+    text = grid("aurora", aurora) + grid("glow", 0) + grid("middle", 0) + grid("high", 0)
+    for hour in range(16, 32):
+        text += f"hour {hour % 24:02}:00 sun -30 moon -5\n" + grid("low", low)
+    return (text + "end\n").encode()
+
+
+# Each says CANCEL, but the old one's aurora with the new one's cloud would say GO.
+OLD, NEW = forecast(aurora=100, low=100), forecast(aurora=0, low=0)
+
+
+def bytes_read(process):
+    try:
+        with open(f"/proc/{process.pid}/io") as counts:
+            return int(counts.readline().removeprefix("rchar:"))
+    except PermissionError:  # Only root may look once it has ended.
+        return len(OLD)
+
+
+def has_ended(process, waits_for):
+    report = os.waitid(os.P_PID, process.pid, os.WEXITED | os.WNOWAIT | waits_for)
+    return report is not None and report.si_code != os.CLD_STOPPED
+
+
+def pause_partway(process):
+    """Returns False if the program was too quick, and has read the whole forecast."""
+    while bytes_read(process) < PAUSE_AFTER and not has_ended(process, os.WNOHANG):
+        pass
+    os.kill(process.pid, signal.SIGSTOP)
+    return not has_ended(process, os.WSTOPPED) and bytes_read(process) < len(OLD)
+
+
+def run_during(change, command):
+    """Returns the exit code, the output and the error."""
+    top = DATE if "read day" in command else b""
+    with open("live.txt", "wb") as file:
+        file.write(top + OLD)
+    os.utime("live.txt", (0, 0))  # So the change isn't in the same tick of the disk's clock.
+
+    script = command.replace("aurora", 'exec "$PROGRAM"')
+    pipes = dict(stdout=subprocess.PIPE, stderr=subprocess.PIPE, encoding="utf-8")
+    for _ in range(200):
+        with subprocess.Popen(script, shell=True, **pipes) as process:
+            try:
+                if pause_partway(process):
+                    change(top)
+                    process.send_signal(signal.SIGCONT)
+                    output, error = process.communicate(timeout=60)
+                    return process.returncode, output, error
+            finally:
+                process.kill()
+    raise AssertionError(f"never paused in time: {command}")
+
+
+def save_over(top):
+    with open("live.txt", "r+b") as file:
+        file.write(top + NEW)
+
+
+shutil.copy(f"{HERE}/../example/plan.json", "plan.json")
+for command in ["{ read day; aurora plan.json -; } < live.txt", "aurora plan.json - <> live.txt"]:
+    code, output, error = run_during(save_over, command)
+    assert (code, output) == (2, ""), f"{command}: {output.splitlines()[-5:-3]}"
+    assert error == 'aurora: "standard input": it has changed since it was read\n', error
