@@ -74,8 +74,90 @@ def save_over(top):
         file.write(top + NEW)
 
 
+def empty_and_save(top):
+    with open("live.txt", "wb") as file:
+        file.write(top + NEW)
+
+
+def correct_a_reading_that_was_read(top):
+    with open("live.txt", "r+b") as file:
+        file.write(top + b"aurora\n  0")
+
+
+def add_a_comment_and_keep_the_time(_):
+    with open("live.txt", "ab") as file:
+        file.write(b"# Revised\n")
+    os.utime("live.txt", (0, 0))
+
+
+def cut_short(_):
+    os.truncate("live.txt", len(OLD) // 2)
+
+
+def leave_alone(_):
+    pass
+
+
+def rename_over(top):
+    with open("download.txt", "wb") as file:
+        file.write(top + b"end\n")
+    os.rename("download.txt", "live.txt")
+
+
+def remove(_):
+    os.remove("live.txt")
+
+
+# The ways to hand over a file, and what an error then calls it.
+COMMANDS = {
+    "aurora plan.json live.txt": "live.txt",
+    "aurora plan.json /dev/stdin < live.txt": "/dev/stdin",
+    "aurora plan.json /dev/fd/3 3<> live.txt": "/dev/fd/3",
+    "aurora plan.json - < live.txt": "standard input",
+    "aurora plan.json - <> live.txt": "standard input",
+    "{ read day; aurora plan.json -; } < live.txt": "standard input",
+    "{ read day; aurora plan.json -; } <> live.txt": "standard input",
+    "{ read day; aurora plan.json - --scores; } < live.txt": "standard input",
+}
+
 shutil.copy(f"{HERE}/../example/plan.json", "plan.json")
-for command in ["{ read day; aurora plan.json -; } < live.txt", "aurora plan.json - <> live.txt"]:
-    code, output, error = run_during(save_over, command)
-    assert (code, output) == (2, ""), f"{command}: {output.splitlines()[-5:-3]}"
-    assert error == 'aurora: "standard input": it has changed since it was read\n', error
+faults = []
+
+
+def expect(change, command, is_right):
+    code, output, error = run_during(change, command)
+    if not is_right((code, output, error)):
+        faults.append(f"{command}, {change.__name__}: exit code {code}, {error or output[-80:]!r}")
+
+
+for command, name in COMMANDS.items():
+    refusal = (2, "", f'aurora: "{name}": it has changed since it was read\n')
+    for change in [
+        save_over,
+        empty_and_save,
+        correct_a_reading_that_was_read,
+        add_a_comment_and_keep_the_time,
+    ]:
+        expect(change, command, lambda outcome: outcome == refusal)
+
+    # This is refused where the file ends, with a message that depends on how it was being read.
+    expect(cut_short, command, lambda outcome: outcome[:2] == (2, ""))
+
+    # The file that was opened hasn't changed, so it's read from where the script left off.
+    options = ["--scores"] if "--scores" in command else []
+    piped = [os.environ["PROGRAM"], "plan.json", "-", *options]
+    answer = subprocess.run(piped, input=OLD, capture_output=True, check=True).stdout.decode()
+    for change in [leave_alone, rename_over, remove]:
+        expect(change, command, lambda outcome: outcome == (0, answer, ""))
+
+assert not faults, "\n".join(faults)
+
+# A named pipe's time moves on with each write, and that isn't a change.
+os.mkfifo("pipe")
+script = 'exec "$PROGRAM" plan.json - < pipe'
+with subprocess.Popen(script, shell=True, stdout=subprocess.DEVNULL) as process:
+    with open("pipe", "wb") as pipe:
+        pipe.write(OLD)
+        pipe.flush()
+        os.utime("pipe", (0, 0))
+assert process.returncode == 0
