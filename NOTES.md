@@ -32,7 +32,7 @@ The ticket for staying on ends it only at a poor score, a left-out hour or `extr
 - A `?` in an hour's own grid stays missing, even if an all-night grid has that cell.
 - A stop that's listed twice, or is outside the grid, is an error. `--scores` doesn't use the stops, so it accepts one that's outside.
 - Two names are the same if they differ only in capitals, in how wide their spaces are, in spaces at either end, in characters that can't be seen, or in how an accent was typed. Accents count, so Vík isn't Vik. A name with nothing to see is an error.
-- A forecast file whose size or time changes while it's read is an error. One that's replaced by a rename is read as it was when it was opened.
+- A forecast file whose size or time changes while it's read is an error, however it's put on standard input. One that's replaced by a rename is read as it was when it was opened.
 - A plan with no stops gives CANCEL. A forecast with no hours or no grids is an error.
 - The table's `*` marks a missing `lit` only if the moon is above the horizon.
 - A grid that's too large for `--width`, across or down, is drawn as averages of square blocks. The advice always uses the stop's own cell.

@@ -54,7 +54,11 @@ A text file like [example/forecast.txt](example/forecast.txt). This one has two 
 - Heights are in degrees, with up to two decimals. `lit` is the percentage of the moon that's lit, and 100 if it's left out.
 - A `?`, or a grid that's left out and has no all-night one, is a missing forecast. It counts as the worst that it could be.
 - The last line is `end`, so that a file that was cut short is refused.
-- A file that changes while it's read is refused too, but a write that had already begun can be missed. So download to another name, and then rename it.
+- A file that changes while it's read is refused too, whether it's named or on standard input. That's read from where your script left off.
+- Some changes can't be seen, and can give advice from parts of two forecasts. So download to another name, and then rename it.
+  - Any change to a file that comes through a pipe, as in `cat live.txt | aurora plan.json -`, or a socket.
+  - A write that had already begun, or that leaves the file's size and time as they were.
+  - A change to standard input that's partly read or open for writing, on a system that has no `/dev/stdin` or denies access to it.
 
 ## The score
 A cell starts with 100 points. Each hindrance in turn takes away *weight × amount / 100* percent of what's left. That percentage, and then the points, are rounded to the nearest whole number, with halves going up.
@@ -146,7 +150,7 @@ Visits and trips are ranked by their averages before rounding. So two that print
 - A worse sky can still change the rest of the advice. It can bring a two-stop offer, if the first choice loses more than the trip does. It can also move a visit earlier, and so leave time to stay on.
 
 The proofs stop at these, which are only tested:
-- **Which forecasts are refused,** and with what message. No claim says that a valid one is accepted, or that one with no `end` line, or with an hour or a grid twice, isn't. Both are compared with a plain reader, on generated and damaged forecasts. That the SIMD reader takes ordinary rows itself, and doesn't leave them to the slow one, is tested too. So is refusing a file that changes while it's read.
+- **Which forecasts are refused,** and with what message. No claim says that a valid one is accepted, or that one with no `end` line, or with an hour or a grid twice, isn't. Both are compared with a plain reader, on generated and damaged forecasts. That the SIMD reader takes ordinary rows itself, and doesn't leave them to the slow one, is tested too. So is refusing a file that changes while it's read, by name or on standard input.
 - **Reading the plan, and the figures on an `hour` line.** The claims take whatever those readers return. They tell stops apart by their place in the list, so refusing one that's listed twice is only tested. So is finding a link's stops by name, and refusing a bad `two_stops` or `extra_minutes`. A time that's written as the advice prints it is proved to read back.
 - **That the plain version is the formula above,** including the amounts of twilight and moon. Separate versions in Stet and Python are compared with it, the second on 4.2 million scores, the advice for 1,000 stops and the trips along 1,000 links from the built program.
 - **The rest of what's printed:** the digits and lines of `--scores`, the table of stops with its `*` marks, the links' lines, and the maps with their marks. A map's tiles are proved to be made from the plain version's scores, but averaging and drawing them is only tested.

@@ -46,13 +46,35 @@ pub fn read(path: Path?, request: Request) -> Forecast {
   claim if succeeds { request.is_answered_by(result) }
 
   opened = if path is some(name) { io.open(name) } else { io.open_stdin() }
-  file = opened else return read_in_order(io.stdin(), request)
+  file = opened else return read_rest_of_stdin(request)
   before = file.stat()
   if before.kind is not :file { return read_in_order(file.reader(), request) }
 
   // A download that wrote over the file meanwhile would leave us with parts of two forecasts.
   tonight = read_file(file, request)
   if file.stat() != before { fail file.error(:changed) }
+  tonight
+}
+
+// Standard input has to be read in order if it's a pipe, but also if it's a file that's been partly
+// read or is open for writing too. Such a file can only be looked at by its name in /dev.
+fn read_rest_of_stdin(request: Request) -> Forecast {
+  claim never uses files except [files.read]
+  claim every contents: List<u8> {
+    if succeeds and (every io.stdin returned input { io.holds(input.name, contents) }) {
+      is_read_from(contents, result)
+    }
+  }
+
+  claim if succeeds { request.is_answered_by(result) }
+
+  // Where the system won't show us the file, it's no worse than a pipe.
+  before = io.stat("/dev/stdin") catch io.Error { reason: :denied, .. } { none }
+  tonight = read_in_order(io.stdin(), request)
+  if before?.kind == :file and io.stat("/dev/stdin") != before {
+    fail io.Error { path: "standard input", reason: :changed }
+  }
+
   tonight
 }
 
