@@ -6,8 +6,8 @@ import shutil
 import signal
 import subprocess
 
-COLUMNS, ROWS = 1000, 700
-PAUSE_AFTER = 4_000_000
+COLUMNS, ROWS = 1000, 175
+PAUSE_AFTER = 1_000_000  # Just past the aurora grid.
 DATE = b"2027-01-07\n"
 HERE = os.path.dirname(os.path.abspath(__file__))
 
@@ -22,8 +22,9 @@ def forecast(aurora, low):
     return (text + "end\n").encode()
 
 
-# Each says CANCEL, but the old one's aurora with the new one's cloud would say GO.
-OLD, NEW = forecast(aurora=100, low=100), forecast(aurora=0, low=0)
+# Each says CANCEL, but the old one's aurora with the new one's cloud would say GO. Wherever one is
+# joined to the other, the text is valid. With 100 it wouldn't be, as "100" and "  0" can make "1 0".
+OLD, NEW = forecast(aurora=99, low=99), forecast(aurora=0, low=0)
 
 
 def bytes_read(process):
