@@ -28,6 +28,9 @@ pub data Tour {
 // Columns and rows count from 1, at the top left. The drive takes as long in each direction.
 pub data Stop { name: Name, column: Positive, row: Positive, drive_minutes: Size, road: Road }
 
+// The size of the forecast that the stops were placed on.
+pub data GridSize { columns: Positive, rows: Positive }
+
 // A road between two stops, which are positions in the plan's stops. It serves both ways.
 pub data Link { from: Size, to: Size, drive_minutes: Size, road: Road }
 
@@ -38,6 +41,7 @@ pub data Plan {
   limits: Limits,
   tour: Tour,
   stops: List<Stop>,
+  grid: GridSize? = none,
   two_stops: TwoStops? = none,
 }
   where if two_stops is some(rules) {
@@ -50,6 +54,7 @@ data WrittenPlan {
   limits: Limits,
   tour: Tour,
   stops: List<Stop>,
+  grid: GridSize? = none,
   two_stops: WrittenTwoStops? = none,
 }
 
@@ -65,7 +70,8 @@ pub data BadStop { name: Text, problem: Text }
 pub data BadTwoStops { field: Text, problem: Text }
 
 pub fn read(source: [u8]) -> Plan {
-  WrittenPlan { weights, limits, tour, stops, two_stops } = json.decode_strict<WrittenPlan>(source)
+  WrittenPlan { weights, limits, tour, stops, grid, two_stops } =
+    json.decode_strict<WrittenPlan>(source)
 
   // A stop that's listed twice could be both choices, or have a road that's both open and closed.
   var positions = Map<Text, Size>()
@@ -76,13 +82,13 @@ pub fn read(source: [u8]) -> Plan {
   }
 
   some(WrittenTwoStops { min_stay_minutes, min_gain, links }) = two_stops
-    else return Plan { weights, limits, tour, stops }
+    else return Plan { weights, limits, tour, stops, grid }
   if 2 * min_stay_minutes > tour.stay_minutes {
     fail BadTwoStops { field: "min_stay_minutes", problem: "must be at most half of stay_minutes" }
   }
 
   rules = TwoStops { min_stay_minutes, min_gain, links: find_links(links, stops, positions) }
-  Plan { weights, limits, tour, stops, two_stops: rules }
+  Plan { weights, limits, tour, stops, grid, two_stops: rules }
 }
 
 // `positions` has each stop's position, by the key of its name.

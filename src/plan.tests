@@ -200,6 +200,31 @@ test "links are refused just if a stop is unknown, or a stop or a pair repeats" 
   }
 }
 
+fn with_grid(source: Str, grid: Str) -> Text {
+  source.replace(`"stops":`, `"grid": ` + grid + `, "stops":`)
+}
+
+test "grid is read, with or without two_stops, and may be left out" {
+  source = each(sample, with_two_stops(two_stops_sample))
+  expect read(source).grid is none
+  expect read(with_grid(source, `{ "columns": 16, "rows": 1 }`))
+    == Plan { ..read(source), grid: GridSize { columns: 16, rows: 1 } }
+}
+
+fn grid_refusal(grid: Str) -> Text { problem_in(with_grid(sample, grid)) }
+
+test grid_refusal {
+  "null"                                  => `"grid": is null`
+  "[16, 8]"                               => `"grid": must be an object`
+  `{ "columns": 16 }`                     => `"grid.rows": is needed`
+  `{ "rows": 8 }`                         => `"grid.columns": is needed`
+  `{ "columns": 0, "rows": 8 }`           => `"grid.columns": must be at least 1`
+  `{ "columns": 16, "rows": null }`       => `"grid.rows": is null`
+  `{ "columns": 16, "rows": 8.5 }`        => `"grid.rows": must be a whole number`
+  `{ "columns": "16", "rows": 8 }`        => `"grid.columns": must be a whole number`
+  `{ "columns": 16, "rows": 8, "km": 1 }` => `"grid": line 7: the name at column 39 isn't allowed here`
+}
+
 fn blank_forecast(columns: Size, rows: Size) -> Forecast { samples.evening(columns, [], rows) }
 
 test "stops count from the top left, and have to be on the grid" {
