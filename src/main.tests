@@ -790,3 +790,73 @@ test "extra_minutes changes neither CANCEL nor --scores" with scenarios {
     expect run_command(command) == expected
   })
 }
+
+// The two stops are side by side.
+fn one_stop_plan() -> Text {
+  two_stop_plan(30, "01:00", 90, 30, 5, three_stops[..2], []).cut_text(",\n  \"two_stops\"").0 + "}"
+}
+
+fn with_grid(tour: Str, columns: Int, rows: Int) -> Text {
+  tour.replace(`"stops":`, "\"grid\": \{ \"columns\": {columns}, \"rows\": {rows} }, \"stops\":")
+}
+
+fn swapping_cloud() -> Text { low_cloud("0 0", [("22:00", "10 80"), ("23:00", "80 10")]) }
+
+// The same weather as `swapping_cloud`, with each cell split into four.
+fn finer_cloud() -> Text {
+  (clear, strong) = ("0 0 0 0\n".repeat(2), "100 100 100 100\n".repeat(2))
+  "glow\n{clear}middle\n{clear}high\n{clear}aurora\n{strong}"
+    + "hour 22:00 sun -30 moon -5\nlow\n{"10 10 80 80\n".repeat(2)}"
+    + "hour 23:00 sun -30 moon -5\nlow\n{"80 80 10 10\n".repeat(2)}end\n"
+}
+
+test "a forecast of the grid's size gives advice" with scenarios {
+  stdout = """
+    ┌ 22:00 ┐ ┌ 23:00 ┐
+    │2 1    │ │2 1    │
+    └───────┘ └───────┘
+    Score  ·· 1-19  ░░ 20-39  ▒▒ 40-59  ▓▓ 60-79  ██ 80-100
+    Stops  1 first choice  2 second choice  o other  x road closed
+
+    Stop         21:00  22:00  23:00  00:00  Best visit
+    Hvalfjörður   (0)*   90     20     (0)*  66 from 22:00
+    Þingvellir    (0)*   20     90     (0)*  66 from 22:30
+    ( ) not known to be dark enough   * a cautious value stands in for a missing forecast
+
+    GO
+    First choice:  Þingvellir, score 66
+      Depart at 21:45, watch from 22:30 to 00:00, and be back at 00:45.
+    Second choice: Hvalfjörður, score 66
+      Depart at 21:10, watch from 22:00 to 23:30, and be back at 00:20.
+
+    """
+  expect_outcome(with_grid(one_stop_plan(), 2, 1), swapping_cloud(), CommandResult { stdout })
+}
+
+test "a finer forecast than the plan's grid is refused" with scenarios {
+  message = "plan: the stops were placed on 2 by 1 cells, but the forecast has 4 by 2"
+  expect_outcome(with_grid(one_stop_plan(), 2, 1), finer_cloud(), refused(message))
+}
+
+test "the size comes after the forecast's mistakes, and before a stop that's outside"
+    with scenarios {
+  (last_line, message) = each(
+    ("end\n", "plan: the stops were placed on 2 by 1 cells, but the forecast has 1 by 2"),
+    ("", `forecast, line 4: there's no "end" line, so the forecast may be cut short`),
+  )
+
+  sky = "low\n0\n0\nhour 22:00 sun -30 moon -5\n{last_line}"
+  expect_outcome(with_grid(one_stop_plan(), 2, 1), sky, refused(message))
+}
+
+test "--scores doesn't compare the sizes" with scenarios {
+  stdout = "hour 22:00\n{" 90  90  20  20\n".repeat(2)}hour 23:00\n{" 20  20  90  90\n".repeat(2)}"
+  tour = with_grid(one_stop_plan(), 2, 1)
+  expect_outcome(tour, finer_cloud(), CommandResult { stdout }, "plan - --scores")
+}
+
+test "a bad grid gives no advice, and no scores" with scenarios {
+  tour = one_stop_plan().replace(`"stops":`, `"grid": null, "stops":`)
+  command = each("plan -", "plan - --scores")
+  expect_outcome(tour, swapping_cloud(), refused(`plan: "grid": is null`), command)
+}
