@@ -84,6 +84,14 @@ fn run(options: Options) {
   claim before print_scores(plan, forecast) { is_as_read(plan, forecast) }
   claim before print_advice(plan, forecast, _) { is_as_read(plan, forecast) }
 
+  // No advice is worked out from a forecast of another size than the plan's grid.
+  claim before advice.advise(plan, forecast) {
+    is_as_read(plan, forecast)
+      and if plan.grid is some(grid) {
+        grid.columns == forecast.columns and grid.rows == forecast.rows
+      }
+  }
+
   // Unless the scores were asked for, the output ends with the advice.
   claim if succeeds and not options.scores { has_printed_advice() }
 

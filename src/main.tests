@@ -849,6 +849,24 @@ test "the size comes after the forecast's mistakes, and before a stop that's out
   expect_outcome(with_grid(one_stop_plan(), 2, 1), sky, refused(message))
 }
 
+test "a grid changes nothing if it's the forecast's size, and is refused if not" with scenarios {
+  (columns, rows) = (each(8, 15, 16, 17), each(7, 8, 9, 16))
+  link = `{ "between": ["Grótta", "Þingvellir"], "drive_minutes": 25, "road": "open" }`
+  two_stops = `"two_stops": { "min_stay_minutes": 30, "min_gain": 1, "links": [` + link + "] }, "
+  tour = example_plan.replace(`"stops":`, each("", two_stops) + `"stops":`)
+  with_example(() => {
+    write_file("plan", tour)
+    without_grid = run_command("plan sky")
+    expect without_grid.exit_code == 0
+
+    write_file("plan", with_grid(tour, columns, rows))
+    message =
+      "plan: the stops were placed on {columns} by {rows} cells, but the forecast has 16 by 8"
+    expect run_command("plan sky")
+      == if (columns, rows) == (16, 8) { without_grid } else { refused(message) }
+  })
+}
+
 test "--scores doesn't compare the sizes" with scenarios {
   stdout = "hour 22:00\n{" 90  90  20  20\n".repeat(2)}hour 23:00\n{" 20  20  90  90\n".repeat(2)}"
   tour = with_grid(one_stop_plan(), 2, 1)
