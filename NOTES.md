@@ -18,6 +18,8 @@ The ticket for staying on ends it only at a poor score, a left-out hour or `extr
 10. More cloud, or a missing forecast, never improves a trip's score or turns CANCEL into GO.
 11. Staying on never changes which stops and trips are advised, or their scores and planned times.
 12. We're never told to stay on under a sky that scores less than `min_score`.
+13. With `grid`, we never get advice from a forecast of another size.
+14. A `grid` that matches changes nothing that's printed.
 
 ## Other rules
 - A cautious value is the worst possible one: full cloud, full glow, no aurora, broad daylight, and a high, full moon. So one missing layer can cancel a trip.
@@ -31,6 +33,8 @@ The ticket for staying on ends it only at a poor score, a left-out hour or `extr
 - No stay touches an hour that the forecast leaves out, or whose sun height or glow at that stop is missing, whatever the weights and limits are.
 - A `?` in an hour's own grid stays missing, even if an all-night grid has that cell.
 - A stop that's listed twice, or is outside the grid, is an error. `--scores` doesn't use the stops, so it accepts one that's outside.
+- `grid` needs both its fields, as whole numbers from 1. Anything else, `null` included, is an error, even with `--scores`.
+- A forecast of another size than `grid` is reported after any mistake in the forecast itself, and before a stop that's outside.
 - Two names are the same if they differ only in capitals, in how wide their spaces are, in spaces at either end, in characters that can't be seen, or in how an accent was typed. Accents count, so Vík isn't Vik. A name with nothing to see is an error.
 - A forecast file whose size or time changes while it's read is an error, however it's put on standard input. One that's replaced by a rename is read as it was when it was opened.
 - A plan with no stops gives CANCEL. A forecast with no hours or no grids is an error.

@@ -15,7 +15,7 @@ That prints a map for each hour, a table of the stops, and then the advice. [exa
 `--width 120` fits the maps to a wider terminal, `--scores` prints every cell's score instead, and `-` reads the forecast from standard input. The exit code is 0 for GO and for CANCEL, 2 for bad input, 3 if the output couldn't be written, and 141 if it went to a pipe that was closed.
 
 ## The plan
-A JSON file like [example/plan.json](example/plan.json), in which every field but `extra_minutes` and `two_stops` is needed.
+A JSON file like [example/plan.json](example/plan.json), in which every field but `extra_minutes`, `grid` and `two_stops` is needed.
 
 | Field | What it holds |
 |-|-|
@@ -23,9 +23,12 @@ A JSON file like [example/plan.json](example/plan.json), in which every field bu
 | `limits` | `min_score`, the least that's worth a trip, from 1 to 100. `max_sun`, from -90 to 0 degrees, and `max_glow`, from 0 to 100, say what's dark enough |
 | `tour` | `depart`, the earliest that the bus may leave, `return_by`, and `stay_minutes` at the stop. For `extra_minutes`, see [Staying on](#staying-on) |
 | `stops` | For each, its `name`, its `column` and `row` counted from 1 at the top left, `drive_minutes` one way, and `road`, which is `open` or `closed` |
+| `grid` | The `columns` and `rows` of the forecast that the stops were placed on, both from 1 |
 | `two_stops` | Lets the bus move on to a second stop. See [Two stops](#two-stops) |
 
 A night runs from noon to noon, so 01:30 is after 20:00.
+
+A stop is only a column and a row, so a finer forecast would give it another place's weather. With `"grid": { "columns": 16, "rows": 8 }`, a forecast of any other size is refused, except by `--scores`. A grid that moves but keeps its size goes unnoticed.
 
 ## The forecast
 A text file like [example/forecast.txt](example/forecast.txt). This one has two hours and 3 by 2 cells. It scores poorly, because it leaves some grids out.
@@ -125,6 +128,7 @@ Visits and trips are ranked by their averages before rounding. So two that print
 - A stop gets the readings of the cell at its own column and row, and is only said to be outside the grid if it is.
 
 **The advice** (`advise`, `report.decision` and `run`)
+- With `grid`, no advice is given from a forecast of another size. One that matches is never refused for its size, and `grid` never changes the choices or the offer. That the rest of the output stays the same is only tested.
 - Only an *allowed* visit is recommended. Its road is open, the bus leaves no earlier than `depart` and is back by `return_by`, and the stay is *dark*: each hour that it touches has a forecast for the sun and for the stop's own glow, and both are within your limits.
 - The first choice reaches `min_score`, and no allowed visit scores more. The same goes for the second choice among the other stops.
 - Of equally good visits, the one with the shortest drive is chosen, then the stop that's listed first, and then the earliest time.
@@ -151,7 +155,7 @@ Visits and trips are ranked by their averages before rounding. So two that print
 
 The proofs stop at these, which are only tested:
 - **Which forecasts are refused,** and with what message. No claim says that a valid one is accepted, or that one with no `end` line, or with an hour or a grid twice, isn't. Both are compared with a plain reader, on generated and damaged forecasts. That the SIMD reader takes ordinary rows itself, and doesn't leave them to the slow one, is tested too. So is refusing a file that changes while it's read, by name or on standard input.
-- **Reading the plan, and the figures on an `hour` line.** The claims take whatever those readers return. They tell stops apart by their place in the list, so refusing one that's listed twice is only tested. So is finding a link's stops by name, and refusing a bad `two_stops` or `extra_minutes`. A time that's written as the advice prints it is proved to read back.
+- **Reading the plan, and the figures on an `hour` line.** The claims take whatever those readers return. They tell stops apart by their place in the list, so refusing one that's listed twice is only tested. So is finding a link's stops by name, and refusing a bad `grid`, `two_stops` or `extra_minutes`. A time that's written as the advice prints it is proved to read back.
 - **That the plain version is the formula above,** including the amounts of twilight and moon. Separate versions in Stet and Python are compared with it, the second on 4.2 million scores, the advice for 1,000 stops and the trips along 1,000 links from the built program.
 - **The rest of what's printed:** the digits and lines of `--scores`, the table of stops with its `*` marks, the links' lines, and the maps with their marks. A map's tiles are proved to be made from the plain version's scores, but averaging and drawing them is only tested.
 

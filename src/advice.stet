@@ -67,7 +67,7 @@ pub proof fn links_never_change_the_choices(plan: Plan, other: Plan, forecast: F
   }
 }
 
-// With another `extra_minutes`, or with none, the choices and the offer are the same.
+// With another `extra_minutes` or `grid`, or with none, the choices and the offer are the same.
 pub proof fn staying_on_never_changes_the_advice(plan: Plan, other: Plan, forecast: Forecast) {
   require (plan.weights, plan.limits, plan.stops) == (other.weights, other.limits, other.stops)
   require plan.two_stops == other.two_stops

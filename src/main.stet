@@ -141,6 +141,13 @@ fn print_advice(tour: Plan, tonight: Forecast, width: maps.Width) {
       and out.ends_with(report.decision(tour, tonight, advice.advise(tour, tonight)))
   }
 
+  tour.check_grid_is_that_of(tonight) catch e {
+    fail BadInput {
+      message: "plan: the stops were placed on {e.planned.columns} by {e.planned.rows} cells, "
+        + "but the forecast has {tonight.columns} by {tonight.rows}",
+    }
+  }
+
   tour.check_stops_are_on(tonight) catch e { fail bad_stop(e) }
   advised = advice.advise(tour, tonight)
   io.with_stdout(add => {

@@ -66,6 +66,8 @@ Tour is Json { null_is_none = false }
 
 pub data BadStop { name: Text, problem: Text }
 
+pub data OtherGrid { planned: GridSize }
+
 // `field` is a path inside `two_stops`.
 pub data BadTwoStops { field: Text, problem: Text }
 
@@ -145,6 +147,16 @@ pub fn Stop.place(self) -> Place { Place { column: @column, row: @row } }
 
 // The forecast has to have been read with the stop among its requested places.
 pub fn Stop.is_on(self, forecast: Forecast) -> Bool { forecast.places.has(@place()) }
+
+pub fn Plan.check_grid_is_that_of(self, forecast: Forecast) {
+  claim succeeds
+    == (@grid is none or @grid == GridSize { columns: forecast.columns, rows: forecast.rows })
+
+  some(planned) = @grid else return
+  if (planned.columns, planned.rows) != (forecast.columns, forecast.rows) {
+    fail OtherGrid { planned }
+  }
+}
 
 pub fn Plan.check_stops_are_on(self, forecast: Forecast) {
   claim succeeds == every stop in @stops { stop.is_on(forecast) }
