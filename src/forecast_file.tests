@@ -74,6 +74,13 @@ test refusal {
   "hour 09:00 sun 0 moon 0;{heading}" => "2: 21:00 isn't after 09:00 in a night from noon to noon"
 }
 
+const unknown_line = "expected hour, low, middle, high, glow, aurora, end or a row of numbers"
+
+test "a row that begins with NaN is refused at its own line" {
+  expect refusal("low;NaN 30;end") == "2: {unknown_line}"
+  expect refusal("glow;0 0;0 0;{heading};low;10 20;NaN 30;end") == "7: {unknown_line}"
+}
+
 fn expect_plain_outcome(text: [u8], request: Request) {
   expect plain_file.outcome(() => model.kept(read_text(text, request)))
     == plain_file.outcome(() => plain_file.read(text, request))

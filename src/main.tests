@@ -878,3 +878,10 @@ test "a bad grid gives no advice, and no scores" with scenarios {
   command = each("plan -", "plan - --scores")
   expect_outcome(tour, swapping_cloud(), refused(`plan: "grid": is null`), command)
 }
+
+test "a row that begins with NaN is named by its line" with scenarios {
+  sky = "glow\n0 0\n0 0\nhour 22:00 sun -30 moon -5\nlow\n10 20\nNaN 30\nend\n"
+  message =
+    "forecast, line 7: expected hour, low, middle, high, glow, aurora, end or a row of numbers"
+  expect_outcome(one_stop_plan(), sky, refused(message))
+}
