@@ -81,6 +81,30 @@ test "a row that begins with NaN is refused at its own line" {
   expect refusal("glow;0 0;0 0;{heading};low;10 20;NaN 30;end") == "7: {unknown_line}"
 }
 
+const strays: List<Str> = ["NaN 30", " inf", "N/A", "x", "low 5", "Low", "hours", "ends", "e # end"]
+
+// This says where the mistake is without asking the plain version, which could be wrong too.
+test "a stray word, on any line of a valid forecast, is refused at that line" (seed: u32) {
+  var rng = random.new(seed)
+  rows = 1 + rng.below(3)
+  text = generated.grid(edit rng, "glow", 2, rows) + generated.hours(edit rng, 2, rows)
+  lines = text.lines()
+  for at, line in lines {
+    var damaged = copy lines
+    stray = strays[rng.below(strays.size)]
+    if rng.below(2) == 0 { damaged[at] = stray } else { damaged.insert(at, stray) }
+    expect refusal(damaged.join(";")) == "{at + 1}: {unknown_line}"
+    if line == "end" { break }
+  }
+}
+
+test "an unknown line comes before its grid's height, but a faulty hour or grid doesn't" {
+  tall = "low;1;high;1;2"
+  expect refusal("{tall};NaN") == "6: {unknown_line}"
+  expect refusal("{tall};{each("hour", "high")}")
+    == "3: the grid's height is 2, but the first's is 1"
+}
+
 fn expect_plain_outcome(text: [u8], request: Request) {
   expect plain_file.outcome(() => model.kept(read_text(text, request)))
     == plain_file.outcome(() => plain_file.read(text, request))

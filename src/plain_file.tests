@@ -48,13 +48,15 @@ fn Reader.add_line(edit self, whole_line: [u8]) {
   if @has_ended { fail @invalid(`there's more after "end"`) }
   if not first.is_letter() { return @add_row(line) }
 
-  @close_grid()
   text = line.utf8_lossy()
   if text == "end" {
+    @close_grid()
     @has_ended = true
   } else if Layer.from_name(text) is some(layer) {
+    @close_grid()
     @open_grid(layer)
   } else if text.words().first() == "hour" {
+    @close_grid()
     @add_hour(@hour_line(text.words().list()))
   } else {
     fail @invalid("expected hour, low, middle, high, glow, aurora, end or a row of numbers")
