@@ -114,15 +114,18 @@ fn Reader.add_line(edit self, whole_line: [u8]) {
   if @has_ended { fail @invalid(`there's more after "end"`) }
   if not first.is_letter() { return @add_row(line) }
 
+  // This may have been meant as a row, so it doesn't show where the grid ends.
+  if words != "end" and layer_named(words) is none and words.words().first() != "hour" {
+    fail @invalid("expected hour, low, middle, high, glow, aurora, end or a row of numbers")
+  }
+
   @close_grid()
   if words == "end" {
     @has_ended = true
   } else if layer_named(words) is some(layer) {
     @open_grid(layer)
-  } else if words.words().first() == "hour" {
-    @add_hour(hour_line.read(words) catch e { fail @invalid(e.message) })
   } else {
-    fail @invalid("expected hour, low, middle, high, glow, aurora, end or a row of numbers")
+    @add_hour(hour_line.read(words) catch e { fail @invalid(e.message) })
   }
 }
 
@@ -230,7 +233,7 @@ fn Reader.pass_on(edit self, count: Size) {
   @batched -= count
 }
 
-// Any line that begins with a letter does this.
+// An hour, a grid's name or "end" does this.
 pub fn Reader.close_grid(edit self) {
   claim if succeeds { @open is none and identical(@script, (old @script).closed()) }
 
