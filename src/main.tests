@@ -885,3 +885,12 @@ test "a row that begins with NaN is named by its line" with scenarios {
     "forecast, line 7: expected hour, low, middle, high, glow, aurora, end or a row of numbers"
   expect_outcome(one_stop_plan(), sky, refused(message))
 }
+
+test "a number that's out of range is told its true range" with scenarios {
+  (from, to, message) = each(
+    (`"low": 100`, `"low": 300`, `plan: "weights.low": must be 0 to 100`),
+    (`"column": 2`, `"column": -1`, `plan: "stops[1].column": must be at least 1`),
+  )
+
+  expect_outcome(one_stop_plan().replace(from, to), swapping_cloud(), refused(message))
+}
