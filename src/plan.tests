@@ -41,18 +41,21 @@ test "a plan is read" {
 }
 
 test refusal {
-  "Grótta", "Þingvellir"   => "Þingvellir is listed twice"
-  "Grótta", " "            => `"stops[1].name": can't be blank`
-  "Grótta", "\u{ad}"       => `"stops[1].name": can't be blank`
-  `, "road": "closed"`, "" => `"stops[1].road": is needed`
-  "closed", "icy"          => `"stops[1].road": must be open or closed`
-  "max_glow", "max_glov"   => `"limits": line 5: max_glov isn't allowed here. Did you mean max_glow?`
-  "99", "101"              => `"weights.low": must be at most 100`
-  "-12.5", "12"            => `"limits.max_sun": must be -90 to 0`
-  "01:30", "19:00"         => `"tour": return_by must be after depart, and before noon`
-  "01:30", "25:30"         => `"tour.return_by": must be a time from 00:00 to 23:59`
-  "45", "-45"              => `"stops[0].drive_minutes": must be at least 0, and not too large`
-  `"row": 2`, `"row": 0`   => `"stops[0].row": must be at least 1`
+  "Grótta", "Þingvellir"    => "Þingvellir is listed twice"
+  "Grótta", " "             => `"stops[1].name": can't be blank`
+  "Grótta", "\u{ad}"        => `"stops[1].name": can't be blank`
+  `, "road": "closed"`, ""  => `"stops[1].road": is needed`
+  "closed", "icy"           => `"stops[1].road": must be open or closed`
+  "max_glow", "max_glov"    => `"limits": line 5: max_glov isn't allowed here. Did you mean max_glow?`
+  "99", "101"               => `"weights.low": must be 0 to 100`
+  "99", "300.0"             => `"weights.low": must be 0 to 100`
+  "99", "-1.5"              => `"weights.low": must be 0 to 100`
+  `"row": 2`, `"row": -1.5` => `"stops[0].row": must be a whole number`
+  "-12.5", "12"             => `"limits.max_sun": must be -90 to 0`
+  "01:30", "19:00"          => `"tour": return_by must be after depart, and before noon`
+  "01:30", "25:30"          => `"tour.return_by": must be a time from 00:00 to 23:59`
+  "45", "-45"               => `"stops[0].drive_minutes": must be at least 0, and not too large`
+  `"row": 2`, `"row": 0`    => `"stops[0].row": must be at least 1`
 }
 
 fn with_extra_minutes(value: Str) -> Text {
@@ -223,6 +226,73 @@ test grid_refusal {
   `{ "columns": 16, "rows": 8.5 }`        => `"grid.rows": must be a whole number`
   `{ "columns": "16", "rows": 8 }`        => `"grid.columns": must be a whole number`
   `{ "columns": 16, "rows": 8, "km": 1 }` => `"grid": line 7: the name at column 39 isn't allowed here`
+}
+
+// Each field's path, its text in `full_sample`, and its least and greatest values.
+const ranged_fields: List<(Str, Str, Int, Int?)> = [
+  ("weights.twilight", `"twilight": 100`, 0, 100),
+  ("weights.moon", `"moon": 40`, 0, 100),
+  ("weights.low", `"low": 99`, 0, 100),
+  ("weights.middle", `"middle": 80`, 0, 100),
+  ("weights.high", `"high": 30`, 0, 100),
+  ("weights.glow", `"glow": 60`, 0, 100),
+  ("weights.aurora", `"aurora": 90`, 0, 100),
+  ("limits.max_glow", `"max_glow": 25`, 0, 100),
+  ("limits.min_score", `"min_score": 30`, 1, 100),
+  ("two_stops.min_gain", `"min_gain": 5`, 1, 100),
+  ("tour.stay_minutes", `"stay_minutes": 90`, 1, none),
+  ("two_stops.min_stay_minutes", `"min_stay_minutes": 45`, 1, none),
+  ("stops[0].column", `"column": 3`, 1, none),
+  ("stops[1].row", `"row": 1`, 1, none),
+  ("grid.columns", `"columns": 16`, 1, none),
+  ("grid.rows", `"rows": 8`, 1, none),
+]
+
+// It has every field, and begins with a byte-order mark.
+fn full_sample() -> Text {
+  "\u{feff}" + with_grid(with_two_stops(two_stops_sample), `{ "columns": 16, "rows": 8 }`)
+}
+
+fn problem_with(field: Str, value: Str) -> Text {
+  problem_in(full_sample().replace(field, "{field.cut(':').0}: {value}"))
+}
+
+test "a whole number of any size is told its field's range, just if it's outside" {
+  (path, field, least, most) = each(ranged_fields)
+  too_low = if most is some(top) { "must be {least} to {top}" } else { "must be at least {least}" }
+  too_high = if most is none { "{too_low}, and not too large" } else { too_low }
+
+  // These are on each side of the fields' own ends, and of those of every type of integer.
+  var sizes: List<i128> = [0, 1, 2, 100, 101, 300]
+  for bits in [7, 8, 16, 32, 56, 63, 64, 126] {
+    for step in -1..=1 { sizes.push((i128(1) << bits) + step) }
+  }
+
+  for number in sizes + sizes.map(size => -size) {
+    problem = problem_with(field, "{number}")
+    if number < least {
+      expect problem == "\"{path}\": {too_low}"
+    } else if number > (most else (1 << 56)) {
+      expect problem == "\"{path}\": {too_high}"
+    } else {
+      expect problem == "accepted" or problem.ends_with("must be at most half of stay_minutes")
+    }
+  }
+
+  expect problem_with(field, "9".repeat(400)) == "\"{path}\": {too_high}"
+}
+
+test "a value that isn't a whole number is told that, and not a range" {
+  (path, field, _, _) = each(ranged_fields)
+  (value, problem) = each(
+    ("null", "is null"),
+    (`"300"`, "must be a whole number"),
+    ("1.5", "must be a whole number"),
+    ("5.0", "must be a whole number, without a point"),
+    ("3e2", "can't have an exponent"),
+  )
+
+  expect problem_with(field, value) == "\"{path}\": {problem}"
 }
 
 fn blank_forecast(columns: Size, rows: Size) -> Forecast { samples.evening(columns, [], rows) }
