@@ -33,6 +33,7 @@ The ticket for staying on ends it only at a poor score, a left-out hour or `extr
 - No stay touches an hour that the forecast leaves out, or whose sun height or glow at that stop is missing, whatever the weights and limits are.
 - A `?` in an hour's own grid stays missing, even if an all-night grid has that cell.
 - A stop that's listed twice, or is outside the grid, is an error. `--scores` doesn't use the stops, so it accepts one that's outside.
+- A whole number that's out of range, by however much, is told `must be 0 to 100` for a weight or `max_glow`, `must be 1 to 100` for `min_score` or `min_gain`, and `must be at least 1` for a stay's minutes and any column or row. Above 2^56, the last adds "and not too large".
 - `grid` needs both its fields, as whole numbers from 1. Anything else, `null` included, is an error, even with `--scores`.
 - A forecast of another size than `grid` is reported after any mistake in the forecast itself, and before a stop that's outside.
 - Two names are the same if they differ only in capitals, in how wide their spaces are, in spaces at either end, in characters that can't be seen, or in how an accent was typed. Accents count, so Vík isn't Vik. A name with nothing to see is an error.

@@ -72,8 +72,8 @@ pub data OtherGrid { planned: GridSize }
 pub data BadTwoStops { field: Text, problem: Text }
 
 pub fn read(source: [u8]) -> Plan {
-  WrittenPlan { weights, limits, tour, stops, grid, two_stops } =
-    json.decode_strict<WrittenPlan>(source)
+  written = json.decode_strict<WrittenPlan>(source) catch e { fail with_true_range(e, source) }
+  WrittenPlan { weights, limits, tour, stops, grid, two_stops } = take written
 
   // A stop that's listed twice could be both choices, or have a road that's both open and closed.
   var positions = Map<Text, Size>()
@@ -91,6 +91,32 @@ pub fn read(source: [u8]) -> Plan {
 
   rules = TwoStops { min_stay_minutes, min_gain, links: find_links(links, stops, positions) }
   Plan { weights, limits, tour, stops, grid, two_stops: rules }
+}
+
+// The JSON reader says these of a number that's out of range. They go by the type that it's stored
+// in, such as a byte, so they may give a wider range than the field's, or only a part of it.
+const stored_ranges: List<Str> = [
+  "must be 0 to 255",
+  "must be at most 100",
+  "must be at least 0, and not too large",
+  "is out of range",
+]
+
+fn with_true_range(take error: json.Error, source: [u8]) -> json.Error {
+  if not stored_ranges.has("{error.reason}") { return error }
+  is_negative = error.offset is some(start) and source[start] == '-'
+  error.reason = match error.path.split('.').list() {
+    ["weights", _] | [_, "max_glow"] => "must be 0 to 100"
+    [_, "min_score" | "min_gain"] => "must be 1 to 100"
+    [_, "stay_minutes" | "min_stay_minutes" | "column" | "row"] | ["grid", _] => if is_negative {
+      "must be at least 1"
+    } else {
+      "must be at least 1, and not too large"
+    }
+    else => return error
+  }
+
+  error
 }
 
 // `positions` has each stop's position, by the key of its name.
