@@ -37,6 +37,7 @@ The ticket for staying on ends it only at a poor score, a left-out hour or `extr
 - `grid` needs both its fields, as whole numbers from 1. Anything else, `null` included, is an error, even with `--scores`.
 - A forecast of another size than `grid` is reported after any mistake in the forecast itself, and before a stop that's outside.
 - Two names are the same if they differ only in capitals, in how wide their spaces are, in spaces at either end, in characters that can't be seen, or in how an accent was typed. Accents count, so Vík isn't Vik. A name with nothing to see is an error.
+- The advice and the links' lines print a name as the table does. Invisible direction marks are left out, and a control character or a direction override becomes �.
 - A forecast file whose size or time changes while it's read is an error, however it's put on standard input. One that's replaced by a rename is read as it was when it was opened.
 - A forecast's line that begins with a letter from A to Z, and isn't an hour, a grid's name or `end`, is an error at its own line, before its grid's height is judged.
 - A plan with no stops gives CANCEL. A forecast with no hours or no grids is an error.

@@ -1,5 +1,4 @@
 // Puts the advice in words, and the reasons for it in tables.
-import printf
 import unicode
 import ./advice { Advice, Choice }
 import ./forecast { Forecast }
@@ -77,7 +76,7 @@ spec fn cancel_text(plan: Plan) -> [u8] {
 spec fn trip_text(plan: Plan, forecast: Forecast, choice: Choice) -> [u8] {
   some(stop) = plan.stops.get(choice.stop) else return []
   times = timetable(plan, stop, choice.visit.arrive)
-  printf.replace_control_chars(stop.name).bytes
+  as_in_table(stop.name).bytes
     + ", score ".bytes
     + signed_decimal(choice.visit.points / plan.tour.stay_minutes)
     + "\n  Depart at ".bytes
@@ -117,7 +116,7 @@ fn itinerary(plan: Plan, forecast: Forecast, choice: Choice) -> Text {
   stop = plan.stops[choice.stop]
   arrive = choice.visit.arrive
   leave = arrive + plan.tour.stay_minutes
-  "{printf.replace_control_chars(stop.name)}, score {advice.average_score(plan, choice.visit.points)}\n"
+  "{as_in_table(stop.name)}, score {advice.average_score(plan, choice.visit.points)}\n"
     + "  Depart at {clock(arrive - stop.drive_minutes)}, "
     + "watch from {clock(arrive)} to {clock(leave)}, "
     + "and be back at {clock(leave + stop.drive_minutes)}.\n"
@@ -128,9 +127,9 @@ spec fn move_text(plan: Plan, forecast: Forecast, trip: Trip) -> [u8] {
   some(first) = plan.stops.get(trip.route.from) else return []
   some(second) = plan.stops.get(trip.route.to) else return []
   times = move_timetable(plan, first, second, trip)
-  printf.replace_control_chars(first.name).bytes
+  as_in_table(first.name).bytes
     + ", then ".bytes
-    + printf.replace_control_chars(second.name).bytes
+    + as_in_table(second.name).bytes
     + ", score ".bytes
     + signed_decimal(trip.points / plan.tour.stay_minutes)
     + "\n  Depart at ".bytes
@@ -221,9 +220,12 @@ fn stay_on_line(plan: Plan, forecast: Forecast, stop: Stop, finish: Minute) -> T
 }
 
 fn stop_names(plan: Plan, route: Link) -> Text {
-  first = printf.replace_control_chars(plan.stops[route.from].name)
-  "{first}, then {printf.replace_control_chars(plan.stops[route.to].name)}"
+  first = as_in_table(plan.stops[route.from].name)
+  "{first}, then {as_in_table(plan.stops[route.to].name)}"
 }
+
+// A table leaves out direction marks that can't be seen, and replaces what could break a line.
+fn as_in_table(name: Str) -> Text { unicode.format_table([[name]], []).trim_suffix("\n") }
 
 // Each stop's score in each hour that the forecast or the tour covers, and its verdict.
 pub fn stop_table(plan: Plan, forecast: Forecast, advised: Advice) -> Text {

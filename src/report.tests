@@ -172,7 +172,7 @@ test "each link has a line, with its stops as visited, or else as listed" {
     Stop 1, then Stop 2: 80 from 21:00
     Stop 3, then Stop 2: 40 from 21:30, too low
     Stop 3, then Stop 1: not dark for long enough
-    {printf.replace_control_chars("a\nb")}, then Stop 1: road closed
+    a\u{fffd}b, then Stop 1: road closed
 
 
     """
