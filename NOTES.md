@@ -1,9 +1,7 @@
 # Notes
 
 ## Open questions
-The ticket for staying on ends it only at a poor score, a left-out hour or `extra_minutes`. On some nights that breaks a rule below, and there the rule is kept.
-- **May staying on bring the bus back after `return_by`?** For now, no (rules 5 and 8). It ends in time for the drive home, even if the sky holds.
-- **May it go on into an hour that scores well but isn't dark enough?** For now, no (rules 4 and 8). That can happen toward dawn, or when twilight or glow has little weight.
+None.
 
 ## Rules that must always hold
 1. More cloud never improves a score, and never turns CANCEL into GO.
@@ -17,7 +15,7 @@ The ticket for staying on ends it only at a poor score, a left-out hour or `extr
 9. No allowed two-stop trip beats the one offered, and links never change the first or second choice.
 10. More cloud, or a missing forecast, never improves a trip's score or turns CANCEL into GO.
 11. Staying on never changes which stops and trips are advised, or their scores and planned times.
-12. We're never told to stay on under a sky that scores less than `min_score`.
+12. We're never told to stay on under a sky that scores less than `min_score`, into an hour that isn't dark enough, or so long that the bus is late.
 13. With `grid`, we never get advice from a forecast of another size.
 14. A `grid` that matches changes nothing that's printed.
 
@@ -25,8 +23,8 @@ The ticket for staying on ends it only at a poor score, a left-out hour or `extr
 - A cautious value is the worst possible one: full cloud, full glow, no aurora, broad daylight, and a high, full moon. So one missing layer can cancel a trip.
 - An all-night grid of any layer is the operator's forecast, and never a gap. The table has no `*` for it.
 - "Dark enough" covers the sun and the town glow. The moon only lowers the score.
-- An hour is dark or not by its own sun alone, whatever the next hour's is.
-- The forecast has no date, so yesterday's is accepted.
+- An hour is dark or not by its own sun alone, whatever the next hour's is. The operator supplies each hour's highest sun.
+- The forecast has no date, so yesterday's is accepted. It has no checksum either, as the operator downloads it and then renames it.
 - The first and second choices are each a trip of their own, from the depot to one stop and back.
 - Of equally good times, the earliest is chosen. Of equally good stops, it's the one with the shorter drive, and then the one that's listed first. Averages are compared before they're rounded.
 - The bus leaves just in time to arrive, and may be back at exactly `return_by`.
@@ -41,6 +39,7 @@ The ticket for staying on ends it only at a poor score, a left-out hour or `extr
 - A forecast file whose size or time changes while it's read is an error, however it's put on standard input. One that's replaced by a rename is read as it was when it was opened.
 - A forecast's line that begins with a letter from A to Z, and isn't an hour, a grid's name or `end`, is an error at its own line, before its grid's height is judged.
 - A plan with no stops gives CANCEL. A forecast with no hours or no grids is an error.
+- Only the table's `*` shows a missing forecast. The advice doesn't say when it rests on one.
 - The table's `*` marks a missing `lit` only if the moon is above the horizon.
 - A grid that's too large for `--width`, across or down, is drawn as averages of square blocks. The advice always uses the stop's own cell.
 

@@ -57,7 +57,7 @@ A text file like [example/forecast.txt](example/forecast.txt). This one has two 
 - Heights are in degrees, with up to two decimals. `lit` is the percentage of the moon that's lit, and 100 if it's left out.
 - A `?`, or a grid that's left out and has no all-night one, is a missing forecast. It counts as the worst that it could be.
 - The last line is `end`, so that a file that was cut short is refused.
-- A file that changes while it's read is refused too, whether it's named or on standard input. That's read from where your script left off.
+- A file that changes while it's read is refused too, whether it's named or on standard input. Standard input is read from where your script left off.
 - Some changes can't be seen, and can give advice from parts of two forecasts. So download to another name, and then rename it.
   - Any change to a file that comes through a pipe, as in `cat live.txt | aurora plan.json -`, or a socket.
   - A write that had already begun, or that leaves the file's size and time as they were.
@@ -127,8 +127,8 @@ Visits and trips are ranked by their averages before rounding. So two that print
 - Every hour has all of its cells, and the SIMD code gives each exactly the plain version's score, with your weights. Those are the scores that `--scores` is given to print.
 - A stop gets the readings of the cell at its own column and row, and is only said to be outside the grid if it is.
 
-**The advice** (`advise`, `report.decision` and `run`)
-- With `grid`, no advice is given from a forecast of another size. One that matches is never refused for its size, and `grid` never changes the choices or the offer. That the rest of the output stays the same is only tested.
+**The advice** (`advise`, `report.decision`, `Plan.check_grid_is_that_of` and `run`)
+- With `grid`, no advice is given from a forecast of another size. One that matches passes that check, and `grid` never changes the choices or the offer. That the rest of the output stays the same is only tested.
 - Only an *allowed* visit is recommended. Its road is open, the bus leaves no earlier than `depart` and is back by `return_by`, and the stay is *dark*: each hour that it touches has a forecast for the sun and for the stop's own glow, and both are within your limits.
 - The first choice reaches `min_score`, and no allowed visit scores more. The same goes for the second choice among the other stops.
 - Of equally good visits, the one with the shortest drive is chosen, then the stop that's listed first, and then the earliest time.
@@ -155,7 +155,7 @@ Visits and trips are ranked by their averages before rounding. So two that print
 
 The proofs stop at these, which are only tested:
 - **Which forecasts are refused,** and with what message. No claim says that a valid one is accepted, or that one with no `end` line, or with an hour or a grid twice, isn't. Both are compared with a plain reader, on generated and damaged forecasts. That the SIMD reader takes ordinary rows itself, and doesn't leave them to the slow one, is tested too. So is refusing a file that changes while it's read, by name or on standard input.
-- **Reading the plan, and the figures on an `hour` line.** The claims take whatever those readers return. They tell stops apart by their place in the list, so refusing one that's listed twice is only tested. So is finding a link's stops by name, and refusing a bad `grid`, `two_stops` or `extra_minutes`. A time that's written as the advice prints it is proved to read back.
+- **Reading the plan, and the figures on an `hour` line.** The claims take whatever those readers return. They tell stops apart by their place in the list, so refusing one that's listed twice is only tested. So is finding a link's stops by name, and refusing a bad `grid`, `two_stops` or `extra_minutes`, and the range that an error gives. A time that's written as the advice prints it is proved to read back.
 - **That the plain version is the formula above,** including the amounts of twilight and moon. Separate versions in Stet and Python are compared with it, the second on 4.2 million scores, the advice for 1,000 stops and the trips along 1,000 links from the built program.
 - **How a name is cleaned for printing.** The claims on the advice use the same function as the code. That it gives the name as it is in the table, and on one line, is tested.
 - **The rest of what's printed:** the digits and lines of `--scores`, the table of stops with its `*` marks, the links' lines, and the maps with their marks. A map's tiles are proved to be made from the plain version's scores, but averaging and drawing them is only tested.
