@@ -1,6 +1,7 @@
 // These tests run the real main on a simulated machine.
 import sim
 import server/scenarios { CommandResult, main_host, run_command, start_command, write_file }
+import ./texts { PlanText, hvalfjordur, kleifarvatn, low_cloud, thingvellir }
 
 const example_plan: Str = embed "../example/plan.json"
 const example_forecast: Str = embed "../example/forecast.txt"
@@ -88,9 +89,9 @@ test "a stop whose road is closed can't be let in under the same name" with scen
 }
 
 test "a bad two_stops gives no advice, and no scores" with scenarios {
-  two_stops = `"two_stops": { "min_stay_minutes": 46, "min_gain": 5, "links": [] }, "stops"`
+  two_stops = texts.two_stops(min_stay_minutes: 46, min_gain: 5, links: [])
   with_example(() => {
-    write_file("plan", example_plan.replace(`"stops"`, two_stops))
+    write_file("plan", texts.with_two_stops(example_plan, two_stops))
     expect run_command(each("plan sky", "plan sky --scores"))
       == refused(`plan: "two_stops.min_stay_minutes": must be at most half of stay_minutes`)
   })
@@ -162,76 +163,26 @@ test "--scores prints every cell of every hour" with scenarios {
   })
 }
 
-// A plan in which only twilight and low cloud count. Each stop is its name, column, drive and road,
-// and each link is its two names, drive and road.
-fn two_stop_plan(
-  min_score: Int,
-  return_by: Str,
-  stay: Int,
-  min_stay: Int,
-  min_gain: Int,
-  stops: [(Str, Int, Int, Str)],
-  links: [(Str, Str, Int, Str)],
-) -> Text {
-  stop_list = stops.map(((name, column, drive, road)) => """
-    \{ "name": "{name}", "column": {column}, "row": 1, "drive_minutes": {drive}, "road": "{road}" }
-    """)
-  link_list = links.map(((one, other, drive, road)) => """
-    \{ "between": ["{one}", "{other}"], "drive_minutes": {drive}, "road": "{road}" }
-    """)
-  """
-    \{
-      "weights": \{
-        "twilight": 100, "moon": 0, "low": 100, "middle": 0, "high": 0, "glow": 0, "aurora": 0
-      },
-      "limits": \{ "min_score": {min_score}, "max_sun": -12, "max_glow": 30 },
-      "tour": \{ "depart": "21:00", "return_by": "{return_by}", "stay_minutes": {stay} },
-      "stops": [{stop_list.join(", ")}],
-      "two_stops": \{
-        "min_stay_minutes": {min_stay}, "min_gain": {min_gain}, "links": [{link_list.join(", ")}]
-      }
-    }
-    """
-}
-
-// A dark night over one row of cells, with each hour's time and low cloud.
-fn low_cloud(glow: Str, hours: [(Str, Str)]) -> Text {
-  (clear, strong) = ("0 ".repeat(glow.words().count()), "100 ".repeat(glow.words().count()))
-  var text = "glow\n{glow}\nmiddle\n{clear}\nhigh\n{clear}\naurora\n{strong}\n"
-  for (time, low) in hours { text.add("hour {time} sun -30 moon -5\nlow\n{low}\n") }
-  text + "end\n"
-}
-
-fn expect_outcome(tour: Str, sky: Str, expected: CommandResult, command: Str = "plan -") {
+fn expect_outcome(plan: Str, sky: Str, expected: CommandResult, command: Str = "plan -") {
   with_example(() => {
-    write_file("plan", tour)
+    write_file("plan", plan)
     expect run_command(command, input: sky) == expected
   })
 }
-
-const three_stops: List<(Str, Int, Int, Str)> = [
-  ("Hvalfjörður", 1, 50, "open"),
-  ("Þingvellir", 2, 45, "open"),
-  ("Kleifarvatn", 3, 35, "open"),
-]
 
 fn drifting_cloud() -> Text {
   low_cloud("0 0 0", [("22:00", "10 90 100"), ("23:00", "80 37 20"), ("00:00", "90 70 100")])
 }
 
 test "a trip that gains just enough is offered" with scenarios {
-  tour = two_stop_plan(
-    min_score: 30,
-    return_by: "01:30",
-    stay: 90,
-    min_stay: 30,
+  plan = PlanText {
     min_gain: 15,
-    stops: three_stops,
+    stops: [hvalfjordur, thingvellir, kleifarvatn],
     links: [
       ("þingvellir", "Hvalfjörður ", 25, "open"),
       ("Hvalfjörður", "Kleifarvatn", 20, "closed"),
     ],
-  )
+  }
 
   stdout = """
     ┌ 22:00 ┐ ┌ 23:00 ┐ ┌ 00:00 ┐
@@ -260,22 +211,18 @@ test "a trip that gains just enough is offered" with scenarios {
       Drive on, watch from 23:25 to 23:55, and be back at 00:40.
 
     """
-  expect_outcome(tour, drifting_cloud(), CommandResult { stdout })
+  expect_outcome(plan.json(), drifting_cloud(), CommandResult { stdout })
 }
 
 test "a trip that gains one point too little isn't" with scenarios {
-  tour = two_stop_plan(
-    min_score: 30,
-    return_by: "01:30",
-    stay: 90,
-    min_stay: 30,
+  plan = PlanText {
     min_gain: 16,
-    stops: three_stops,
+    stops: [hvalfjordur, thingvellir, kleifarvatn],
     links: [
       ("þingvellir", "Hvalfjörður ", 25, "open"),
       ("Hvalfjörður", "Kleifarvatn", 20, "closed"),
     ],
-  )
+  }
 
   stdout = """
     ┌ 22:00 ┐ ┌ 23:00 ┐ ┌ 00:00 ┐
@@ -301,19 +248,17 @@ test "a trip that gains one point too little isn't" with scenarios {
     Two stops:     none, as no move is worth making.
 
     """
-  expect_outcome(tour, drifting_cloud(), CommandResult { stdout })
+  expect_outcome(plan.json(), drifting_cloud(), CommandResult { stdout })
 }
 
 test "a trip may drive through an hour that has no forecast" with scenarios {
-  tour = two_stop_plan(
+  plan = PlanText {
     min_score: 59,
     return_by: "01:10",
-    stay: 80,
-    min_stay: 20,
-    min_gain: 5,
-    stops: three_stops[..2],
+    stay_minutes: 80,
+    min_stay_minutes: 20,
     links: [("Hvalfjörður", "Þingvellir", 60, "open")],
-  )
+  }
 
   sky = low_cloud("0 0", [("22:00", "50 100"), ("00:00", "100 20")])
   stdout = """
@@ -339,19 +284,15 @@ test "a trip may drive through an hour that has no forecast" with scenarios {
       Drive on, watch from 00:00 to 00:25, and be back at 01:10.
 
     """
-  expect_outcome(tour, sky, CommandResult { stdout })
+  expect_outcome(plan.json(), sky, CommandResult { stdout })
 }
 
 test "with no trip and no choice, each link still has its reason" with scenarios {
-  tour = two_stop_plan(
+  plan = PlanText {
     min_score: 50,
-    return_by: "01:30",
-    stay: 90,
-    min_stay: 30,
-    min_gain: 5,
     stops: [
-      ("Hvalfjörður", 1, 50, "open"),
-      ("Þingvellir", 2, 45, "open"),
+      hvalfjordur,
+      thingvellir,
       ("Grótta", 3, 15, "open"),
       ("Háifoss", 4, 130, "open"),
       ("Kaldidalur", 5, 95, "closed"),
@@ -363,7 +304,7 @@ test "with no trip and no choice, each link still has its reason" with scenarios
       ("Hvalfjörður", "Kaldidalur", 400, "open"),
       ("Hvalfjörður", "Þingvellir", 25, "open"),
     ],
-  )
+  }
 
   sky = low_cloud("0 0 31 0 0", [
     ("21:00", "100 70 0 100 0"),
@@ -395,18 +336,15 @@ test "with no trip and no choice, each link still has its reason" with scenarios
     CANCEL: no stop is open, dark and near enough with a score of 50 or more.
 
     """
-  expect_outcome(tour, sky, CommandResult { stdout })
+  expect_outcome(plan.json(), sky, CommandResult { stdout })
 }
 
 test "tied trips go to the least driving, and their marks give way to the choices'" with scenarios {
-  tour = two_stop_plan(
-    min_score: 30,
-    return_by: "01:30",
-    stay: 80,
-    min_stay: 20,
-    min_gain: 5,
+  plan = PlanText {
+    stay_minutes: 80,
+    min_stay_minutes: 20,
     stops: [
-      ("Hvalfjörður", 1, 50, "open"),
+      hvalfjordur,
       ("Þingvellir", 12, 45, "open"),
       ("Kleifarvatn", 11, 35, "open"),
       ("Akranes", 12, 40, "open"),
@@ -416,7 +354,7 @@ test "tied trips go to the least driving, and their marks give way to the choice
       ("Akranes", "Hvalfjörður", 20, "open"),
       ("Hvalfjörður", "Kleifarvatn", 25, "open"),
     ],
-  )
+  }
 
   sky = low_cloud("0 0 0 0 0 0 0 0 0 0 0 0", [
     ("22:00", "0 0 0 0 0 0 100 100 100 100 100 100"),
@@ -455,83 +393,49 @@ test "tied trips go to the least driving, and their marks give way to the choice
       Drive on, watch from 23:00 to 23:40, and be back at 00:20.
 
     """
-  expect_outcome(tour, sky, CommandResult { stdout }, "plan - --width 20")
+  expect_outcome(plan.json(), sky, CommandResult { stdout }, "plan - --width 20")
 }
 
 test "a link to an unknown stop is refused" with scenarios {
-  tour = two_stop_plan(
-    min_score: 30,
-    return_by: "01:30",
-    stay: 90,
-    min_stay: 30,
-    min_gain: 5,
-    stops: three_stops,
+  plan = PlanText {
+    stops: [hvalfjordur, thingvellir, kleifarvatn],
     links: [("Hvalfjörður", "Thingvellir", 25, "open")],
-  )
+  }
 
   message = "plan: \"two_stops.links[0].between\": "
     + "can't link Hvalfjörður and Thingvellir, as Thingvellir isn't a stop"
-  expect_outcome(tour, drifting_cloud(), refused(message))
+  expect_outcome(plan.json(), drifting_cloud(), refused(message))
 }
 
 test "a pair that's linked again the other way is refused" with scenarios {
-  tour = two_stop_plan(
-    min_score: 30,
-    return_by: "01:30",
-    stay: 90,
-    min_stay: 30,
-    min_gain: 5,
-    stops: three_stops,
+  plan = PlanText {
+    stops: [hvalfjordur, thingvellir, kleifarvatn],
     links: [
       ("Hvalfjörður", "Þingvellir", 25, "open"),
       ("Hvalfjörður", "Kleifarvatn", 20, "open"),
       ("Kleifarvatn", "Hvalfjörður", 20, "closed"),
     ],
-  )
+  }
 
   message = "plan: \"two_stops.links[2].between\": "
     + "can't link Kleifarvatn and Hvalfjörður, as they're already linked"
-  expect_outcome(tour, drifting_cloud(), refused(message))
+  expect_outcome(plan.json(), drifting_cloud(), refused(message))
 }
 
 test "a shortest stay of over half the stay is refused" with scenarios {
-  tour = two_stop_plan(
-    min_score: 30,
-    return_by: "01:30",
-    stay: 91,
-    min_stay: 46,
-    min_gain: 5,
-    stops: three_stops,
+  plan = PlanText {
+    stay_minutes: 91,
+    min_stay_minutes: 46,
+    stops: [hvalfjordur, thingvellir, kleifarvatn],
     links: [("Hvalfjörður", "Þingvellir", 25, "open")],
-  )
+  }
 
   message = `plan: "two_stops.min_stay_minutes": must be at most half of stay_minutes`
-  expect_outcome(tour, drifting_cloud(), refused(message))
-}
-
-// Like `two_stop_plan`, but with `extra_minutes`, and with no `two_stops` if there's no link.
-fn stay_on_plan(
-  min_score: Int,
-  return_by: Str,
-  stay: Int,
-  extra: Int,
-  stops: [(Str, Int, Int, Str)],
-  links: [(Str, Str, Int, Str)],
-) -> Text {
-  text = two_stop_plan(min_score, return_by, stay, 30, 5, stops, links)
-    .replace(`"stay_minutes":`, "\"extra_minutes\": {extra}, \"stay_minutes\":")
-  if links.is_empty() { text.cut_text(",\n  \"two_stops\"").0 + "}" } else { text }
+  expect_outcome(plan.json(), drifting_cloud(), refused(message))
 }
 
 test "staying on ends at a poor hour, or after extra_minutes" with scenarios {
-  tour = stay_on_plan(
-    min_score: 30,
-    return_by: "04:00",
-    stay: 90,
-    extra: 45,
-    stops: three_stops[..2],
-    links: [],
-  )
+  plan = PlanText { return_by: "04:00", extra_minutes: 45 }
 
   sky = low_cloud("0 0", [
     ("22:00", "10 30"),
@@ -560,18 +464,11 @@ test "staying on ends at a poor hour, or after extra_minutes" with scenarios {
       If it's lively, stay on until 00:15, and be back at 01:00.
 
     """
-  expect_outcome(tour, sky, CommandResult { stdout })
+  expect_outcome(plan.json(), sky, CommandResult { stdout })
 }
 
 test "an hour just at the minimum counts, and a good one after a poor one doesn't" with scenarios {
-  tour = stay_on_plan(
-    min_score: 30,
-    return_by: "05:00",
-    stay: 60,
-    extra: 180,
-    stops: three_stops[..2],
-    links: [],
-  )
+  plan = PlanText { return_by: "05:00", stay_minutes: 60, extra_minutes: 180 }
 
   sky = low_cloud("0 0", [
     ("22:00", "10 20"),
@@ -600,18 +497,11 @@ test "an hour just at the minimum counts, and a good one after a poor one doesn'
       Don't stay on.
 
     """
-  expect_outcome(tour, sky, CommandResult { stdout })
+  expect_outcome(plan.json(), sky, CommandResult { stdout })
 }
 
 test "a left-out hour or a missing reading ends staying on" with scenarios {
-  tour = stay_on_plan(
-    min_score: 30,
-    return_by: "04:00",
-    stay: 45,
-    extra: 120,
-    stops: three_stops[..2],
-    links: [],
-  )
+  plan = PlanText { return_by: "04:00", stay_minutes: 45, extra_minutes: 120 }
 
   sky = low_cloud("0 0", [("22:00", "10 20"), ("23:00", "40 ?"), ("01:00", "30 30")])
   stdout = """
@@ -635,18 +525,15 @@ test "a left-out hour or a missing reading ends staying on" with scenarios {
       If it's lively, stay on until 23:00, and be back at 23:45.
 
     """
-  expect_outcome(tour, sky, CommandResult { stdout })
+  expect_outcome(plan.json(), sky, CommandResult { stdout })
 }
 
 test "a two-stop trip stays on at its second stop" with scenarios {
-  tour = stay_on_plan(
-    min_score: 30,
+  plan = PlanText {
     return_by: "04:00",
-    stay: 90,
-    extra: 60,
-    stops: three_stops[..2],
+    extra_minutes: 60,
     links: [("Þingvellir", "Hvalfjörður", 25, "open")],
-  )
+  }
 
   sky = low_cloud("0 0", [
     ("22:00", "10 90"),
@@ -682,18 +569,18 @@ test "a two-stop trip stays on at its second stop" with scenarios {
       If it's lively, stay on until 00:55, and be back at 01:40.
 
     """
-  expect_outcome(tour, sky, CommandResult { stdout })
+  expect_outcome(plan.json(), sky, CommandResult { stdout })
 }
 
 test "an offer with no first choice has the only line on staying on" with scenarios {
-  tour = stay_on_plan(
+  plan = PlanText {
     min_score: 70,
     return_by: "04:00",
-    stay: 100,
-    extra: 1,
-    stops: [("Hvalfjörður", 1, 50, "open"), ("Kleifarvatn", 2, 35, "open")],
+    stay_minutes: 100,
+    extra_minutes: 1,
+    stops: [hvalfjordur, ("Kleifarvatn", 2, 35, "open")],
     links: [("Hvalfjörður", "Kleifarvatn", 20, "open")],
-  )
+  }
 
   sky = low_cloud("0 0", [("22:00", "10 100"), ("23:00", "100 20"), ("00:00", "100 100")])
   stdout = """
@@ -720,18 +607,17 @@ test "an offer with no first choice has the only line on staying on" with scenar
       Don't stay on.
 
     """
-  expect_outcome(tour, sky, CommandResult { stdout })
+  expect_outcome(plan.json(), sky, CommandResult { stdout })
 }
 
 test "a second choice or an offer that's none has no line on staying on" with scenarios {
-  tour = stay_on_plan(
-    min_score: 30,
+  plan = PlanText {
     return_by: "04:00",
-    stay: 60,
-    extra: 20,
-    stops: [("Hvalfjörður", 1, 50, "open"), ("Kleifarvatn", 2, 35, "open")],
+    stay_minutes: 60,
+    extra_minutes: 20,
+    stops: [hvalfjordur, ("Kleifarvatn", 2, 35, "open")],
     links: [("Hvalfjörður", "Kleifarvatn", 20, "open")],
-  )
+  }
 
   sky = low_cloud("0 0", [("22:00", "10 90"), ("23:00", "50 90")])
   stdout = """
@@ -756,18 +642,11 @@ test "a second choice or an offer that's none has no line on staying on" with sc
     Two stops:     none, as no move is worth making.
 
     """
-  expect_outcome(tour, sky, CommandResult { stdout })
+  expect_outcome(plan.json(), sky, CommandResult { stdout })
 }
 
 test "an extra_minutes that's out of range gives no advice, and no scores" with scenarios {
-  tour = stay_on_plan(
-    min_score: 30,
-    return_by: "04:00",
-    stay: 90,
-    extra: each(0, 181),
-    stops: three_stops[..2],
-    links: [],
-  )
+  plan = PlanText { return_by: "04:00", extra_minutes: each(0, 181) }
 
   sky = low_cloud("0 0", [
     ("22:00", "10 30"),
@@ -776,38 +655,31 @@ test "an extra_minutes that's out of range gives no advice, and no scores" with 
     ("01:00", "100 100"),
   ])
   message = `plan: "tour.extra_minutes": must be 1 to 180`
-  expect_outcome(tour, sky, refused(message), each("plan -", "plan - --scores"))
+  expect_outcome(plan.json(), sky, refused(message), each("plan -", "plan - --scores"))
 }
 
 test "extra_minutes changes neither CANCEL nor --scores" with scenarios {
   (road, command) = each(("closed", "plan sky"), ("open", "plan sky --scores"))
-  tour = example_plan.replace("open", road)
+  plan = example_plan.replace("open", road)
   with_example(() => {
-    write_file("plan", tour)
+    write_file("plan", plan)
     expected = run_command(command)
     expect expected.exit_code == 0
-    write_file("plan", tour.replace(`"stay_minutes":`, `"extra_minutes": 180, "stay_minutes":`))
+    write_file("plan", texts.with_extra_minutes(plan, "180"))
     expect run_command(command) == expected
   })
 }
 
-// The two stops are side by side.
-fn one_stop_plan() -> Text {
-  two_stop_plan(30, "01:00", 90, 30, 5, three_stops[..2], []).cut_text(",\n  \"two_stops\"").0 + "}"
-}
-
-fn with_grid(tour: Str, columns: Int, rows: Int) -> Text {
-  tour.replace(`"stops":`, "\"grid\": \{ \"columns\": {columns}, \"rows\": {rows} }, \"stops\":")
-}
+const two_by_one = PlanText { return_by: "01:00", grid: (2, 1) }
 
 fn swapping_cloud() -> Text { low_cloud("0 0", [("22:00", "10 80"), ("23:00", "80 10")]) }
 
 // The same weather as `swapping_cloud`, with each cell split into four.
 fn finer_cloud() -> Text {
-  (clear, strong) = ("0 0 0 0\n".repeat(2), "100 100 100 100\n".repeat(2))
-  "glow\n{clear}middle\n{clear}high\n{clear}aurora\n{strong}"
-    + "hour 22:00 sun -30 moon -5\nlow\n{"10 10 80 80\n".repeat(2)}"
-    + "hour 23:00 sun -30 moon -5\nlow\n{"80 80 10 10\n".repeat(2)}end\n"
+  low_cloud("0 0 0 0\n0 0 0 0", [
+    ("22:00", "10 10 80 80\n10 10 80 80"),
+    ("23:00", "80 80 10 10\n80 80 10 10"),
+  ])
 }
 
 test "a forecast of the grid's size gives advice" with scenarios {
@@ -830,12 +702,12 @@ test "a forecast of the grid's size gives advice" with scenarios {
       Depart at 21:10, watch from 22:00 to 23:30, and be back at 00:20.
 
     """
-  expect_outcome(with_grid(one_stop_plan(), 2, 1), swapping_cloud(), CommandResult { stdout })
+  expect_outcome(two_by_one.json(), swapping_cloud(), CommandResult { stdout })
 }
 
 test "a finer forecast than the plan's grid is refused" with scenarios {
   message = "plan: the stops were placed on 2 by 1 cells, but the forecast has 4 by 2"
-  expect_outcome(with_grid(one_stop_plan(), 2, 1), finer_cloud(), refused(message))
+  expect_outcome(two_by_one.json(), finer_cloud(), refused(message))
 }
 
 test "the size comes after the forecast's mistakes, and before a stop that's outside"
@@ -846,20 +718,19 @@ test "the size comes after the forecast's mistakes, and before a stop that's out
   )
 
   sky = "low\n0\n0\nhour 22:00 sun -30 moon -5\n{last_line}"
-  expect_outcome(with_grid(one_stop_plan(), 2, 1), sky, refused(message))
+  expect_outcome(two_by_one.json(), sky, refused(message))
 }
 
 test "a grid changes nothing if it's the forecast's size, and is refused if not" with scenarios {
   (columns, rows) = (each(8, 15, 16, 17), each(7, 8, 9, 16))
-  link = `{ "between": ["Grótta", "Þingvellir"], "drive_minutes": 25, "road": "open" }`
-  two_stops = `"two_stops": { "min_stay_minutes": 30, "min_gain": 1, "links": [` + link + "] }, "
-  tour = example_plan.replace(`"stops":`, each("", two_stops) + `"stops":`)
+  two_stops = texts.two_stops(30, 1, [("Grótta", "Þingvellir", 25, "open")])
+  plan = each(example_plan, texts.with_two_stops(example_plan, two_stops))
   with_example(() => {
-    write_file("plan", tour)
+    write_file("plan", plan)
     without_grid = run_command("plan sky")
     expect without_grid.exit_code == 0
 
-    write_file("plan", with_grid(tour, columns, rows))
+    write_file("plan", texts.with_grid(plan, texts.grid(columns, rows)))
     message =
       "plan: the stops were placed on {columns} by {rows} cells, but the forecast has 16 by 8"
     expect run_command("plan sky")
@@ -869,21 +740,20 @@ test "a grid changes nothing if it's the forecast's size, and is refused if not"
 
 test "--scores doesn't compare the sizes" with scenarios {
   stdout = "hour 22:00\n{" 90  90  20  20\n".repeat(2)}hour 23:00\n{" 20  20  90  90\n".repeat(2)}"
-  tour = with_grid(one_stop_plan(), 2, 1)
-  expect_outcome(tour, finer_cloud(), CommandResult { stdout }, "plan - --scores")
+  expect_outcome(two_by_one.json(), finer_cloud(), CommandResult { stdout }, "plan - --scores")
 }
 
 test "a bad grid gives no advice, and no scores" with scenarios {
-  tour = one_stop_plan().replace(`"stops":`, `"grid": null, "stops":`)
+  plan = texts.with_grid(PlanText {}.json(), "null")
   command = each("plan -", "plan - --scores")
-  expect_outcome(tour, swapping_cloud(), refused(`plan: "grid": is null`), command)
+  expect_outcome(plan, swapping_cloud(), refused(`plan: "grid": is null`), command)
 }
 
 test "a row that begins with NaN is named by its line" with scenarios {
   sky = "glow\n0 0\n0 0\nhour 22:00 sun -30 moon -5\nlow\n10 20\nNaN 30\nend\n"
   message =
     "forecast, line 7: expected hour, low, middle, high, glow, aurora, end or a row of numbers"
-  expect_outcome(one_stop_plan(), sky, refused(message))
+  expect_outcome(PlanText {}.json(), sky, refused(message))
 }
 
 test "a number that's out of range is told its true range" with scenarios {
@@ -892,19 +762,15 @@ test "a number that's out of range is told its true range" with scenarios {
     (`"column": 2`, `"column": -1`, `plan: "stops[1].column": must be at least 1`),
   )
 
-  expect_outcome(one_stop_plan().replace(from, to), swapping_cloud(), refused(message))
+  expect_outcome(PlanText {}.json().replace(from, to), swapping_cloud(), refused(message))
 }
 
 test "a pasted name is as clean in the advice as in the table" with scenarios {
-  tour = two_stop_plan(
-    min_score: 30,
+  plan = PlanText {
     return_by: "01:00",
-    stay: 90,
-    min_stay: 30,
-    min_gain: 5,
     stops: [(`Hvalfjörður\u200e`, 1, 50, "open"), (`\u200fÞingvellir`, 2, 45, "open")],
     links: [("Hvalfjörður", "Þingvellir", 25, "open")],
-  )
+  }
 
   stdout = """
     ┌ 22:00 ┐ ┌ 23:00 ┐
@@ -931,5 +797,5 @@ test "a pasted name is as clean in the advice as in the table" with scenarios {
       Drive on, watch from 23:00 to 23:55, and be back at 00:40.
 
     """
-  expect_outcome(tour, swapping_cloud(), CommandResult { stdout })
+  expect_outcome(plan.json(), swapping_cloud(), CommandResult { stdout })
 }

@@ -1,6 +1,7 @@
 import random
 import unicode
 import ./samples
+import ./texts { with_extra_minutes, with_grid, with_two_stops }
 
 const sample = """
   \{
@@ -58,17 +59,13 @@ test refusal {
   `"row": 2`, `"row": 0`    => `"stops[0].row": must be at least 1`
 }
 
-fn with_extra_minutes(value: Str) -> Text {
-  sample.replace(`"stay_minutes":`, `"extra_minutes": ` + value + `, "stay_minutes":`)
-}
-
 test "extra_minutes is read, and may be left out" {
   minutes = each(1, 45, 180)
-  expect read(with_extra_minutes("{minutes}")).tour.extra_minutes == minutes
+  expect read(with_extra_minutes(sample, "{minutes}")).tour.extra_minutes == minutes
   expect read(sample).tour.extra_minutes is none
 }
 
-fn extra_minutes_refusal(value: Str) -> Text { problem_in(with_extra_minutes(value)) }
+fn extra_minutes_refusal(value: Str) -> Text { problem_in(with_extra_minutes(sample, value)) }
 
 test extra_minutes_refusal {
   "0"    => `"tour.extra_minutes": must be 1 to 180`
@@ -131,22 +128,18 @@ test "a name needs something to see" {
 
 const one_link = `{ "between": ["Grótta", "þingvellir "], "drive_minutes": 0, "road": "open" }`
 
-fn with_two_stops(two_stops: Str) -> Text {
-  sample.replace(`"stops":`, `"two_stops": ` + two_stops + `, "stops":`)
-}
-
 const two_stops_sample: Text =
   `{ "min_stay_minutes": 45, "min_gain": 5, "links": [` + one_link + "] }"
 
 test "two_stops is read, and may be left out" {
   links: List<Link> = [Link { from: 1, to: 0, drive_minutes: 0, road: :open }]
-  expect read(with_two_stops(two_stops_sample)).two_stops
+  expect read(with_two_stops(sample, two_stops_sample)).two_stops
     == TwoStops { min_stay_minutes: 45, min_gain: 5, links }
   expect read(sample).two_stops is none
 }
 
 fn two_stops_refusal(from: Str, to: Str) -> Text {
-  problem_in(with_two_stops(two_stops_sample.replace(from, to)))
+  problem_in(with_two_stops(sample, two_stops_sample.replace(from, to)))
 }
 
 test two_stops_refusal {
@@ -165,7 +158,7 @@ test two_stops_refusal {
 }
 
 test "the list of links is needed" {
-  expect problem_in(with_two_stops(`{ "min_stay_minutes": 45, "min_gain": 5 }`))
+  expect problem_in(with_two_stops(sample, `{ "min_stay_minutes": 45, "min_gain": 5 }`))
     == `"two_stops.links": is needed`
 }
 
@@ -203,12 +196,8 @@ test "links are refused just if a stop is unknown, or a stop or a pair repeats" 
   }
 }
 
-fn with_grid(source: Str, grid: Str) -> Text {
-  source.replace(`"stops":`, `"grid": ` + grid + `, "stops":`)
-}
-
 test "grid is read, with or without two_stops, and may be left out" {
-  source = each(sample, with_two_stops(two_stops_sample))
+  source = each(sample, with_two_stops(sample, two_stops_sample))
   expect read(source).grid is none
   expect read(with_grid(source, `{ "columns": 16, "rows": 1 }`))
     == Plan { ..read(source), grid: GridSize { columns: 16, rows: 1 } }
@@ -250,7 +239,7 @@ const ranged_fields: List<(Str, Str, Int, Int?)> = [
 
 // It has every field, and begins with a byte-order mark.
 fn full_sample() -> Text {
-  "\u{feff}" + with_grid(with_two_stops(two_stops_sample), `{ "columns": 16, "rows": 8 }`)
+  "\u{feff}" + with_grid(with_two_stops(sample, two_stops_sample), `{ "columns": 16, "rows": 8 }`)
 }
 
 fn problem_with(field: Str, value: Str) -> Text {

@@ -1,0 +1,94 @@
+// Plans and forecasts as the operator writes them.
+
+// A name, a column in the first row, the minutes of driving, and the road.
+pub type StopText = (Text, Int, Int, Text)
+
+// The two names, the minutes of driving, and the road.
+pub type LinkText = (Text, Text, Int, Text)
+
+pub const hvalfjordur: StopText = ("Hvalfjörður", 1, 50, "open")
+pub const thingvellir: StopText = ("Þingvellir", 2, 45, "open")
+pub const kleifarvatn: StopText = ("Kleifarvatn", 3, 35, "open")
+
+const twilight_and_low_cloud =
+  `{ "twilight": 100, "moon": 0, "low": 100, "middle": 0, "high": 0, "glow": 0, "aurora": 0 }`
+
+// A plan that needn't be valid. A test gives just the fields that set it apart. There's a
+// `two_stops`, with `min_stay_minutes` and `min_gain`, only if there are links.
+pub data PlanText {
+  weights: Text = twilight_and_low_cloud,
+  min_score: Int = 30,
+  depart: Text = "21:00",
+  return_by: Text = "01:30",
+  stay_minutes: Int = 90,
+  extra_minutes: Int? = none,
+  stops: List<StopText> = [hvalfjordur, thingvellir],
+  grid: (Int, Int)? = none,
+  min_stay_minutes: Int = 30,
+  min_gain: Int = 5,
+  links: List<LinkText> = [],
+}
+
+pub fn PlanText.json(self) -> Text {
+  stops = @stops.map(((name, column, drive, road)) => """
+    \{ "name": "{name}", "column": {column}, "row": 1, "drive_minutes": {drive}, "road": "{road}" }
+    """)
+  var plan = """
+    \{
+      "weights": {@weights},
+      "limits": \{ "min_score": {@min_score}, "max_sun": -12, "max_glow": 30 },
+      "tour": \{
+        "depart": "{@depart}", "return_by": "{@return_by}", "stay_minutes": {@stay_minutes}
+      },
+      "stops": [{stops.join(", ")}]
+    }
+    """
+
+  if @extra_minutes is some(minutes) { plan = with_extra_minutes(plan, "{minutes}") }
+  if @grid is some((columns, rows)) { plan = with_grid(plan, grid(columns, rows)) }
+  if @links.is_empty() { return plan }
+  with_two_stops(plan, two_stops(@min_stay_minutes, @min_gain, @links))
+}
+
+pub fn grid(columns: Int, rows: Int) -> Text { "\{ \"columns\": {columns}, \"rows\": {rows} }" }
+
+pub fn two_stops(min_stay_minutes: Int, min_gain: Int, links: [LinkText]) -> Text {
+  items = links.map(((one, other, drive, road)) => """
+    \{ "between": ["{one}", "{other}"], "drive_minutes": {drive}, "road": "{road}" }
+    """)
+  """
+    \{
+      "min_stay_minutes": {min_stay_minutes}, "min_gain": {min_gain}, "links": [{items.join(", ")}]
+    }
+    """
+}
+
+// These add an optional field to any plan's JSON. The value is JSON too, and may be a wrong one.
+pub fn with_extra_minutes(plan: Str, value: Str) -> Text {
+  with_field(plan, "extra_minutes", value, before: "stay_minutes")
+}
+
+pub fn with_grid(plan: Str, value: Str) -> Text { with_field(plan, "grid", value, before: "stops") }
+
+pub fn with_two_stops(plan: Str, value: Str) -> Text {
+  with_field(plan, "two_stops", value, before: "stops")
+}
+
+fn with_field(plan: Str, name: Str, value: Str, before: Str) -> Text {
+  next = "\"{before}\":"
+  if plan.count(next) != 1 { panic("the plan has that field once") }
+  plan.replace(next, "\"{name}\": {value}, {next}")
+}
+
+// A dark night with a strong aurora and only low cloud. Each hour is its time and its grid of that
+// cloud. `glow` is the all-night grid, and sets the size.
+pub fn low_cloud(glow: Str, hours: [(Str, Str)]) -> Text {
+  (clear, strong) = (filled_like(glow, 0), filled_like(glow, 100))
+  var text = "glow\n{glow}\nmiddle\n{clear}\nhigh\n{clear}\naurora\n{strong}\n"
+  for (time, low) in hours { text.add("hour {time} sun -30 moon -5\nlow\n{low}\n") }
+  text + "end\n"
+}
+
+fn filled_like(rows: Str, reading: Int) -> Text {
+  rows.lines().map(row => "{reading} ".repeat(row.words().count())).join("\n")
+}
