@@ -92,3 +92,6 @@ pub fn low_cloud(glow: Str, hours: [(Str, Str)]) -> Text {
 fn filled_like(rows: Str, reading: Int) -> Text {
   rows.lines().map(row => "{reading} ".repeat(row.words().count())).join("\n")
 }
+
+// The clear sky moves from the first of two cells to the second.
+pub fn swapping_cloud() -> Text { low_cloud("0 0", [("22:00", "10 80"), ("23:00", "80 10")]) }
