@@ -60,6 +60,7 @@ test refusal {
   "{heading};10"                      => "2: expected the name of a grid before its rows"
   "lo"                                => "1: expected hour, low, middle, high, glow, aurora, end or a row of numbers"
   "low;1 101"                         => "2: 101 isn't a whole number from 0 to 100, or ?"
+  "low;Þ 1"                           => "2: Þ isn't a whole number from 0 to 100, or ?"
   "low;1 2;3"                         => "3: the row's length is 1, but the first's is 2"
   "low;1;high;1 2"                    => "4: the row's length is 2, but the first's is 1"
   "low;1;high;1;2;end"                => "3: the grid's height is 2, but the first's is 1"

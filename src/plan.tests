@@ -56,6 +56,7 @@ test refusal {
   "01:30", "19:00"          => `"tour": return_by must be after depart, and before noon`
   "01:30", "25:30"          => `"tour.return_by": must be a time from 00:00 to 23:59`
   "45", "-45"               => `"stops[0].drive_minutes": must be at least 0, and not too large`
+  "45", "9".repeat(20)      => `"stops[0].drive_minutes": is out of range`
   `"row": 2`, `"row": 0`    => `"stops[0].row": must be at least 1`
 }
 

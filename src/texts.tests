@@ -1,14 +1,13 @@
 // Plans and forecasts as the operator writes them.
 
-// A name, a column in the first row, the minutes of driving, and the road.
-pub type StopText = (Text, Int, Int, Text)
+pub data StopText { name: Text, column: Int, row: Int = 1, drive_minutes: Int, road: Text = "open" }
 
 // The two names, the minutes of driving, and the road.
 pub type LinkText = (Text, Text, Int, Text)
 
-pub const hvalfjordur: StopText = ("Hvalfjörður", 1, 50, "open")
-pub const thingvellir: StopText = ("Þingvellir", 2, 45, "open")
-pub const kleifarvatn: StopText = ("Kleifarvatn", 3, 35, "open")
+pub const hvalfjordur = StopText { name: "Hvalfjörður", column: 1, drive_minutes: 50 }
+pub const thingvellir = StopText { name: "Þingvellir", column: 2, drive_minutes: 45 }
+pub const kleifarvatn = StopText { name: "Kleifarvatn", column: 3, drive_minutes: 35 }
 
 const twilight_and_low_cloud =
   `{ "twilight": 100, "moon": 0, "low": 100, "middle": 0, "high": 0, "glow": 0, "aurora": 0 }`
@@ -30,8 +29,11 @@ pub data PlanText {
 }
 
 pub fn PlanText.json(self) -> Text {
-  stops = @stops.map(((name, column, drive, road)) => """
-    \{ "name": "{name}", "column": {column}, "row": 1, "drive_minutes": {drive}, "road": "{road}" }
+  stops = @stops.map(stop => """
+    \{
+      "name": "{stop.name}", "column": {stop.column}, "row": {stop.row},
+      "drive_minutes": {stop.drive_minutes}, "road": "{stop.road}"
+    }
     """)
   var plan = """
     \{
@@ -95,3 +97,57 @@ fn filled_like(rows: Str, reading: Int) -> Text {
 
 // The clear sky moves from the first of two cells to the second.
 pub fn swapping_cloud() -> Text { low_cloud("0 0", [("22:00", "10 80"), ("23:00", "80 10")]) }
+
+pub const every_weight =
+  `{ "twilight": 100, "moon": 35, "low": 100, "middle": 80, "high": 35, "glow": 70, "aurora": 100 }`
+
+// There's a stop in each cell of `mixed_sky`.
+pub const four_stops = PlanText {
+  weights: every_weight,
+  return_by: "01:00",
+  stops: [
+    hvalfjordur,
+    thingvellir,
+    StopText { name: "Grótta", column: 1, row: 2, drive_minutes: 15 },
+    StopText { ..kleifarvatn, column: 2, row: 2 },
+  ],
+}
+
+// Every hindrance is in these 2 by 2 cells, with all-night grids, grids out of order and gaps.
+pub const mixed_sky = """
+  glow  # All night.
+  0 10
+  31 30
+  middle
+  0 10
+  0 0
+  high
+  20 0
+  0 40
+  hour 22:00 sun -16.5 moon 15 lit 55
+  aurora
+  90 80
+  100 70
+  low
+  10 0
+  0 5
+  hour 23:00 sun -20 moon 6
+  low
+  0 20
+  0 0
+  middle
+  0 ?
+  0 0
+  aurora
+  80 80
+  100 90
+  hour 00:00 sun -22 moon -1
+  low
+  50 0
+  0 10
+  aurora
+  80 80
+  100 90
+  end
+
+  """

@@ -1,7 +1,7 @@
 // A forecast that's written over while it's read. test/changing_forecast.py tries standard input.
 import sim
 import server/scenarios { CommandResult, main_host, run_command, write_file }
-import ../main { with_example }
+import ../main { refused, with_example }
 
 // Two hours, with a comment of `gap` bytes between them.
 fn two_hours(first_cloud: Int, second_cloud: Int, gap: Size) -> Text {
@@ -49,5 +49,22 @@ test "whenever the file changes, the scores are all old, all new or not given" w
     }
 
     expect operation > 5
+  })
+}
+
+test "a change that makes a malformed mixture is refused for that mistake" with scenarios {
+  set_time_limit(120s)
+
+  before = two_hours(10, 90, 200_000)
+  after = before.replace("22:00", "20:00").replace("23:00", "21:00")
+  with_example(() => {
+    var outcomes = List<CommandResult>()
+    loop {
+      write_file("sky", before)
+      outcomes.push(run_during_download("plan sky --scores", outcomes.size + 1, after) else break)
+    }
+
+    message = "forecast, line 13: 21:00 isn't after 22:00 in a night from noon to noon"
+    expect outcomes.has(refused(message))
   })
 }

@@ -1,7 +1,7 @@
 // The ways to hand over a forecast, and a forecast that has a mistake.
 import server/scenarios { run_command, write_file }
 import ../main { example_forecast, example_plan, expect_outcome, refused, with_example }
-import ../texts { PlanText }
+import ../texts { PlanText, four_stops }
 
 test "the forecast may come from a file or from standard input" with scenarios {
   with_example(() => {
@@ -33,4 +33,10 @@ test "a row that begins with NaN is named by its line" with scenarios {
   message =
     "forecast, line 7: expected hour, low, middle, high, glow, aurora, end or a row of numbers"
   expect_outcome(PlanText {}.json(), sky, refused(message))
+}
+
+test "a short grid is reported before a mistake in the hour line that ends it" with scenarios {
+  sky = "glow\n0 0\n0 0\nhour 22:00 sun -30 moon -5\nlow\n10 20\nhour 23:30 sun -30 moon -5\nend\n"
+  message = "forecast, line 5: the grid's height is 1, but the first's is 2"
+  expect_outcome(four_stops.json(), sky, refused(message))
 }

@@ -1,7 +1,7 @@
 // The lines that `extra_minutes` adds, and an `extra_minutes` that's refused.
 import server/scenarios { CommandResult, run_command, write_file }
 import ../main { example_plan, expect_outcome, refused, with_example }
-import ../texts { PlanText, hvalfjordur, low_cloud }
+import ../texts { PlanText, StopText, hvalfjordur, kleifarvatn, low_cloud }
 
 test "staying on ends at a poor hour, or after extra_minutes" with scenarios {
   plan = PlanText { return_by: "04:00", extra_minutes: 45 }
@@ -97,6 +97,47 @@ test "a left-out hour or a missing reading ends staying on" with scenarios {
   expect_outcome(plan.json(), sky, CommandResult { stdout })
 }
 
+test "staying on ends in time for the drive home, or at dawn" with scenarios {
+  plan = PlanText {
+    weights: texts.every_weight.replace(`"twilight": 100`, `"twilight": 0`),
+    depart: "01:00",
+    return_by: "05:00",
+    stay_minutes: 60,
+    extra_minutes: 180,
+    stops: [
+      StopText { name: "Háifoss", column: 1, drive_minutes: 80 },
+      StopText { ..kleifarvatn, column: 2 },
+    ],
+  }
+
+  sky = "glow\n0 0\nmiddle\n0 0\nhigh\n0 0\naurora\n100 100\n"
+    + "hour 02:00 sun -16 moon -5\nlow\n10 20\n"
+    + "hour 03:00 sun -12 moon -5\nlow\n10 20\n"
+    + "hour 04:00 sun -11.99 moon -5\nlow\n0 0\nend\n"
+  stdout = """
+    ┌ 02:00 ┐ ┌ 03:00 ┐ ┌ 04:00 ┐
+    │1 2    │ │1 2    │ │1 2    │
+    └───────┘ └───────┘ └───────┘
+    Score  ·· 1-19  ░░ 20-39  ▒▒ 40-59  ▓▓ 60-79  ██ 80-100
+    Stops  1 first choice  2 second choice  o other  x road closed
+
+    Stop         01:00  02:00  03:00   04:00  Best visit
+    Háifoss       (0)*   90     90    (100)   90 from 02:20
+    Kleifarvatn   (0)*   80     80    (100)   80 from 02:00
+    ( ) not known to be dark enough   * a cautious value stands in for a missing forecast
+
+    GO
+    First choice:  Háifoss, score 90
+      Depart at 01:00, watch from 02:20 to 03:20, and be back at 04:40.
+      If it's lively, stay on until 03:40, and be back at 05:00.
+    Second choice: Kleifarvatn, score 80
+      Depart at 01:25, watch from 02:00 to 03:00, and be back at 03:35.
+      If it's lively, stay on until 04:00, and be back at 04:35.
+
+    """
+  expect_outcome(plan.json(), sky, CommandResult { stdout })
+}
+
 test "a two-stop trip stays on at its second stop" with scenarios {
   plan = PlanText {
     return_by: "04:00",
@@ -147,7 +188,7 @@ test "an offer with no first choice has the only line on staying on" with scenar
     return_by: "04:00",
     stay_minutes: 100,
     extra_minutes: 1,
-    stops: [hvalfjordur, ("Kleifarvatn", 2, 35, "open")],
+    stops: [hvalfjordur, StopText { ..kleifarvatn, column: 2 }],
     links: [("Hvalfjörður", "Kleifarvatn", 20, "open")],
   }
 
@@ -184,7 +225,7 @@ test "a second choice or an offer that's none has no line on staying on" with sc
     return_by: "04:00",
     stay_minutes: 60,
     extra_minutes: 20,
-    stops: [hvalfjordur, ("Kleifarvatn", 2, 35, "open")],
+    stops: [hvalfjordur, StopText { ..kleifarvatn, column: 2 }],
     links: [("Hvalfjörður", "Kleifarvatn", 20, "open")],
   }
 

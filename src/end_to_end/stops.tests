@@ -1,12 +1,15 @@
 // The stops' names and places.
 import server/scenarios { CommandResult, run_command, write_file }
-import ../main { example_plan, expect_outcome, with_example }
-import ../texts { PlanText, swapping_cloud }
+import ../main { example_plan, expect_outcome, refused, with_example }
+import ../texts { PlanText, StopText, four_stops, mixed_sky, swapping_cloud }
 
 test "a pasted name is as clean in the advice as in the table" with scenarios {
   plan = PlanText {
     return_by: "01:00",
-    stops: [(`Hvalfjörður\u200e`, 1, 50, "open"), (`\u200fÞingvellir`, 2, 45, "open")],
+    stops: [
+      StopText { name: `Hvalfjörður\u200e`, column: 1, drive_minutes: 50 },
+      StopText { name: `\u200fÞingvellir`, column: 2, drive_minutes: 45 },
+    ],
     links: [("Hvalfjörður", "Þingvellir", 25, "open")],
   }
 
@@ -46,4 +49,24 @@ test "a stop whose road is closed can't be let in under the same name" with scen
     expect (outcome.exit_code, outcome.stdout) == (2, "")
     expect outcome.stderr.ends_with(" is listed twice\n")
   })
+}
+
+test "a stop that's listed twice is refused by its second name" with scenarios {
+  var plan = four_stops
+  plan.stops[3] = StopText { ..plan.stops[3], name: "ÞINGVELLIR", road: "closed" }
+  expect_outcome(plan.json(), mixed_sky, refused("plan: ÞINGVELLIR is listed twice"))
+}
+
+test "a stop that's below the last row is refused" with scenarios {
+  var plan = four_stops
+  plan.stops[3].row = 3
+  message = "plan: Kleifarvatn is outside the grid of 2 by 2 cells"
+  expect_outcome(plan.json(), mixed_sky, refused(message))
+}
+
+test "a row above 2^56 is too large for any grid" with scenarios {
+  var plan = four_stops
+  plan.stops[0].row = (1 << 56) + 1
+  message = `plan: "stops[0].row": must be at least 1, and not too large`
+  expect_outcome(plan.json(), mixed_sky, refused(message))
 }

@@ -1,7 +1,7 @@
 // Two-stop trips, and a `two_stops` that's refused.
 import server/scenarios { CommandResult, run_command, write_file }
 import ../main { example_plan, expect_outcome, refused, with_example }
-import ../texts { PlanText, hvalfjordur, kleifarvatn, low_cloud, thingvellir }
+import ../texts { PlanText, StopText, hvalfjordur, kleifarvatn, low_cloud, thingvellir }
 
 fn drifting_cloud() -> Text {
   low_cloud("0 0 0", [("22:00", "10 90 100"), ("23:00", "80 37 20"), ("00:00", "90 70 100")])
@@ -126,9 +126,9 @@ test "with no trip and no choice, each link still has its reason" with scenarios
     stops: [
       hvalfjordur,
       thingvellir,
-      ("Grótta", 3, 15, "open"),
-      ("Háifoss", 4, 130, "open"),
-      ("Kaldidalur", 5, 95, "closed"),
+      StopText { name: "Grótta", column: 3, drive_minutes: 15 },
+      StopText { name: "Háifoss", column: 4, drive_minutes: 130 },
+      StopText { name: "Kaldidalur", column: 5, drive_minutes: 95, road: "closed" },
     ],
     links: [
       ("Hvalfjörður", "Háifoss", 1, "open"),
@@ -178,9 +178,9 @@ test "tied trips go to the least driving, and their marks give way to the choice
     min_stay_minutes: 20,
     stops: [
       hvalfjordur,
-      ("Þingvellir", 12, 45, "open"),
-      ("Kleifarvatn", 11, 35, "open"),
-      ("Akranes", 12, 40, "open"),
+      StopText { ..thingvellir, column: 12 },
+      StopText { ..kleifarvatn, column: 11 },
+      StopText { name: "Akranes", column: 12, drive_minutes: 40 },
     ],
     links: [
       ("Hvalfjörður", "Þingvellir", 20, "open"),
