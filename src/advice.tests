@@ -1,12 +1,9 @@
 import random
-import ./forecast { Height }
 import ./generated
-import ./model { WholeHour, WholeNight }
-import ./night { Time }
-import ./plan { Limits, Link, Stop, Tour }
+import ./model
+import ./plan { Link, Stop }
 import ./samples { evening, hour, link, linked, plan_with, stop }
-import ./score { Cell, Weights }
-import ./survey { Request }
+import ./score { Weights }
 
 // The positions of the chosen stops, when the row of cells has these scores all night.
 fn chosen(stops: [Stop], scores: [u8]) -> (Size?, Size?) {
@@ -34,64 +31,10 @@ test "each choice has to reach the minimum score" {
 
 test "with no stops, the trip is canceled" { expect chosen([], [100]) == (none, none) }
 
-fn any_reading(edit rng: random.Rng, least: Int) -> u8 {
-  if rng.below(30) == 0 { 255 } else { u8(least + 10 * rng.below(4)) }
-}
-
-fn any_height(edit rng: random.Rng, highest: Int) -> Height? {
-  if rng.below(15) == 0 { return none }
-  Height.of(forecast.Degrees.units(100 * highest - rng.below(4000)))
-}
-
-fn any_hour(edit rng: random.Rng) -> WholeHour? {
-  if rng.below(15) == 0 { return none }
-  cells = List.filled_by(6, _ => Cell {
-    low: any_reading(edit rng, 0),
-    middle: any_reading(edit rng, 0),
-    high: any_reading(edit rng, 0),
-    glow: any_reading(edit rng, 0),
-    aurora: any_reading(edit rng, 70),
-  })
-
-  WholeHour {
-    sun: any_height(edit rng, -8),
-    moon: any_height(edit rng, 35),
-    lit: u8(rng.below(101)),
-    cells,
-  }
-}
-
-fn any_plan(edit rng: random.Rng, weights: Weights) -> Plan {
-  depart = rng.below(1439)
-  return_by = min(depart + 1 + rng.below(420), 1439)
-  Plan {
-    weights,
-    limits: Limits {
-      min_score: u8(1 + rng.below(70)),
-      max_sun: -12,
-      max_glow: u8(20 + 10 * rng.below(2)),
-    },
-    tour: Tour {
-      depart: Time { minute: depart },
-      return_by: Time { minute: return_by },
-      stay_minutes: 1 + rng.below(130),
-    },
-    stops: List.filled_by(2 + rng.below(4), n => Stop {
-      name: "Stop {n}",
-      column: 1 + rng.below(3),
-      row: 1 + rng.below(2),
-      drive_minutes: 17 * rng.below(4),
-      road: if rng.below(5) == 0 { :closed } else { :open },
-    }),
-  }
-}
-
 test "the advice matches a search of every stop and minute" (seed: u32, weights: Weights) {
   var rng = random.new(seed)
-  tonight = WholeNight { columns: 3, rows: 2, hours: List.filled_by(24, _ => any_hour(edit rng)) }
-  trial = any_plan(edit rng, weights)
-  request = Request { weights, places: trial.stops.map(stop => stop.place()), most_tiles: 1 }
-  advice = advise(trial, model.forecast_of(tonight, request))
+  (trial, tonight) = generated.unlinked_night(edit rng, weights)
+  advice = advise(trial, samples.forecast_for(trial, tonight))
   trips = [advice.first, advice.second].filter_map(
     slot => slot.map(choice => (Int(choice.stop), Int(choice.visit.arrive), choice.visit.points))
   )

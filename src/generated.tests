@@ -1,9 +1,9 @@
 // Random forecasts, plans and requests for tests.
 import random { Rng }
-import ./forecast { Place }
+import ./forecast { Degrees, Height, Place }
 import ./model { WholeHour, WholeNight }
 import ./night { Time, clock }
-import ./plan { Link, Plan, Road, Stop, Tour, TwoStops }
+import ./plan { Limits, Link, Plan, Road, Stop, Tour, TwoStops }
 import ./samples
 import ./score { Cell, Weights }
 import ./survey { Request }
@@ -86,6 +86,65 @@ pub fn damaged(edit rng: Rng, text: [u8]) -> List<u8> {
   }
 
   lines.flat_map(line => concat([line, "\n"]))
+}
+
+// A plan without links, and a night of 3 by 2 cells for it, which has every hindrance and some
+// gaps.
+pub fn unlinked_night(edit rng: Rng, weights: Weights) -> (Plan, WholeNight) {
+  tonight = WholeNight { columns: 3, rows: 2, hours: List.filled_by(24, _ => any_hour(edit rng)) }
+  (any_plan(edit rng, weights), tonight)
+}
+
+fn any_reading(edit rng: Rng, least: Int) -> u8 {
+  if rng.below(30) == 0 { 255 } else { u8(least + 10 * rng.below(4)) }
+}
+
+fn any_height(edit rng: Rng, highest: Int) -> Height? {
+  if rng.below(15) == 0 { return none }
+  Height.of(Degrees.units(100 * highest - rng.below(4000)))
+}
+
+fn any_hour(edit rng: Rng) -> WholeHour? {
+  if rng.below(15) == 0 { return none }
+  cells = List.filled_by(6, _ => Cell {
+    low: any_reading(edit rng, 0),
+    middle: any_reading(edit rng, 0),
+    high: any_reading(edit rng, 0),
+    glow: any_reading(edit rng, 0),
+    aurora: any_reading(edit rng, 70),
+  })
+
+  WholeHour {
+    sun: any_height(edit rng, -8),
+    moon: any_height(edit rng, 35),
+    lit: u8(rng.below(101)),
+    cells,
+  }
+}
+
+fn any_plan(edit rng: Rng, weights: Weights) -> Plan {
+  depart = rng.below(1439)
+  return_by = min(depart + 1 + rng.below(420), 1439)
+  Plan {
+    weights,
+    limits: Limits {
+      min_score: u8(1 + rng.below(70)),
+      max_sun: -12,
+      max_glow: u8(20 + 10 * rng.below(2)),
+    },
+    tour: Tour {
+      depart: Time { minute: depart },
+      return_by: Time { minute: return_by },
+      stay_minutes: 1 + rng.below(130),
+    },
+    stops: List.filled_by(2 + rng.below(4), n => Stop {
+      name: "Stop {n}",
+      column: 1 + rng.below(3),
+      row: 1 + rng.below(2),
+      drive_minutes: 17 * rng.below(4),
+      road: if rng.below(5) == 0 { :closed } else { :open },
+    }),
+  }
 }
 
 // A plan with links, and a night for it. They have few different scores and drives, so ties are

@@ -1,6 +1,6 @@
-// The plain version that tests compare the program with. It calls none of the program's code.
-import ./forecast { Forecast, Frame, Height, Hour, Place }
-import ./grids { Grids }
+// The plain version that tests compare the program with. It uses the program's types, but calls
+// none of its code, so that one slip can't change both.
+import ./forecast { Forecast, Height, Place }
 import ./plan { Plan, Stop }
 import ./score { Cell, Light, Percent, Weights }
 import ./survey { Request }
@@ -77,25 +77,6 @@ pub fn summary(night: WholeNight, request: Request) -> Summary {
   }))
 
   Summary { columns: night.columns, rows: night.rows, layout, places, hours }
-}
-
-// The summary as an input for the program's code. No test can read the whole grids.
-pub fn forecast_of(night: WholeNight, request: Request) -> Forecast {
-  Summary { columns, rows, layout, places, hours } = summary(night, request)
-  grids: ProofOnly<Grids> = proof_only(Grids {})
-  marks = places.map((place, _) => Size((place.row - 1) * columns + place.column - 1))
-  Forecast.new(
-    Frame { columns, rows, layout, marks },
-    request.weights,
-    hours.map(slot => slot.map(hour => Hour {
-      sun: hour.sun,
-      moon: hour.moon,
-      lit: hour.lit,
-      cells: hour.cells,
-      tiles: hour.tiles,
-      grids,
-    })),
-  )
 }
 
 pub fn averages(scores: [Int], columns: Int, scale: Int) -> List<Percent> {

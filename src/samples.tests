@@ -1,6 +1,8 @@
-// Plans and forecasts for tests.
-import ./forecast { Forecast, Height, Place }
-import ./model { TwoStopTrip, WholeHour, WholeNight }
+// Plans and forecasts for tests, as the program keeps them. texts.tests has them as they're
+// written.
+import ./forecast { Forecast, Frame, Height, Hour, Place }
+import ./grids { Grids }
+import ./model { Summary, TwoStopTrip, WholeHour, WholeNight }
 import ./night { Time }
 import ./plan { ExtraMinutes, Limits, Link, Plan, Stop, Tour, TwoStops }
 import ./score { Cell, Weights }
@@ -45,6 +47,20 @@ pub fn hour(scores: [u8], sun: Height? = -30, glow: u8 = 0) -> WholeHour? {
   WholeHour { sun, moon: -10, lit: 100, cells }
 }
 
+// An hour for each of a single cell's scores.
+pub fn scoring(scores: [u8]) -> List<WholeHour?> { scores.map(points => hour([points])) }
+
+// Each way for an hour not to be known to be dark enough, however well it scores.
+pub fn doubtful_hours() -> List<WholeHour?> {
+  [
+    hour([100], sun: -11.99),
+    hour([100], sun: none),
+    hour([100], glow: 26),
+    hour([100], glow: score.missing),
+    none,
+  ]
+}
+
 // The first of the hours begins at 20:00. A stop may be in any cell of a small grid, or in the last
 // of a large one.
 pub fn evening(
@@ -65,7 +81,7 @@ pub fn evening(
     [Place { column: columns, row: rows }]
   }
 
-  model.forecast_of(whole, Request { weights: plan_with([]).weights, places, most_tiles })
+  forecast_of(whole, Request { weights: plan_with([]).weights, places, most_tiles })
 }
 
 pub fn every_place(columns: Size, rows: Size) -> List<Place> {
@@ -74,7 +90,27 @@ pub fn every_place(columns: Size, rows: Size) -> List<Place> {
 
 pub fn forecast_for(plan: Plan, night: WholeNight) -> Forecast {
   places = plan.stops.map(each_stop => each_stop.place())
-  model.forecast_of(night, Request { weights: plan.weights, places, most_tiles: 1 })
+  forecast_of(night, Request { weights: plan.weights, places, most_tiles: 1 })
+}
+
+// The plain version's summary, as an input for the program's code. No test can read the whole
+// grids.
+fn forecast_of(night: WholeNight, request: Request) -> Forecast {
+  Summary { columns, rows, layout, places, hours } = model.summary(night, request)
+  grids: ProofOnly<Grids> = proof_only(Grids {})
+  marks = places.map((place, _) => Size((place.row - 1) * columns + place.column - 1))
+  Forecast.new(
+    Frame { columns, rows, layout, marks },
+    request.weights,
+    hours.map(slot => slot.map(hour => Hour {
+      sun: hour.sun,
+      moon: hour.moon,
+      lit: hour.lit,
+      cells: hour.cells,
+      tiles: hour.tiles,
+      grids,
+    })),
+  )
 }
 
 // The trip as the plain version gives it.

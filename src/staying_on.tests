@@ -3,16 +3,13 @@ import ./generated
 import ./model { WholeHour }
 import ./night { clock }
 import ./plan { ExtraMinutes }
-import ./samples { at, evening, hour, plan_with, stop, with_extra }
-import ./score
+import ./samples { at, doubtful_hours, evening, hour, plan_with, scoring, stop, with_extra }
 
 // The first of the hours begins at 20:00. The minimum score is 30, and the bus is due at 02:00.
 fn leaves_at(finish: Str, most: ExtraMinutes?, hours: [WholeHour?], drive: Size = 20) -> Text {
   tour = with_extra(plan_with([]), most)
   clock(until(tour, evening(1, hours), stop(1, drive), at(finish).minute))
 }
-
-fn scoring(scores: [u8]) -> List<WholeHour?> { scores.map(points => hour([points])) }
 
 test "under a good sky, it lasts for extra_minutes" {
   expect leaves_at("20:30", 1, scoring([50; 6])) == "20:31"
@@ -31,14 +28,7 @@ test "the first added minute goes by its own hour" {
 }
 
 test "an hour that's left out, or may not be dark, ends it whatever it scores" {
-  doubtful = each(
-    hour([100], sun: -11.99),
-    hour([100], sun: none),
-    hour([100], glow: 26),
-    hour([100], glow: score.missing),
-    none,
-  )
-
+  doubtful = each(doubtful_hours())
   expect leaves_at("20:30", 180, [hour([100]), doubtful, hour([100])]) == "21:00"
 }
 

@@ -1,13 +1,11 @@
 import ./model { WholeHour }
-import ./samples { at, evening, hour, plan_with, stop }
+import ./samples { at, doubtful_hours, evening, hour, plan_with, scoring, stop }
 
 fn verdict(drive_minutes: Size, hours: [WholeHour?]) -> Verdict {
   best_visit(plan_with([]), evening(1, hours), stop(1, drive_minutes))
 }
 
 fn visit(clock: Str, points: Int) -> Verdict { :visit(Visit { arrive: at(clock).minute, points }) }
-
-fn scoring(scores: [u8]) -> List<WholeHour?> { scores.map(points => hour([points])) }
 
 test "the stay covers the best hour and the better of its neighbors" {
   expect verdict(20, scoring([10, 10, 50, 80, 20, 10])) == visit("22:30", 30 * 50 + 60 * 80)
@@ -36,14 +34,7 @@ test "the sun and the glow may be just at their limits" {
 }
 
 test "no minute of a stay is in an hour that may not be dark" {
-  doubtful = each(
-    hour([100], sun: -11.99),
-    hour([100], sun: none),
-    hour([100], glow: 26),
-    hour([100], glow: score.missing),
-    none,
-  )
-
+  doubtful = each(doubtful_hours())
   expect verdict(0, [hour([100]), doubtful, hour([100])]) == :not_dark
   expect verdict(0, [hour([100]), doubtful, hour([40]), hour([40])]) == visit("22:00", 90 * 40)
 }
