@@ -28,15 +28,16 @@ pub fn advise(plan: Plan, forecast: Forecast) -> Advice {
   claim if result.first is none { result.second is none }
   claim wins_its_ties(plan, forecast, result.first, none)
   claim wins_its_ties(plan, forecast, result.second, result.first?.stop)
-  claim is_harmless(plan, forecast, result.first) and is_harmless(plan, forecast, result.second)
+  claim is_harmless_visit(plan, forecast, result.first)
+    and is_harmless_visit(plan, forecast, result.second)
   claim judges_each_link(plan, forecast, result.link_verdicts)
   claim if result.offer is some(offer) {
     is_best_trip(plan, forecast, offer)
-      and is_worth_a_move(plan, offer.trip.points, result.first)
+      and deserves_an_offer(plan, offer.trip.points, result.first)
       and is_harmless_trip(plan, forecast, offer.trip)
   }
 
-  claim if result.offer is none { no_move_is_worth_it(plan, forecast, result.first) }
+  claim if result.offer is none { no_trip_deserves_an_offer(plan, forecast, result.first) }
 
   verdicts = plan.stops.map(stop => visits.best_visit(plan, forecast, stop))
   first = best_choice(plan, verdicts, none)
@@ -68,7 +69,11 @@ pub proof fn links_never_change_the_choices(plan: Plan, other: Plan, forecast: F
 }
 
 // With another `extra_minutes` or `grid`, or with none, the choices and the offer are the same.
-pub proof fn staying_on_never_changes_the_advice(plan: Plan, other: Plan, forecast: Forecast) {
+pub proof fn neither_grid_nor_extra_minutes_changes_the_advice(
+  plan: Plan,
+  other: Plan,
+  forecast: Forecast,
+) {
   require (plan.weights, plan.limits, plan.stops) == (other.weights, other.limits, other.stops)
   require plan.two_stops == other.two_stops
   require (plan.tour.depart, plan.tour.return_by, plan.tour.stay_minutes)
@@ -120,12 +125,12 @@ spec fn wins_its_ties(plan: Plan, forecast: Forecast, choice: Choice?, taken: Si
 
 // Whatever the operator's limits are, the road isn't closed, the bus isn't late, the sun isn't up,
 // and there's something to see.
-spec fn is_harmless(plan: Plan, forecast: Forecast, choice: Choice?) -> Bool {
-  some(Choice { stop, visit }) = choice else return true
-  some(place) = plan.stops.get(stop) else return false
+spec fn is_harmless_visit(plan: Plan, forecast: Forecast, choice: Choice?) -> Bool {
+  some(Choice { stop: index, visit }) = choice else return true
+  some(stop) = plan.stops.get(index) else return false
   leaving = visit.arrive + plan.tour.stay_minutes
-  place.road != :closed
-    and leaving + place.drive_minutes <= plan.tour.return_by.minute
+  stop.road != :closed
+    and leaving + stop.drive_minutes <= plan.tour.return_by.minute
     and visit.points > 0
     and every minute in visit.arrive..leaving { is_after_sunset(forecast, minute) }
 }
@@ -177,19 +182,19 @@ spec fn order(
 }
 
 // Whether the trip's printed score reaches the minimum, and gains enough on any first choice's.
-spec fn is_worth_a_move(plan: Plan, points: Int, first: Choice?) -> Bool {
+spec fn deserves_an_offer(plan: Plan, points: Int, first: Choice?) -> Bool {
   some(rules) = plan.two_stops else return false
   stay = plan.tour.stay_minutes
   points / stay >= plan.limits.min_score
     and if first is some(choice) { points / stay - choice.visit.points / stay >= rules.min_gain }
 }
 
-spec fn no_move_is_worth_it(plan: Plan, forecast: Forecast, first: Choice?) -> Bool {
+spec fn no_trip_deserves_an_offer(plan: Plan, forecast: Forecast, first: Choice?) -> Bool {
   some(rules) = plan.two_stops else return true
   every link in rules.links {
     every route: Link, arrive: Int, leave: Int {
       if trips.follows(route, link) and trips.is_allowed(plan, forecast, route, arrive, leave) {
-        not is_worth_a_move(plan, trips.worth(plan, forecast, route, arrive, leave), first)
+        not deserves_an_offer(plan, trips.worth(plan, forecast, route, arrive, leave), first)
       }
     }
   }

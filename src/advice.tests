@@ -29,16 +29,16 @@ test "each choice has to reach the minimum score" {
   expect chosen([stop(1, 10), stop(2, 10)], [29, 29]) == (none, none)
 }
 
-test "with no stops, the trip is canceled" { expect chosen([], [100]) == (none, none) }
+test "with no stops, the tour is canceled" { expect chosen([], [100]) == (none, none) }
 
 test "the advice matches a search of every stop and minute" (seed: u32, weights: Weights) {
   var rng = random.new(seed)
   (trial, tonight) = generated.unlinked_night(edit rng, weights)
   advice = advise(trial, samples.forecast_for(trial, tonight))
-  trips = [advice.first, advice.second].filter_map(
+  found = [advice.first, advice.second].filter_map(
     slot => slot.map(choice => (Int(choice.stop), Int(choice.visit.arrive), choice.visit.points))
   )
-  expect trips == model.choices(trial, tonight)
+  expect found == model.choices(trial, tonight)
 }
 
 // The position of the link that's offered, when the first cell has `early` until 22:00, and the

@@ -117,37 +117,37 @@ pub fn score_of(cell: Cell, light: Light, weights: Weights) -> Int {
 fn nearest_hundreds(n: Int) -> Int { n / 100 + Int(n % 100 >= 50) }
 
 // A stop's position, the minute of arrival, and the sum of the stay's scores in each minute.
-pub type Trip = (Int, Int, Int)
+pub type Visit = (Int, Int, Int)
 
 // Tries every stop at every minute, and returns the best two at different stops.
-pub fn choices(plan: Plan, night: WholeNight) -> List<Trip> {
-  var trips = List<Trip>()
+pub fn choices(plan: Plan, night: WholeNight) -> List<Visit> {
+  var visits = List<Visit>()
   for index, stop in plan.stops {
     if stop.road != :open { continue }
-    for leave in plan.tour.depart.minute..plan.tour.return_by.minute {
-      if leave + 2 * stop.drive_minutes + plan.tour.stay_minutes > plan.tour.return_by.minute {
+    for depart in plan.tour.depart.minute..plan.tour.return_by.minute {
+      if depart + 2 * stop.drive_minutes + plan.tour.stay_minutes > plan.tour.return_by.minute {
         break
       }
 
-      arrive = leave + stop.drive_minutes
+      arrive = depart + stop.drive_minutes
       points = points_of_stay(plan, night, stop, arrive, plan.tour.stay_minutes) else continue
       if points >= Int(plan.limits.min_score) * plan.tour.stay_minutes {
-        trips.push((index, arrive, points))
+        visits.push((index, arrive, points))
       }
     }
   }
 
-  trips.sort_by(trip => (-trip.2, plan.stops[trip.0].drive_minutes, trip.0, trip.1))
-  first = trips.first() else return []
-  second = trips.first_where(trip => trip.0 != first.0) else return [first]
+  visits.sort_by(visit => (-visit.2, plan.stops[visit.0].drive_minutes, visit.0, visit.1))
+  first = visits.first() else return []
+  second = visits.first_where(visit => visit.0 != first.0) else return [first]
   [first, second]
 }
 
 // The stops' positions, the minutes of arriving at the first and of leaving it, and the sum of the
 // scores in each minute that's watched.
-pub data TwoStopTrip { first: Int, second: Int, arrive: Int, leave: Int, points: Int }
+pub data Trip { first: Int, second: Int, arrive: Int, leave: Int, points: Int }
 
-pub fn offer(plan: Plan, night: WholeNight) -> TwoStopTrip? {
+pub fn offer(plan: Plan, night: WholeNight) -> Trip? {
   rules = try plan.two_stops
   best = try best_trip(plan, night, List.filled_by(rules.links.size, index => index))
   stay = plan.tour.stay_minutes
@@ -161,10 +161,10 @@ pub fn offer(plan: Plan, night: WholeNight) -> TwoStopTrip? {
 }
 
 // Tries the links at these positions in both directions, with every start and every split.
-pub fn best_trip(plan: Plan, night: WholeNight, links: [Int]) -> TwoStopTrip? {
+pub fn best_trip(plan: Plan, night: WholeNight, links: [Int]) -> Trip? {
   rules = try plan.two_stops
   (stay, least) = (plan.tour.stay_minutes, rules.min_stay_minutes)
-  var found = List<(List<Int>, TwoStopTrip)>()
+  var found = List<(List<Int>, Trip)>()
   for index in links {
     link = rules.links[index]
     for direction, (first, second) in [(link.from, link.to), (link.to, link.from)] {
@@ -183,7 +183,7 @@ pub fn best_trip(plan: Plan, night: WholeNight, links: [Int]) -> TwoStopTrip? {
           found.push(
             (
               [-points, driving, index, depart, direction, leave],
-              TwoStopTrip { first, second, arrive, leave, points },
+              Trip { first, second, arrive, leave, points },
             )
           )
         }

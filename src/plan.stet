@@ -9,7 +9,7 @@ pub type Positive = Size where it >= 1
 pub type Name = Text where not as_seen(it).is_empty(), "can't be blank"
 pub type Road = open | closed
 
-// No sky is dark while the sun is up, and no trip is worth a score of 0.
+// No sky is dark while the sun is up, and nobody goes out for a score of 0.
 pub type SunLimit = Degrees where -90 <= it <= 0
 pub type ScoreLimit = u8 where 1 <= it <= 100
 
@@ -28,7 +28,8 @@ pub data Tour {
 // Columns and rows count from 1, at the top left. The drive takes as long in each direction.
 pub data Stop { name: Name, column: Positive, row: Positive, drive_minutes: Size, road: Road }
 
-// The size of the forecast that the stops were placed on.
+// The size of the forecast that the stops were placed on. It's only checked, and plays no part in
+// the choosing: see `advice.neither_grid_nor_extra_minutes_changes_the_advice`.
 pub data GridSize { columns: Positive, rows: Positive }
 
 // A road between two stops, which are positions in the plan's stops. It serves both ways.

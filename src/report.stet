@@ -9,8 +9,9 @@ import ./trips { Trip }
 import ./visits { Sky, Verdict }
 
 pub fn decision(plan: Plan, forecast: Forecast, advised: Advice) -> Text {
-  proved require keeps_to_the_tour(plan, advised.first) and keeps_to_the_tour(plan, advised.second)
-  proved require if advised.offer is some(offer) { move_keeps_to_the_tour(plan, offer.trip) }
+  proved require visit_keeps_to_the_tour(plan, advised.first)
+    and visit_keeps_to_the_tour(plan, advised.second)
+  proved require if advised.offer is some(offer) { trip_keeps_to_the_tour(plan, offer.trip) }
   claim says(result, plan, forecast, advised)
 
   minimum = plan.limits.min_score
@@ -19,19 +20,19 @@ pub fn decision(plan: Plan, forecast: Forecast, advised: Advice) -> Text {
   }
 
   first = if advised.first is some(choice) {
-    itinerary(plan, forecast, choice)
+    visit_itinerary(plan, forecast, choice)
   } else {
     "none, as no single stop will do.\n"
   }
 
   second = if advised.second is some(choice) {
-    itinerary(plan, forecast, choice)
+    visit_itinerary(plan, forecast, choice)
   } else {
     "none, as no other stop will do.\n"
   }
 
   two_stops = if advised.offer is some(offer) {
-    "Two stops:     {two_stop_itinerary(plan, forecast, offer.trip)}"
+    "Two stops:     {trip_itinerary(plan, forecast, offer.trip)}"
   } else if plan.two_stops is not none {
     "Two stops:     none, as no move is worth making.\n"
   } else {
@@ -45,19 +46,19 @@ pub fn decision(plan: Plan, forecast: Forecast, advised: Advice) -> Text {
 pub spec fn says(text: [u8], plan: Plan, forecast: Forecast, advised: Advice) -> Bool {
   if advised.first is none and advised.offer is none { return text == cancel_text(plan) }
   first = if advised.first is some(choice) {
-    trip_text(plan, forecast, choice)
+    visit_text(plan, forecast, choice)
   } else {
     "none, as no single stop will do.\n".bytes
   }
 
   second = if advised.second is some(choice) {
-    trip_text(plan, forecast, choice)
+    visit_text(plan, forecast, choice)
   } else {
     "none, as no other stop will do.\n".bytes
   }
 
   two_stops = if advised.offer is some(offer) {
-    "Two stops:     ".bytes + move_text(plan, forecast, offer.trip)
+    "Two stops:     ".bytes + trip_text(plan, forecast, offer.trip)
   } else if plan.two_stops is not none {
     "Two stops:     none, as no move is worth making.\n".bytes
   } else {
@@ -73,9 +74,9 @@ spec fn cancel_text(plan: Plan) -> [u8] {
     + " or more.\n".bytes
 }
 
-spec fn trip_text(plan: Plan, forecast: Forecast, choice: Choice) -> [u8] {
+spec fn visit_text(plan: Plan, forecast: Forecast, choice: Choice) -> [u8] {
   some(stop) = plan.stops.get(choice.stop) else return []
-  times = timetable(plan, stop, choice.visit.arrive)
+  times = visit_timetable(plan, stop, choice.visit.arrive)
   as_in_table(stop.name).bytes
     + ", score ".bytes
     + signed_decimal(choice.visit.points / plan.tour.stay_minutes)
@@ -92,26 +93,31 @@ spec fn trip_text(plan: Plan, forecast: Forecast, choice: Choice) -> [u8] {
 }
 
 // The four times that are printed for a choice, in minutes since noon.
-spec data Timetable { depart: Int, arrive: Int, leave: Int, back: Int }
+spec data VisitTimetable { depart: Int, arrive: Int, leave: Int, back: Int }
 
-spec fn timetable(plan: Plan, stop: Stop, arrive: Int) -> Timetable {
+spec fn visit_timetable(plan: Plan, stop: Stop, arrive: Int) -> VisitTimetable {
   leave = arrive + plan.tour.stay_minutes
-  Timetable { depart: arrive - stop.drive_minutes, arrive, leave, back: leave + stop.drive_minutes }
+  VisitTimetable {
+    depart: arrive - stop.drive_minutes,
+    arrive,
+    leave,
+    back: leave + stop.drive_minutes,
+  }
 }
 
 // A driver who follows the printed times has long enough for each drive, and is back on time.
-spec fn keeps_to_the_tour(plan: Plan, choice: Choice?) -> Bool {
+spec fn visit_keeps_to_the_tour(plan: Plan, choice: Choice?) -> Bool {
   some(Choice { stop: index, visit }) = choice else return true
   some(stop) = plan.stops.get(index) else return false
-  times = timetable(plan, stop, visit.arrive)
+  times = visit_timetable(plan, stop, visit.arrive)
   plan.tour.depart.minute <= times.depart
     and times.depart + stop.drive_minutes <= times.arrive < times.leave
     and times.leave + stop.drive_minutes <= times.back <= plan.tour.return_by.minute
 }
 
-fn itinerary(plan: Plan, forecast: Forecast, choice: Choice) -> Text {
-  proved require keeps_to_the_tour(plan, choice)
-  claim result == trip_text(plan, forecast, choice)
+fn visit_itinerary(plan: Plan, forecast: Forecast, choice: Choice) -> Text {
+  proved require visit_keeps_to_the_tour(plan, choice)
+  claim result == visit_text(plan, forecast, choice)
 
   stop = plan.stops[choice.stop]
   arrive = choice.visit.arrive
@@ -123,10 +129,10 @@ fn itinerary(plan: Plan, forecast: Forecast, choice: Choice) -> Text {
     + stay_on_line(plan, forecast, stop, leave)
 }
 
-spec fn move_text(plan: Plan, forecast: Forecast, trip: Trip) -> [u8] {
+spec fn trip_text(plan: Plan, forecast: Forecast, trip: Trip) -> [u8] {
   some(first) = plan.stops.get(trip.route.from) else return []
   some(second) = plan.stops.get(trip.route.to) else return []
-  times = move_timetable(plan, first, second, trip)
+  times = trip_timetable(plan, first, second, trip)
   as_in_table(first.name).bytes
     + ", then ".bytes
     + as_in_table(second.name).bytes
@@ -149,7 +155,7 @@ spec fn move_text(plan: Plan, forecast: Forecast, trip: Trip) -> [u8] {
 }
 
 // The six times that are printed for a two-stop trip, in minutes since noon.
-spec data MoveTimetable {
+spec data TripTimetable {
   depart: Int,
   arrive: Int,
   leave: Int,
@@ -158,9 +164,9 @@ spec data MoveTimetable {
   back: Int,
 }
 
-spec fn move_timetable(plan: Plan, first: Stop, second: Stop, trip: Trip) -> MoveTimetable {
+spec fn trip_timetable(plan: Plan, first: Stop, second: Stop, trip: Trip) -> TripTimetable {
   finish = trip.arrive + plan.tour.stay_minutes + trip.route.drive_minutes
-  MoveTimetable {
+  TripTimetable {
     depart: trip.arrive - first.drive_minutes,
     arrive: trip.arrive,
     leave: trip.leave,
@@ -172,10 +178,10 @@ spec fn move_timetable(plan: Plan, first: Stop, second: Stop, trip: Trip) -> Mov
 
 // A driver who follows the printed times has just long enough for each of the three drives, watches
 // for the whole stay, and is back on time.
-spec fn move_keeps_to_the_tour(plan: Plan, trip: Trip) -> Bool {
+spec fn trip_keeps_to_the_tour(plan: Plan, trip: Trip) -> Bool {
   some(first) = plan.stops.get(trip.route.from) else return false
   some(second) = plan.stops.get(trip.route.to) else return false
-  times = move_timetable(plan, first, second, trip)
+  times = trip_timetable(plan, first, second, trip)
   plan.tour.depart.minute <= times.depart
     and times.depart + first.drive_minutes == times.arrive < times.leave
     and times.leave + trip.route.drive_minutes == times.resume < times.finish
@@ -183,9 +189,9 @@ spec fn move_keeps_to_the_tour(plan: Plan, trip: Trip) -> Bool {
     and times.leave - times.arrive + times.finish - times.resume == plan.tour.stay_minutes
 }
 
-fn two_stop_itinerary(plan: Plan, forecast: Forecast, trip: Trip) -> Text {
-  proved require move_keeps_to_the_tour(plan, trip)
-  claim result == move_text(plan, forecast, trip)
+fn trip_itinerary(plan: Plan, forecast: Forecast, trip: Trip) -> Text {
+  proved require trip_keeps_to_the_tour(plan, trip)
+  claim result == trip_text(plan, forecast, trip)
 
   Trip { route, arrive, leave, points } = trip
   second = plan.stops[route.to]

@@ -2,7 +2,7 @@
 // written.
 import ./forecast { Forecast, Frame, Height, Hour, Place }
 import ./grids { Grids }
-import ./model { Summary, TwoStopTrip, WholeHour, WholeNight }
+import ./model { Summary, WholeHour, WholeNight }
 import ./night { Time }
 import ./plan { ExtraMinutes, Limits, Link, Plan, Stop, Tour, TwoStops }
 import ./score { Cell, Weights }
@@ -114,7 +114,7 @@ fn forecast_of(night: WholeNight, request: Request) -> Forecast {
 }
 
 // The trip as the plain version gives it.
-pub fn plain_trip(trip: Trip) -> TwoStopTrip {
+pub fn plain_trip(trip: Trip) -> model.Trip {
   Trip { route, arrive, leave, points } = trip
-  TwoStopTrip { first: route.from, second: route.to, arrive, leave, points }
+  model.Trip { first: route.from, second: route.to, arrive, leave, points }
 }

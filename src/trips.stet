@@ -1,4 +1,5 @@
-// Finds the best two-stop trip along one link.
+// Finds the best two-stop trip along one link. A "trip" always has two stops, and a "move" is its
+// leaving the first for the second. Going to just one stop is a "visit".
 import ./forecast { Forecast }
 import ./night { Minute }
 import ./plan { Link, Plan, Positive, Stop, TwoStops }
@@ -189,6 +190,7 @@ fn best_one_way(plan: Plan, forecast: Forecast, rules: TwoStops, route: Link) ->
 data Stays { first: List<Sky>, second: List<Sky>, total: Size, least: Positive, drive: Size }
   where first.size == night.hours and second.size == night.hours
 
+// When to leave the first stop, and the points of the whole trip if the bus does.
 data Move { leave: Minute, points: Int }
 
 spec fn Stays.fits_in_the_night(self, arrive: Int) -> Bool {

@@ -60,9 +60,9 @@ def clock_of(minute):
     return f"{(minute // 60 + 12) % 24:02}:{minute % 60:02}"
 
 
-def plain_trips(stops, limits, tour):
-    """Each stop's best trip in words, with the best stop first."""
-    stay, trips = tour["stay_minutes"], []
+def plain_visits(stops, limits, tour):
+    """Each stop's best visit in words, with the best stop first."""
+    stay, best = tour["stay_minutes"], []
     for index, stop in enumerate(stops):
         cell, drive = (stop["row"] - 1) * COLUMNS + stop["column"] - 1, stop["drive_minutes"]
         scores = [None] * (24 * 60)  # For each minute that's dark enough.
@@ -73,12 +73,12 @@ def plain_trips(stops, limits, tour):
         stays = ((scores[arrive : arrive + stay], arrive) for arrive in range(first, last + 1))
         visits = [(-sum(each), drive, index, arrive) for each, arrive in stays if None not in each]
         if visits and -min(visits)[0] >= limits["min_score"] * stay:
-            trips.append(min(visits))
+            best.append(min(visits))
     return [
         f"{stops[index]['name']}, score {-points // stay}\n  Depart at {clock_of(arrive - drive)}, "
         f"watch from {clock_of(arrive)} to {clock_of(arrive + stay)}, "
         f"and be back at {clock_of(arrive + stay + drive)}.\n"
-        for points, drive, index, arrive in sorted(trips)
+        for points, drive, index, arrive in sorted(best)
     ]
 
 
@@ -118,7 +118,7 @@ assert printed == expected, "the scores differ from the plain version's"
 
 advice = run()
 assert advice.count("┌") == len(HOURS) and "\nGO\nFirst choice:  Stop " in advice
-first, second, *_ = plain_trips(stops, limits, tour)
+first, second, *_ = plain_visits(stops, limits, tour)
 assert advice.endswith(f"\nGO\nFirst choice:  {first}Second choice: {second}"), advice[-300:]
 
 # Every stop's line in the table has its own cell's scores.
