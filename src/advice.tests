@@ -33,21 +33,21 @@ test "with no stops, the tour is canceled" { expect chosen([], [100]) == (none, 
 
 test "the advice matches a search of every stop and minute" (seed: u32, weights: Weights) {
   var rng = random.new(seed)
-  (trial, tonight) = generated.unlinked_night(edit rng, weights)
-  advice = advise(trial, samples.forecast_for(trial, tonight))
+  (plan, tonight) = generated.unlinked_night(edit rng, weights)
+  advice = advise(plan, samples.forecast_for(plan, tonight))
   found = [advice.first, advice.second].filter_map(
     slot => slot.map(choice => (Int(choice.stop), Int(choice.visit.arrive), choice.visit.points))
   )
-  expect found == model.choices(trial, tonight)
+  expect found == model.choices(plan, tonight)
 }
 
 // The position of the link that's offered, when the first cell has `early` until 22:00, and the
 // others have `late` from then on. The best single stop has that for an hour, and a trip for all 90
 // minutes.
 fn offered(links: [Link], early: u8, late: u8, min_gain: u8 = 5) -> Size? {
-  tour = linked([stop(1, 10), stop(2, 10), stop(3, 10), stop(4, 5)], links, min_gain)
+  plan = linked([stop(1, 10), stop(2, 10), stop(3, 10), stop(4, 5)], links, min_gain)
   hours = [hour([0; 4]), hour([early, 0, 0, 0]), hour([0, late, late, late])]
-  advise(tour, evening(4, hours)).offer?.link
+  advise(plan, evening(4, hours)).offer?.link
 }
 
 test "the gain is between the printed scores" {
@@ -68,18 +68,18 @@ test "a tie goes to the least driving in all, and then to the first link" {
 }
 
 test "trips are compared before they're rounded" {
-  tour = linked([stop(1, 10), stop(2, 10), stop(3, 10)], [link(0, 1, 0), link(0, 2, 5)])
+  plan = linked([stop(1, 10), stop(2, 10), stop(3, 10)], [link(0, 1, 0), link(0, 2, 5)])
   tonight = evening(3, [none, hour([90, 0, 0]), hour([0, 60, 61])])
-  expect advise(tour, tonight).offer.map(offer => (offer.link, offer.trip.points / 90)) == (1, 80)
+  expect advise(plan, tonight).offer.map(offer => (offer.link, offer.trip.points / 90)) == (1, 80)
 }
 
 test "the offer matches a search of every link, and the choices are as without links" (seed: u32) {
   var rng = random.new(seed)
-  (trial, tonight) = generated.linked_night(edit rng)
-  forecast = samples.forecast_for(trial, tonight)
-  advice = advise(trial, forecast)
-  expect advice.offer.map(offer => samples.plain_trip(offer.trip)) == model.offer(trial, tonight)
+  (plan, tonight) = generated.linked_night(edit rng)
+  forecast = samples.forecast_for(plan, tonight)
+  advice = advise(plan, forecast)
+  expect advice.offer.map(offer => samples.plain_trip(offer.trip)) == model.offer(plan, tonight)
 
-  unlinked = advise(Plan { ..trial, two_stops: none }, forecast)
+  unlinked = advise(Plan { ..plan, two_stops: none }, forecast)
   expect (advice.first, advice.second) == (unlinked.first, unlinked.second)
 }

@@ -33,10 +33,10 @@ pub spec fn Hour.is_scored(self, columns: Side, rows: Side, scale: Side, weights
     and tiles.is_map_of(@tiles, @grids.scores(@light(), weights), columns, scale)
 }
 
-// Whether `cells` has the readings at these positions in the grids.
-pub spec fn Hour.has_cells_at(self, marks: [Size]) -> Bool {
-  @cells.size == marks.size
-    and every position, mark in marks { @cells[position] == @grids.cell(mark) }
+// Whether `cells` has the readings at these offsets in the grids.
+pub spec fn Hour.has_cells_at(self, offsets: [Size]) -> Bool {
+  @cells.size == offsets.size
+    and every position, offset in offsets { @cells[position] == @grids.cell(offset) }
 }
 
 // Columns and rows count from 1, at the top left.
@@ -46,25 +46,26 @@ pub spec fn Place.is_within(self, columns: Int, rows: Int) -> Bool {
   @column <= columns and @row <= rows
 }
 
-// Where the place's readings are in a whole grid.
+// Where the place's readings are in a whole grid, row by row.
 pub spec fn Place.offset(self, columns: Int) -> Int { (@row - 1) * columns + @column - 1 }
 
-// The size of every grid. `marks` has the position in one of each requested place, in order.
-pub data Frame { columns: Side, rows: Side, layout: Layout, marks: List<Size> }
+// The size of every grid. `offsets` has the offset of each requested place that's on it, in order.
+pub data Frame { columns: Side, rows: Side, layout: Layout, offsets: List<Size> }
 
 pub spec fn Frame.is_valid(self) -> Bool {
-  (every mark in @marks { mark < @columns * @rows }) and every j in 0..@marks.size {
-    every i in 0..j { @marks[i] < @marks[j] }
+  (every offset in @offsets { offset < @columns * @rows }) and every j in 0..@offsets.size {
+    every i in 0..j { @offsets[i] < @offsets[j] }
   }
 }
 
 pub spec fn Frame.has(self, place: Place) -> Bool {
-  place.is_within(@columns, @rows) and any mark in @marks { mark == place.offset(@columns) }
+  place.is_within(@columns, @rows) and any offset in @offsets { offset == place.offset(@columns) }
 }
 
 // All that a Forecast needs of an hour.
 pub spec fn Hour.fits(self, frame: Frame, weights: Weights) -> Bool {
-  @is_scored(frame.columns, frame.rows, frame.layout.scale, weights) and @has_cells_at(frame.marks)
+  @is_scored(frame.columns, frame.rows, frame.layout.scale, weights)
+    and @has_cells_at(frame.offsets)
 }
 
 // hours[n] begins n hours after noon, and is none if the forecast doesn't cover it. `places` has
@@ -106,15 +107,15 @@ pub fn Forecast.new(frame: Frame, weights: Weights, take hours: List<Hour?>) -> 
   claim every place: Place { result.places.has(place) == frame.has(place) }
 
   var places = Map<Place, Size>()
-  for position, mark in frame.marks {
+  for position, offset in frame.offsets {
     invariant every place: Place {
       if place.is_within(frame.columns, frame.rows)
-          and (any at in 0..position { frame.marks[at] == place.offset(frame.columns) }) {
+          and (any at in 0..position { frame.offsets[at] == place.offset(frame.columns) }) {
         places.has(place)
       }
     }
 
-    places[Place { column: mark % frame.columns + 1, row: mark / frame.columns + 1 }] = position
+    places[Place { column: offset % frame.columns + 1, row: offset / frame.columns + 1 }] = position
   }
 
   Forecast {

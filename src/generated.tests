@@ -169,15 +169,15 @@ pub fn linked_night(edit rng: Rng) -> (Plan, WholeNight) {
   rng.shuffle(edit links)
   (length, stay_minutes) = (60 + rng.below(240), 2 + rng.below(140))
   depart = [0, 1439 - length, rng.below(1440 - length)][rng.below(3)]
-  var trial = samples.plan_with(stops)
-  trial.limits.min_score = u8(30 + rng.below(60))
-  trial.tour = Tour {
+  var plan = samples.plan_with(stops)
+  plan.limits.min_score = u8(30 + rng.below(60))
+  plan.tour = Tour {
     depart: Time { minute: depart },
     return_by: Time { minute: depart + length },
     stay_minutes,
   }
 
-  trial.two_stops = TwoStops {
+  plan.two_stops = TwoStops {
     min_stay_minutes: 1 + rng.below(stay_minutes / 2),
     min_gain: u8(1 + rng.below(8)),
     links,
@@ -185,7 +185,7 @@ pub fn linked_night(edit rng: Rng) -> (Plan, WholeNight) {
 
   step = [1, 45, 45, 90][rng.below(4)]
   sky = List.filled_by(24, _ => patchy_hour(edit rng, stops.size, step))
-  (trial, WholeNight { columns: stops.size, rows: 1, hours: sky })
+  (plan, WholeNight { columns: stops.size, rows: 1, hours: sky })
 }
 
 fn road(edit rng: Rng) -> Road {

@@ -66,28 +66,28 @@ fn read_forecast(file: cli.FileOrDash, request: Request) -> Forecast {
   }
 }
 
-spec fn is_as_read(tour: Plan, tonight: Forecast) -> Bool {
-  (last read_plan returned plan and identical(plan, tour))
-    and last read_forecast returned forecast
-    and identical(forecast, tonight)
+spec fn is_as_read(plan: Plan, tonight: Forecast) -> Bool {
+  (last read_plan returned its_plan and identical(its_plan, plan))
+    and last read_forecast returned its_forecast
+    and identical(its_forecast, tonight)
 }
 
 spec fn has_printed_advice() -> Bool {
-  (last read_plan returned tour)
+  (last read_plan returned plan)
     and (last read_forecast returned tonight)
     and io.printed() is some(out)
-    and out.ends_with(report.decision(tour, tonight, advice.advise(tour, tonight)))
+    and out.ends_with(report.decision(plan, tonight, advice.advise(plan, tonight)))
 }
 
 fn run(options: Options) {
   // What's printed is about the plan and the forecast that were read.
-  claim before print_scores(plan, forecast) { is_as_read(plan, forecast) }
-  claim before print_advice(plan, forecast, _) { is_as_read(plan, forecast) }
+  claim before print_scores(given, forecast) { is_as_read(given, forecast) }
+  claim before print_advice(given, forecast, _) { is_as_read(given, forecast) }
 
   // No advice is worked out from a forecast of another size than the plan's grid.
-  claim before advice.advise(plan, forecast) {
-    is_as_read(plan, forecast)
-      and if plan.grid is some(grid) {
+  claim before advice.advise(given, forecast) {
+    is_as_read(given, forecast)
+      and if given.grid is some(grid) {
         grid.columns == forecast.columns and grid.rows == forecast.rows
       }
   }
@@ -95,32 +95,32 @@ fn run(options: Options) {
   // Unless the scores were asked for, the output ends with the advice.
   claim if succeeds and not options.scores { has_printed_advice() }
 
-  tour = read_plan(options.plan)
+  plan = read_plan(options.plan)
   if options.scores {
     // Every score is kept until the forecast is known to be faultless.
     cores.use_huge_pages()
 
     // With a tile for each cell, the maps are the scores themselves.
-    request = Request { weights: tour.weights, places: [], most_tiles: Int.max_value() }
-    print_scores(tour, read_forecast(options.forecast, request))
+    request = Request { weights: plan.weights, places: [], most_tiles: Int.max_value() }
+    print_scores(plan, read_forecast(options.forecast, request))
   } else {
     request = Request {
-      weights: tour.weights,
-      places: tour.stops.map(stop => stop.place()),
+      weights: plan.weights,
+      places: plan.stops.map(stop => stop.place()),
       most_tiles: maps.most_tiles(options.width),
     }
 
-    print_advice(tour, read_forecast(options.forecast, request), options.width)
+    print_advice(plan, read_forecast(options.forecast, request), options.width)
   }
 }
 
-fn print_scores(_tour: Plan, tonight: Forecast) {
+fn print_scores(_plan: Plan, tonight: Forecast) {
   // Every cell of every hour has exactly the plain version's score, with the operator's weights.
   proved require tonight.layout.columns == tonight.columns
   proved require every slot in tonight.hours {
     if slot is some(hour) {
       hour.tiles.size == tonight.columns * tonight.rows and every at, points in hour.tiles {
-        points == score.cell_score(hour.grids.cell(at), hour.light(), _tour.weights)
+        points == score.cell_score(hour.grids.cell(at), hour.light(), _plan.weights)
       }
     }
   }
@@ -128,35 +128,35 @@ fn print_scores(_tour: Plan, tonight: Forecast) {
   io.with_stdout(add => listing.write(tonight, add))
 }
 
-fn print_advice(tour: Plan, tonight: Forecast, width: maps.Width) {
+fn print_advice(plan: Plan, tonight: Forecast, width: maps.Width) {
   // The maps use the plan's weights too, and no stop that's on the grid is refused.
-  proved require tonight.weights == tour.weights
-  proved require every stop in tour.stops {
+  proved require tonight.weights == plan.weights
+  proved require every stop in plan.stops {
     stop.is_on(tonight) == (stop.column <= tonight.columns and stop.row <= tonight.rows)
   }
 
   // The output ends with the advice.
   claim if succeeds {
     io.printed() is some(out)
-      and out.ends_with(report.decision(tour, tonight, advice.advise(tour, tonight)))
+      and out.ends_with(report.decision(plan, tonight, advice.advise(plan, tonight)))
   }
 
-  tour.check_grid_is_that_of(tonight) catch e {
+  plan.check_grid_is_that_of(tonight) catch e {
     fail BadInput {
       message: "plan: the stops were placed on {e.planned.columns} by {e.planned.rows} cells, "
         + "but the forecast has {tonight.columns} by {tonight.rows}",
     }
   }
 
-  tour.check_stops_are_on(tonight) catch e { fail bad_stop(e) }
-  advised = advice.advise(tour, tonight)
+  plan.check_stops_are_on(tonight) catch e { fail bad_stop(e) }
+  advised = advice.advise(plan, tonight)
   io.with_stdout(add => {
-    add(maps.draw(tour, tonight, advised, width))
+    add(maps.draw(plan, tonight, advised, width))
     add("\n")
-    add(report.stop_table(tour, tonight, advised))
+    add(report.stop_table(plan, tonight, advised))
     add("\n")
-    add(report.link_lines(tour, advised))
-    add(report.decision(tour, tonight, advised))
+    add(report.link_lines(plan, advised))
+    add(report.decision(plan, tonight, advised))
   })
 }
 

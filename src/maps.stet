@@ -71,6 +71,7 @@ table Sign   | text: Str {
   trip_end   | "B"
 }
 
+// The two signs that are drawn on a tile that has stops.
 data Mark { left: Sign, right: Sign = :blank }
 
 // Each tile's mark, if it has stops. Where stops share a tile, it shows the first two of 1, 2, A

@@ -5,8 +5,8 @@ import ./trips { Trip }
 import ./visits { Visit }
 
 fn drawn(stops: [Stop], tonight: Forecast, width: Width) -> Text {
-  tour = plan_with(stops)
-  draw(tour, tonight, advice.advise(tour, tonight), width)
+  plan = plan_with(stops)
+  draw(plan, tonight, advice.advise(plan, tonight), width)
 }
 
 test "each band of scores has its shade" {
@@ -41,7 +41,7 @@ test "a wide grid is averaged, and neither choice hides the other" {
 fn marked(first: Size, second: Size, a: Size, b: Size) -> Text {
   others =
     [1, 2, 3, 4].flat_map(column => [stop(column, 0), Stop { ..stop(column, 0), road: :closed }])
-  tour = plan_with([first, second, a, b].map(column => stop(column, 0)) + others)
+  plan = plan_with([first, second, a, b].map(column => stop(column, 0)) + others)
   visit = Visit { arrive: 0, points: 0 }
   advised = Advice {
     verdicts: [],
@@ -51,7 +51,7 @@ fn marked(first: Size, second: Size, a: Size, b: Size) -> Text {
     offer: Offer { link: 0, trip: Trip { route: link(2, 3, 0), arrive: 0, leave: 0, points: 0 } },
   }
 
-  draw(tour, evening(4, [hour([0; 4])]), advised, 80).lines()[1]
+  draw(plan, evening(4, [hour([0; 4])]), advised, 80).lines()[1]
 }
 
 test marked {

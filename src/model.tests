@@ -55,12 +55,12 @@ pub fn summary(night: WholeNight, request: Request) -> Summary {
     rows: night.rows.ceil_div(scale),
   }
 
-  var places = Map<Place, Size>(), marks = List<Int>()
+  var places = Map<Place, Size>(), offsets = List<Int>()
   for at in 0..night.columns * night.rows {
     place = Place { column: at % night.columns + 1, row: at / night.columns + 1 }
     if request.places.has(place) {
-      places[place] = marks.size
-      marks.push(at)
+      places[place] = offsets.size
+      offsets.push(at)
     }
   }
 
@@ -71,7 +71,7 @@ pub fn summary(night: WholeNight, request: Request) -> Summary {
       sun: hour.sun,
       moon: hour.moon,
       lit: hour.lit,
-      cells: marks.map(at => hour.cells[at]),
+      cells: offsets.map(at => hour.cells[at]),
       tiles: averages(scores, night.columns, scale),
     }
   }))

@@ -6,8 +6,8 @@ import ./samples { evening, hour, link, linked, plan_with, stop, with_extra }
 import ./score { Weights }
 import ./survey { Request }
 
-fn advice_in_words(tour: Plan, tonight: Forecast) -> Text {
-  decision(tour, tonight, advice.advise(tour, tonight))
+fn advice_in_words(plan: Plan, tonight: Forecast) -> Text {
+  decision(plan, tonight, advice.advise(plan, tonight))
 }
 
 fn decision_for(stops: [Stop], scores: [u8]) -> Text {
@@ -36,8 +36,8 @@ test "a name can't add a line of its own" {
 }
 
 // The decision when the clear sky, which scores `clear`, moves to the second stop at 22:00.
-fn drifting(tour: Plan, clear: u8) -> Text {
-  advice_in_words(tour, evening(2, [none, hour([clear, 0]), hour([0, clear])]))
+fn drifting(plan: Plan, clear: u8) -> Text {
+  advice_in_words(plan, evening(2, [none, hour([clear, 0]), hour([0, clear])]))
 }
 
 fn two_stops(min_gain: u8 = 5) -> Plan {
@@ -69,17 +69,17 @@ test "an offer is GO even if no single stop will do" {
 }
 
 test "with no offer, GO says so, and CANCEL doesn't" {
-  tour = each(two_stops(min_gain: 31), linked(two_stops().stops, []))
-  unlinked = Plan { ..tour, two_stops: none }
-  expect drifting(tour, 90)
+  plan = each(two_stops(min_gain: 31), linked(two_stops().stops, []))
+  unlinked = Plan { ..plan, two_stops: none }
+  expect drifting(plan, 90)
     == drifting(unlinked, 90) + "Two stops:     none, as no move is worth making.\n"
-  expect drifting(tour, 29) == drifting(unlinked, 29)
+  expect drifting(plan, 29) == drifting(unlinked, 29)
 }
 
 test "a name in an offer can't add a line of its own" {
-  var tour = two_stops()
-  tour.stops[each(0, 1)].name = "a\nCANCEL"
-  expect drifting(tour, 90).lines().size == 8
+  var plan = two_stops()
+  plan.stops[each(0, 1)].name = "a\nCANCEL"
+  expect drifting(plan, 90).lines().size == 8
 }
 
 test "each choice and the offer say how long to stay on, where their watching ends" {
@@ -100,8 +100,8 @@ test "each choice and the offer say how long to stay on, where their watching en
 }
 
 test "a clear sky doesn't keep the bus out after return_by" {
-  tour = with_extra(plan_with([stop(1, 100), stop(2, 135)]), 180)
-  expect advice_in_words(tour, evening(2, List.filled(9, hour([40, 50])))) == """
+  plan = with_extra(plan_with([stop(1, 100), stop(2, 135)]), 180)
+  expect advice_in_words(plan, evening(2, List.filled(9, hour([40, 50])))) == """
     GO
     First choice:  Stop 2, score 50
       Depart at 20:00, watch from 22:15 to 23:45, and be back at 02:00.
@@ -115,13 +115,13 @@ test "a clear sky doesn't keep the bus out after return_by" {
 
 test "extra_minutes adds a line for each choice and offer, and changes no other" (seed: u32) {
   var rng = random.new(seed)
-  (tour, sky) = generated.linked_night(edit rng)
-  tonight = samples.forecast_for(tour, sky)
-  longer = with_extra(tour, 1 + rng.below(180))
-  expect advice.advise(longer, tonight) == advice.advise(tour, tonight)
+  (plan, sky) = generated.linked_night(edit rng)
+  tonight = samples.forecast_for(plan, sky)
+  longer = with_extra(plan, 1 + rng.below(180))
+  expect advice.advise(longer, tonight) == advice.advise(plan, tonight)
 
   var expected = List<Text>()
-  for line in advice_in_words(tour, tonight).lines() {
+  for line in advice_in_words(plan, tonight).lines() {
     expected.push(line)
     if line.contains("be back at") { expected.push("added") }
   }
@@ -133,7 +133,7 @@ test "extra_minutes adds a line for each choice and offer, and changes no other"
 }
 
 test "the table gives each stop's scores and verdict" {
-  tour = plan_with([
+  plan = plan_with([
     stop(1, 10),
     stop(2, 10),
     stop(1, 125),
@@ -142,7 +142,7 @@ test "the table gives each stop's scores and verdict" {
   ])
   tonight =
     evening(2, [hour([5, 5], sun: -3), hour([100, 20]), hour([41, 255]), none, hour([7, 7])])
-  expect stop_table(tour, tonight, advice.advise(tour, tonight)) == """
+  expect stop_table(plan, tonight, advice.advise(plan, tonight)) == """
     Stop      20:00  21:00  22:00  23:00  00:00  01:00  Best visit
     Stop 1     (5)   100     41     (0)*    7     (0)*  80 from 21:00
     Stop 2     (5)    20      0 *   (0)*    7     (0)*  13 from 21:00, too low
@@ -154,8 +154,8 @@ test "the table gives each stop's scores and verdict" {
     """
 }
 
-fn lines_for(tour: Plan) -> Text {
-  link_lines(tour, advice.advise(tour, evening(3, [none, hour([90, 0, 0]), hour([0, 60, 0])])))
+fn lines_for(plan: Plan) -> Text {
+  link_lines(plan, advice.advise(plan, evening(3, [none, hour([90, 0, 0]), hour([0, 60, 0])])))
 }
 
 test "each link has a line, with its stops as visited, or else as listed" {
@@ -166,9 +166,9 @@ test "each link has a line, with its stops as visited, or else as listed" {
     Stop { ..stop(3, 0), name: "a\nb", road: :closed },
   ]
   links = [link(1, 0, 15), link(2, 1, 0), link(2, 0, 31), link(3, 0, 0)]
-  var tour = linked(stops, links)
-  tour.limits.min_score = 41
-  expect lines_for(tour) == """
+  var plan = linked(stops, links)
+  plan.limits.min_score = 41
+  expect lines_for(plan) == """
     Stop 1, then Stop 2: 80 from 21:00
     Stop 3, then Stop 2: 40 from 21:30, too low
     Stop 3, then Stop 1: not dark for long enough
@@ -186,21 +186,21 @@ const odd_chars: Str = "\u{200e}\u{200f}\u{61c}\u{202e}\u{2066}\n\r\t\u{1b}\u{7f
 
 // All that follows the table, with a link for each verdict, two choices and an offer.
 fn lines_after_table(names: [Text]) -> Text {
-  var tour = linked(
+  var plan = linked(
     [stop(1, 10), stop(2, 20), stop(1, 300), Stop { ..stop(1, 10), road: :closed }, stop(1, 30)],
     [link(1, 0, 15), link(0, 2, 0), link(3, 1, 0), link(4, 1, 31)],
   )
 
-  for at, name in names { tour.stops[at].name = name }
+  for at, name in names { plan.stops[at].name = name }
   tonight = evening(2, [none, hour([90, 0]), hour([0, 90])])
-  advised = advice.advise(tour, tonight)
-  link_lines(tour, advised) + decision(tour, tonight, advised)
+  advised = advice.advise(plan, tonight)
+  link_lines(plan, advised) + decision(plan, tonight, advised)
 }
 
 fn name_in_table(name: Str) -> Text {
-  tour = plan_with([Stop { ..stop(1, 10), name }])
+  plan = plan_with([Stop { ..stop(1, 10), name }])
   tonight = evening(1, [hour([90])])
-  line = stop_table(tour, tonight, advice.advise(tour, tonight)).lines()[1]
+  line = stop_table(plan, tonight, advice.advise(plan, tonight)).lines()[1]
   line.cut_text("   90 ").0
 }
 
@@ -226,11 +226,11 @@ fn entry_for(figures: [Text], weights: Weights) -> (Text, Bool) {
     text.add("{name}\n{figures[3 + at]}\n")
   }
 
-  tour = Plan { ..plan_with([Stop { ..stop(1, 10), name: "A" }]), weights }
-  var reader = Reader.new(Request { weights, places: [tour.stops[0].place()], most_tiles: 1 })
+  plan = Plan { ..plan_with([Stop { ..stop(1, 10), name: "A" }]), weights }
+  var reader = Reader.new(Request { weights, places: [plan.stops[0].place()], most_tiles: 1 })
   reader.add_lines(text + "end")
   tonight = reader.finish()
-  table = stop_table(tour, tonight, advice.advise(tour, tonight))
+  table = stop_table(plan, tonight, advice.advise(plan, tonight))
   entry = table.lines()[1][1..].trim().cut_text("  ").0
   (entry.trim_chars(ascii_set("()* ")), entry.has('*'))
 }

@@ -98,9 +98,9 @@ pub fn forecast_for(plan: Plan, night: WholeNight) -> Forecast {
 fn forecast_of(night: WholeNight, request: Request) -> Forecast {
   Summary { columns, rows, layout, places, hours } = model.summary(night, request)
   grids: ProofOnly<Grids> = proof_only(Grids {})
-  marks = places.map((place, _) => Size((place.row - 1) * columns + place.column - 1))
+  offsets = places.map((place, _) => Size((place.row - 1) * columns + place.column - 1))
   Forecast.new(
-    Frame { columns, rows, layout, marks },
+    Frame { columns, rows, layout, offsets },
     request.weights,
     hours.map(slot => slot.map(hour => Hour {
       sun: hour.sun,

@@ -7,8 +7,8 @@ import ./samples { at, doubtful_hours, evening, hour, plan_with, scoring, stop, 
 
 // The first of the hours begins at 20:00. The minimum score is 30, and the bus is due at 02:00.
 fn leaves_at(finish: Str, most: ExtraMinutes?, hours: [WholeHour?], drive: Size = 20) -> Text {
-  tour = with_extra(plan_with([]), most)
-  clock(until(tour, evening(1, hours), stop(1, drive), at(finish).minute))
+  plan = with_extra(plan_with([]), most)
+  clock(until(plan, evening(1, hours), stop(1, drive), at(finish).minute))
 }
 
 test "under a good sky, it lasts for extra_minutes" {
@@ -42,21 +42,21 @@ test "it ends in time for the drive home" {
 }
 
 test "it doesn't run past the end of the night" {
-  var tour = with_extra(plan_with([]), 180)
-  tour.tour.return_by = at("11:59")
+  var plan = with_extra(plan_with([]), 180)
+  plan.tour.return_by = at("11:59")
   tonight = evening(1, scoring([100; 16]))
-  expect clock(until(tour, tonight, stop(1, 0), at(each("11:00", "11:59")).minute)) == "11:59"
+  expect clock(until(plan, tonight, stop(1, 0), at(each("11:00", "11:59")).minute)) == "11:59"
 }
 
 test "it matches the plain version, at any stop and time of the tour" (seed: u32) {
   var rng = random.new(seed)
   (linked, tonight) = generated.linked_night(edit rng)
-  trial = with_extra(linked, 1 + rng.below(180))
-  forecast = samples.forecast_for(trial, tonight)
-  for place in trial.stops {
-    for finish in trial.tour.depart.minute..=trial.tour.return_by.minute by 7 {
-      expect until(trial, forecast, place, finish) - finish
-        == model.added_minutes(trial, tonight, place, finish)
+  plan = with_extra(linked, 1 + rng.below(180))
+  forecast = samples.forecast_for(plan, tonight)
+  for each_stop in plan.stops {
+    for finish in plan.tour.depart.minute..=plan.tour.return_by.minute by 7 {
+      expect until(plan, forecast, each_stop, finish) - finish
+        == model.added_minutes(plan, tonight, each_stop, finish)
     }
   }
 }

@@ -255,16 +255,16 @@ fn frame_for(request: Request, columns: Side, rows: Side) -> Frame {
     and result.rows == rows
     and request.is_met_by(result)
 
-  var marks = List<Size>()
+  var offsets = List<Size>()
   for place in request.places {
     if place.column <= columns and place.row <= rows {
-      marks.push((place.row - 1) * columns + place.column - 1)
+      offsets.push((place.row - 1) * columns + place.column - 1)
     }
   }
 
-  marks.sort()
-  marks.dedup()
-  Frame { columns, rows, layout: tiles.layout_for(columns, rows, request.most_tiles), marks }
+  offsets.sort()
+  offsets.dedup()
+  Frame { columns, rows, layout: tiles.layout_for(columns, rows, request.most_tiles), offsets }
 }
 
 fn slot_for(

@@ -31,8 +31,9 @@ pub type Tally {
     at < @points.size and @points[at] == @grids.points_left(at, @sky_score, @weights)
   }
   // Each place has its own cell's readings.
-  claim @cells.size == @frame.marks.size
-    and every position in 0..@cells.size { @cells[position] == @grids.cell(@frame.marks[position]) }
+  claim @cells.size == @frame.offsets.size and every position in 0..@cells.size {
+    @cells[position] == @grids.cell(@frame.offsets[position])
+  }
 
 const unknown_cell = Cell {
   low: score.missing,
@@ -60,7 +61,7 @@ pub fn Tally.new(
     heading,
     weights,
     points: spare,
-    cells: List.filled(frame.marks.size, unknown_cell),
+    cells: List.filled(frame.offsets.size, unknown_cell),
     sky_score: score.sky_score(heading.light(), weights),
     shares: Layer.all.map(layer => layer.shares(weights)),
   }
@@ -89,30 +90,30 @@ pub fn Tally.add(edit self, readings: [u8]) {
     grids.readings_take_their_share(@grids, layer, readings, at, @sky_score, @weights)
   }
 
-  record(layer, readings, start, @frame.marks, edit @cells)
+  record(layer, readings, start, @frame.offsets, edit @cells)
   @count = end
   @grids = proof_only(@grids.replaced(layer, @grids.of(layer) + readings))
 }
 
-// Notes the readings of the marked cells, among those from `start` on.
-fn record(layer: Layer, readings: [u8], start: Size, marks: [Size], edit cells: [Cell]) {
-  require cells.size == marks.size
-  proved require every j in 0..marks.size {
-    every i in 0..j { marks[i] < marks[j] }
+// Notes the readings of the cells at these offsets, among those from `start` on.
+fn record(layer: Layer, readings: [u8], start: Size, offsets: [Size], edit cells: [Cell]) {
+  require cells.size == offsets.size
+  proved require every j in 0..offsets.size {
+    every i in 0..j { offsets[i] < offsets[j] }
   }
 
-  claim every position, mark in marks {
+  claim every position, offset in offsets {
     cells[position]
-      == if start <= mark < start + readings.size {
-        layer.recorded(readings[mark - start], (old cells)[position])
+      == if start <= offset < start + readings.size {
+        layer.recorded(readings[offset - start], (old cells)[position])
       } else {
         (old cells)[position]
       }
   }
 
-  for position in marks.partition_point(mark => mark < start)..marks.size {
-    if marks[position] >= start + readings.size { break }
-    cells[position] = layer.recorded(readings[marks[position] - start], cells[position])
+  for position in offsets.partition_point(offset => offset < start)..offsets.size {
+    if offsets[position] >= start + readings.size { break }
+    cells[position] = layer.recorded(readings[offsets[position] - start], cells[position])
   }
 }
 

@@ -10,8 +10,8 @@ fn verdict(
   hours: [WholeHour?],
   stops: [Stop] = [stop(1, 10), stop(2, 20)],
 ) -> Verdict {
-  tour = linked(stops, [route])
-  best_trip(tour, evening(2, hours), tour.two_stops else panic("it has links"), route)
+  plan = linked(stops, [route])
+  best_trip(plan, evening(2, hours), plan.two_stops else panic("it has links"), route)
 }
 
 fn trip(route: Link, arrive: Str, leave: Str, points: Int) -> Verdict {
@@ -65,15 +65,15 @@ expect verdict(link(0, 1, 500), []) == :too_far
 
 test "a link's best trip matches a search of both ways, every start and every split" (seed: u32) {
   var rng = random.new(seed)
-  (trial, tonight) = generated.linked_night(edit rng)
-  rules = trial.two_stops else panic("it has links")
-  forecast = samples.forecast_for(trial, tonight)
+  (plan, tonight) = generated.linked_night(edit rng)
+  rules = plan.two_stops else panic("it has links")
+  forecast = samples.forecast_for(plan, tonight)
   for index, listed in rules.links {
-    found = match best_trip(trial, forecast, rules, listed) {
+    found = match best_trip(plan, forecast, rules, listed) {
       :trip(best) => some(samples.plain_trip(best))
       else => none
     }
 
-    expect found == model.best_trip(trial, tonight, [index])
+    expect found == model.best_trip(plan, tonight, [index])
   }
 }

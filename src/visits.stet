@@ -38,17 +38,18 @@ pub spec fn points_until(plan: Plan, forecast: Forecast, stop: Stop, end: Int) -
 pub spec fn is_dark_at(plan: Plan, forecast: Forecast, stop: Stop, minute: Int) -> Bool {
   some(some(hour)) = forecast.hours.get(minute / 60) else return false
   some(sun) = hour.sun else return false
-  some(glow) = hour.grids.glow.get(place(forecast, stop)) else return false
+  some(glow) = hour.grids.glow.get(offset_of(forecast, stop)) else return false
   sun <= plan.limits.max_sun and glow <= plan.limits.max_glow
 }
 
 pub spec fn score_at(plan: Plan, forecast: Forecast, stop: Stop, minute: Int) -> Int {
   some(some(hour)) = forecast.hours.get(minute / 60) else return 0
-  score.cell_score(hour.grids.cell(place(forecast, stop)), hour.light(), plan.weights)
+  score.cell_score(hour.grids.cell(offset_of(forecast, stop)), hour.light(), plan.weights)
 }
 
-// The stop's own cell in a whole grid.
-pub spec fn place(forecast: Forecast, stop: Stop) -> Int {
+// Where the stop's own cell is in a whole grid. It's kept apart from `Place.offset`, which it
+// checks.
+pub spec fn offset_of(forecast: Forecast, stop: Stop) -> Int {
   (stop.row - 1) * forecast.columns + stop.column - 1
 }
 

@@ -159,7 +159,7 @@ proof fn cloud_by_the_minute(plan: Plan, cloudier: Forecast, clearer: Forecast, 
   require has_more_cloud(cloudier, clearer)
   claim no_minute_is_better(plan, cloudier, clearer, stop)
 
-  at = visits.place(clearer, stop)
+  at = visits.offset_of(clearer, stop)
   prove every minute in 0..60 * night.hours {
     is_no_better_at(plan, cloudier, clearer, stop, minute)
   } by {
@@ -178,7 +178,7 @@ proof fn gaps_by_the_minute(plan: Plan, gappy: Forecast, real: Forecast, stop: S
   require has_more_gaps(gappy, real)
   claim no_minute_is_better(plan, gappy, real, stop)
 
-  at = visits.place(real, stop)
+  at = visits.offset_of(real, stop)
   prove every minute in 0..60 * night.hours {
     is_no_better_at(plan, gappy, real, stop, minute)
   } by {
