@@ -3,9 +3,9 @@
 import cli
 import cores
 import io
-import json
 import system
 import ./advice
+import ./bad_plan { BadPlan }
 import ./forecast { Forecast }
 import ./forecast_file
 import ./listing
@@ -26,23 +26,11 @@ data Options {
 
 Options is cli.Cli { plan as "PLAN", forecast as "FORECAST" }
 
+// A file that can't be read, or a mistake in the forecast. A mistake in the plan is a BadPlan.
 data BadInput { message: Text }
 
-fn bad_stop(stop: plan.BadStop) -> BadInput {
-  BadInput { message: "plan: {stop.name} {stop.problem}" }
-}
-
 fn read_plan(file: cli.File) -> Plan {
-  plan.read(io.read(file.path())) catch e {
-    fail match e {
-      io.Error(error) => BadInput { message: "{error}" }
-      json.Error(error) => BadInput { message: "plan: {error}" }
-      plan.BadStop(stop) => bad_stop(stop)
-      plan.BadTwoStops(bad) => BadInput {
-        message: "plan: \"two_stops.{bad.field}\": {bad.problem}",
-      }
-    }
-  }
+  plan.read(io.read(file.path()) catch e { fail BadInput { message: "{e}" } })
 }
 
 fn read_forecast(file: cli.FileOrDash, request: Request) -> Forecast {
@@ -141,14 +129,8 @@ fn print_advice(plan: Plan, tonight: Forecast, width: maps.Width) {
       and out.ends_with(report.decision(plan, tonight, advice.advise(plan, tonight)))
   }
 
-  plan.check_grid_is_that_of(tonight) catch e {
-    fail BadInput {
-      message: "plan: the stops were placed on {e.planned.columns} by {e.planned.rows} cells, "
-        + "but the forecast has {tonight.columns} by {tonight.rows}",
-    }
-  }
-
-  plan.check_stops_are_on(tonight) catch e { fail bad_stop(e) }
+  plan.check_grid_is_that_of(tonight)
+  plan.check_stops_are_on(tonight)
   advised = advice.advise(plan, tonight)
   io.with_stdout(add => {
     add(maps.draw(plan, tonight, advised, width))
@@ -160,6 +142,8 @@ fn print_advice(plan: Plan, tonight: Forecast, width: maps.Width) {
   })
 }
 
+fn refuse(message: Str) -> u8 { io.report(2, "aurora: {system.unquoted_line(message)}") }
+
 fn main() -> u8 {
   // Nothing is printed after the advice.
   claim never uses Stdout except [run, cli.read, cli.report]
@@ -167,7 +151,8 @@ fn main() -> u8 {
   options = cli.read<Options>("aurora") catch e { return cli.report(e) }
   run(options) catch e {
     return match e {
-      BadInput(input) => io.report(2, "aurora: {system.unquoted_line(input.message)}")
+      BadPlan(bad) => refuse("plan: {bad.message()}")
+      BadInput(input) => refuse(input.message)
       io.Error(error) => io.report(3, "aurora: the output is incomplete: {error}")
     }
   }

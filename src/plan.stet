@@ -1,6 +1,7 @@
 // What the operator decides: her weights, her limits, the tour's times, her stops and their links.
 import json { Json }
 import unicode
+import ./bad_plan { BadPlan }
 import ./forecast { Degrees, Forecast, Place }
 import ./night { Time }
 import ./score { Percent, Weights }
@@ -65,30 +66,24 @@ data WrittenLink { between: [Name; 2], drive_minutes: Size, road: Road }
 WrittenPlan is Json { null_is_none = false }
 Tour is Json { null_is_none = false }
 
-pub data BadStop { name: Text, problem: Text }
-
-pub data OtherGrid { planned: GridSize }
-
-// `field` is a path inside `two_stops`.
-pub data BadTwoStops { field: Text, problem: Text }
-
 pub fn read(source: [u8]) -> Plan {
-  written = json.decode_strict<WrittenPlan>(source) catch e { fail with_true_range(e, source) }
+  written = json.decode_strict<WrittenPlan>(source) catch e {
+    fail BadPlan.malformed(with_true_range(e, source))
+  }
+
   WrittenPlan { weights, limits, tour, stops, grid, two_stops } = take written
 
   // A stop that's listed twice could be both choices, or have a road that's both open and closed.
   var positions = Map<Text, Size>()
   for position, stop in stops {
     if positions.get_or_insert(key_of(stop.name), position) != position {
-      fail BadStop { name: stop.name, problem: "is listed twice" }
+      fail BadPlan.listed_twice(stop.name)
     }
   }
 
   some(WrittenTwoStops { min_stay_minutes, min_gain, links }) = two_stops
     else return Plan { weights, limits, tour, stops, grid }
-  if 2 * min_stay_minutes > tour.stay_minutes {
-    fail BadTwoStops { field: "min_stay_minutes", problem: "must be at most half of stay_minutes" }
-  }
+  if 2 * min_stay_minutes > tour.stay_minutes { fail BadPlan.min_stay_too_long }
 
   rules = TwoStops { min_stay_minutes, min_gain, links: find_links(links, stops, positions) }
   Plan { weights, limits, tour, stops, grid, two_stops: rules }
@@ -128,26 +123,19 @@ fn find_links(written: [WrittenLink], stops: [Stop], positions: Map<Text, Size>)
     (start, end) = (positions.get(key_of(one)), positions.get(key_of(other)))
     first = if start is some(at) { stops[at].name } else { one }
     second = if end is some(at) { stops[at].name } else { other }
-    from = start else fail bad_link(index, first, second, "{first} isn't a stop")
-    to = end else fail bad_link(index, first, second, "{second} isn't a stop")
-    if from == to { fail bad_link(index, first, second, "they're the same stop") }
+    from = start else fail BadPlan.bad_link(index, first, second, :unknown_stop(first))
+    to = end else fail BadPlan.bad_link(index, first, second, :unknown_stop(second))
+    if from == to { fail BadPlan.bad_link(index, first, second, :same_stop) }
 
     // A pair that's linked twice could have a road that's both open and closed.
     if not pairs.add((min(from, to), max(from, to))) {
-      fail bad_link(index, first, second, "they're already linked")
+      fail BadPlan.bad_link(index, first, second, :already_linked)
     }
 
     links.push(Link { from, to, drive_minutes: link.drive_minutes, road: link.road })
   }
 
   links
-}
-
-fn bad_link(index: Int, first: Str, second: Str, reason: Str) -> BadTwoStops {
-  BadTwoStops {
-    field: "links[{index}].between",
-    problem: "can't link {first} and {second}, as {reason}",
-  }
 }
 
 // Names that a reader would take for the same have the same key.
@@ -180,23 +168,22 @@ pub fn Plan.check_grid_is_that_of(self, forecast: Forecast) {
     == (@grid is none or @grid == GridSize { columns: forecast.columns, rows: forecast.rows })
 
   some(planned) = @grid else return
-  if (planned.columns, planned.rows) != (forecast.columns, forecast.rows) {
-    fail OtherGrid { planned }
-  }
+  if planned != size_of(forecast) { fail BadPlan.other_grid(planned, size_of(forecast)) }
 }
 
 pub fn Plan.check_stops_are_on(self, forecast: Forecast) {
   claim succeeds == every stop in @stops { stop.is_on(forecast) }
-  claim if fails BadStop { name, .. } {
+  claim if fails BadPlan.outside_the_grid(name, _) {
     any stop in @stops { stop.name == name and not stop.is_on(forecast) }
   }
 
   for stop in @stops {
-    if not stop.is_on(forecast) {
-      problem = "is outside the grid of {forecast.columns} by {forecast.rows} cells"
-      fail BadStop { name: stop.name, problem }
-    }
+    if not stop.is_on(forecast) { fail BadPlan.outside_the_grid(stop.name, size_of(forecast)) }
   }
+}
+
+fn size_of(forecast: Forecast) -> GridSize {
+  GridSize { columns: forecast.columns, rows: forecast.rows }
 }
 
 // Where the stop's readings are among each hour's cells.

@@ -21,14 +21,7 @@ const sample = """
 fn refusal(from: Str, to: Str) -> Text { problem_in(sample.replace(from, to)) }
 
 fn problem_in(source: Str) -> Text {
-  _ = read(source) catch e {
-    return match e {
-      json.Error(error) => "{error}"
-      BadStop(stop) => "{stop.name} {stop.problem}"
-      BadTwoStops(bad) => "{bad.field}: {bad.problem}"
-    }
-  }
-
+  _ = read(source) catch e { return e.message() }
   "accepted"
 }
 
@@ -118,7 +111,7 @@ test "stops are refused just if a reader would take two for the same" (seed: u32
   if Set.of(picked).size == picked.size {
     expect read(written(plan)) == plan
   } else {
-    expect read(written(plan)) fails BadStop { problem: "is listed twice", .. }
+    expect read(written(plan)) fails :listed_twice(_)
   }
 }
 
@@ -147,7 +140,7 @@ test two_stops_refusal {
   one_link, ""             => "accepted"
   ": 5,", ": 100,"         => "accepted"
   two_stops_sample, "null" => `"two_stops": is null`
-  "45", "46"               => "min_stay_minutes: must be at most half of stay_minutes"
+  "45", "46"               => `"two_stops.min_stay_minutes": must be at most half of stay_minutes`
   "45", "0"                => `"two_stops.min_stay_minutes": must be at least 1`
   ": 5,", ": 0,"           => `"two_stops.min_gain": must be 1 to 100`
   ": 5,", ": 101,"         => `"two_stops.min_gain": must be 1 to 100`
@@ -165,13 +158,13 @@ test "the list of links is needed" {
 
 test "a bad link is refused with both names, as in the stops" {
   expect two_stops_refusal("Grótta", "Grotta")
-    == "links[0].between: can't link Grotta and Þingvellir, as Grotta isn't a stop"
+    == `"two_stops.links[0].between": can't link Grotta and Þingvellir, as Grotta isn't a stop`
   expect two_stops_refusal("þingvellir ", "Vík")
-    == "links[0].between: can't link Grótta and Vík, as Vík isn't a stop"
+    == `"two_stops.links[0].between": can't link Grótta and Vík, as Vík isn't a stop`
   expect two_stops_refusal("Grótta", "ÞINGVELLIR")
-    == "links[0].between: can't link Þingvellir and Þingvellir, as they're the same stop"
+    == `"two_stops.links[0].between": can't link Þingvellir and Þingvellir, as they're the same stop`
   expect two_stops_refusal(one_link, "{one_link}, {one_link}")
-    == "links[1].between: can't link Grótta and Þingvellir, as they're already linked"
+    == `"two_stops.links[1].between": can't link Grótta and Þingvellir, as they're already linked`
 }
 
 test "links are refused just if a stop is unknown, or a stop or a pair repeats" (seed: u32) {
@@ -193,7 +186,7 @@ test "links are refused just if a stop is unknown, or a stop or a pair repeats" 
     expect read(source).two_stops?.links
       == pairs.map(((from, to)) => Link { from, to, drive_minutes: 5, road: :open })
   } else {
-    expect read(source) fails BadTwoStops { .. }
+    expect read(source) fails :bad_link(_, _, _, _)
   }
 }
 
@@ -291,8 +284,6 @@ test "stops count from the top left, and have to be on the grid" {
   plan = read(sample)
   expect plan.stops.map(stop => stop.cell_index(blank_forecast(5, 2))) == [7, 0]
   expect plan.check_stops_are_on(blank_forecast(3, 2)) succeeds
-  expect plan.check_stops_are_on(each(blank_forecast(2, 2), blank_forecast(3, 1))) fails BadStop {
-    name: "Þingvellir",
-    ..,
-  }
+  smaller = each(blank_forecast(2, 2), blank_forecast(3, 1))
+  expect plan.check_stops_are_on(smaller) fails :outside_the_grid("Þingvellir", _)
 }
