@@ -10,7 +10,9 @@ import ./forecast { Forecast }
 import ./forecast_file
 import ./listing
 import ./maps
+import ./placement
 import ./plan { Plan }
+import ./plan_file
 import ./report
 import ./score
 import ./source
@@ -30,7 +32,7 @@ Options is cli.Cli { plan as "PLAN", forecast as "FORECAST" }
 data BadInput { message: Text }
 
 fn read_plan(file: cli.File) -> Plan {
-  plan.read(io.read(file.path()) catch e { fail BadInput { message: "{e}" } })
+  plan_file.read(io.read(file.path()) catch e { fail BadInput { message: "{e}" } })
 }
 
 fn read_forecast(file: cli.FileOrDash, request: Request) -> Forecast {
@@ -129,8 +131,8 @@ fn print_advice(plan: Plan, tonight: Forecast, width: maps.Width) {
       and out.ends_with(report.decision(plan, tonight, advice.advise(plan, tonight)))
   }
 
-  plan.check_grid_is_that_of(tonight)
-  plan.check_stops_are_on(tonight)
+  placement.check_grid(plan, tonight)
+  placement.check_stops(plan, tonight)
   advised = advice.advise(plan, tonight)
   io.with_stdout(add => {
     add(maps.draw(plan, tonight, advised, width))

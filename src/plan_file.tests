@@ -277,13 +277,3 @@ test "a value that isn't a whole number is told that, and not a range" {
 
   expect problem_with(field, value) == "\"{path}\": {problem}"
 }
-
-fn blank_forecast(columns: Size, rows: Size) -> Forecast { samples.evening(columns, [], rows) }
-
-test "stops count from the top left, and have to be on the grid" {
-  plan = read(sample)
-  expect plan.stops.map(stop => stop.cell_index(blank_forecast(5, 2))) == [7, 0]
-  expect plan.check_stops_are_on(blank_forecast(3, 2)) succeeds
-  smaller = each(blank_forecast(2, 2), blank_forecast(3, 1))
-  expect plan.check_stops_are_on(smaller) fails :outside_the_grid("Þingvellir", _)
-}
