@@ -6,7 +6,10 @@ import ./names { Name }
 import ./night { Time }
 import ./score { Percent, Weights }
 
+// If you add or rename a field that's a Positive, a ScoreLimit or a Percent, or change its type,
+// change true_range.stet's list of fields too. Otherwise its errors may give a false range.
 pub type Positive = Size where it >= 1
+
 pub type Road = open | closed
 
 // No sky is dark while the sun is up, and nobody goes out for a score of 0.

@@ -4,6 +4,7 @@ import ./bad_plan { BadPlan }
 import ./names { Name, key_of }
 import ./plan { GridSize, Limits, Link, Plan, Positive, Road, ScoreLimit, Stop, Tour, TwoStops }
 import ./score { Weights }
+import ./true_range
 
 // The plan as it's written, in which links give their stops by name.
 data WrittenPlan {
@@ -22,7 +23,7 @@ WrittenPlan is Json { null_is_none = false }
 
 pub fn read(source: [u8]) -> Plan {
   written = json.decode_strict<WrittenPlan>(source) catch e {
-    fail BadPlan.malformed(with_true_range(e, source))
+    fail BadPlan.malformed(true_range.reworded(e, source))
   }
 
   WrittenPlan { weights, limits, tour, stops, grid, two_stops } = take written
@@ -41,32 +42,6 @@ pub fn read(source: [u8]) -> Plan {
 
   rules = TwoStops { min_stay_minutes, min_gain, links: find_links(links, stops, positions) }
   Plan { weights, limits, tour, stops, grid, two_stops: rules }
-}
-
-// The JSON reader says these of a number that's out of range. They go by the type that it's stored
-// in, such as a byte, so they may give a wider range than the field's, or only a part of it.
-const stored_ranges: List<Str> = [
-  "must be 0 to 255",
-  "must be at most 100",
-  "must be at least 0, and not too large",
-  "is out of range",
-]
-
-fn with_true_range(take error: json.Error, source: [u8]) -> json.Error {
-  if not stored_ranges.has("{error.reason}") { return error }
-  is_negative = error.offset is some(start) and source[start] == '-'
-  error.reason = match error.path.split('.').list() {
-    ["weights", _] | [_, "max_glow"] => "must be 0 to 100"
-    [_, "min_score" | "min_gain"] => "must be 1 to 100"
-    [_, "stay_minutes" | "min_stay_minutes" | "column" | "row"] | ["grid", _] => if is_negative {
-      "must be at least 1"
-    } else {
-      "must be at least 1, and not too large"
-    }
-    else => return error
-  }
-
-  error
 }
 
 // `positions` has each stop's position, by the key of its name.

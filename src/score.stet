@@ -8,7 +8,8 @@ pub type Percent = u8 where it <= 100
 // A grid holds one byte for each cell. It's a percentage, or above 100 if the forecast is missing.
 pub const missing: u8 = 255
 
-// The share of the points that each hindrance takes away when it's at its worst.
+// The share of the points that each hindrance takes away when it's at its worst. true_range.stet
+// takes every weight to be a Percent.
 pub data Weights {
   twilight: Percent,
   moon: Percent,
