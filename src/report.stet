@@ -6,7 +6,7 @@ import ./night { Minute, clock, clock_face }
 import ./plan { Link, Plan, Stop }
 import ./staying_on
 import ./trips { Trip }
-import ./visits { Sky, Verdict }
+import ./visits { Obstacle, Sky, Verdict }
 
 pub fn decision(plan: Plan, forecast: Forecast, advised: Advice) -> Text {
   proved require visit_keeps_to_the_tour(plan, advised.first)
@@ -276,15 +276,15 @@ fn add_sky(edit line: Text, sky: Sky, width: Int) {
   line.add(if sky.has_gap { "*  " } else { "   " })
 }
 
-const road_closed = "road closed"
-const too_far = "too far to be back on time"
-const not_dark = "not dark for long enough"
+table obstacle_text(obstacle: Obstacle) -> Str {
+  :road_closed => "road closed"
+  :too_far     => "too far to be back on time"
+  :not_dark    => "not dark for long enough"
+}
 
 fn verdict_text(plan: Plan, verdict: Verdict) -> Text {
   match verdict {
-    :road_closed => road_closed
-    :too_far => too_far
-    :not_dark => not_dark
+    :ruled_out(obstacle) => obstacle_text(obstacle)
     :visit(visit) => summary(plan, visit.points, visit.arrive)
   }
 }
@@ -300,9 +300,7 @@ pub fn link_lines(plan: Plan, advised: Advice) -> Text {
   var lines = ""
   for index, link in rules.links {
     lines.add(match advised.link_verdicts[index] {
-      :road_closed => "{stop_names(plan, link)}: {road_closed}\n"
-      :too_far => "{stop_names(plan, link)}: {too_far}\n"
-      :not_dark => "{stop_names(plan, link)}: {not_dark}\n"
+      :ruled_out(obstacle) => "{stop_names(plan, link)}: {obstacle_text(obstacle)}\n"
       :trip(trip) => "{stop_names(plan, trip.route)}: {summary(plan, trip.points, trip.arrive)}\n"
     })
   }

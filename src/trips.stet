@@ -3,14 +3,14 @@
 import ./forecast { Forecast }
 import ./night { Minute }
 import ./plan { Link, Plan, Positive, Stop, TwoStops }
-import ./visits { Sky, is_dark_at, points_between, points_until, score_at, sum_until }
+import ./visits { Obstacle, Sky, is_dark_at, points_between, points_until, score_at, sum_until }
 
 // `route` is the link in the direction that it's driven. `arrive` and `leave` are the times at the
 // first stop, and `points` adds up the score over each minute of both stays.
 pub data Trip { route: Link, arrive: Minute, leave: Minute, points: Int }
 
 // The best trip that a link allows, or why it allows none.
-pub type Verdict = trip(Trip) | road_closed | too_far | not_dark
+pub type Verdict = trip(Trip) | ruled_out(Obstacle)
 
 // Whether the bus may follow the route, arriving at its first stop and leaving it at these minutes.
 pub spec fn is_allowed(
@@ -117,23 +117,23 @@ pub fn best_trip(plan: Plan, forecast: Forecast, rules: TwoStops, link: Link) ->
   require plan.has_ends_of(link)
   require plan.stops[link.from].is_on(forecast), plan.stops[link.to].is_on(forecast)
   claim is_best_along(plan, forecast, link, result)
-  claim (result is :road_closed) == not is_open(plan, link)
-  claim (result is :too_far)
+  claim (result is :ruled_out(:road_closed)) == not is_open(plan, link)
+  claim (result is :ruled_out(:too_far))
     == (is_open(plan, link)
       and plan.tour.depart.minute + drive_in_all(plan, link) + plan.tour.stay_minutes
         > plan.tour.return_by.minute)
 
   roads = [plan.stops[link.from].road, link.road, plan.stops[link.to].road]
-  if roads.has(:closed) { return :road_closed }
+  if roads.has(:closed) { return :ruled_out(:road_closed) }
   away = driving_minutes(plan, link) + plan.tour.stay_minutes
-  if plan.tour.depart.minute + away > plan.tour.return_by.minute { return :too_far }
+  if plan.tour.depart.minute + away > plan.tour.return_by.minute { return :ruled_out(:too_far) }
 
   listed = best_one_way(plan, forecast, rules, link)
   opposite = best_one_way(plan, forecast, rules, link.reversed())
   match (listed, opposite) {
     (some(one), some(other)) => :trip(if rank(plan, other) > rank(plan, one) { other } else { one })
     (some(only), none) | (none, some(only)) => :trip(only)
-    (none, none) => :not_dark
+    (none, none) => :ruled_out(:not_dark)
   }
 }
 

@@ -45,23 +45,24 @@ test "the drive needs neither darkness nor a forecast, but the bus never waits" 
   doubtful = each(hour([100, 100], sun: -11.99), hour([100, 100], glow: 26), none)
   hours = [none, hour([50, 0]), doubtful, hour([0, 80])]
   expect verdict(link(0, 1, 60), hours) == trip(link(0, 1, 60), "21:30", "22:00", 30 * 50 + 60 * 80)
-  expect verdict(link(0, 1, 59), hours) == :not_dark
+  expect verdict(link(0, 1, 59), hours) == :ruled_out(:not_dark)
 }
 
 test "a link may be just short enough" {
   even = List.filled(6, hour([50, 50]))
   expect verdict(link(0, 1, 240), even) == trip(link(0, 1, 240), "20:10", "20:30", 90 * 50)
-  expect verdict(link(0, 1, each(241, 1 << 56)), even) == :too_far
+  expect verdict(link(0, 1, each(241, 1 << 56)), even) == :ruled_out(:too_far)
 }
 
 test "any closed road is named before the distance and the dark" {
   closed = each(0..3)
   var stops = [stop(1, 10), stop(2, 20)], route = link(0, 1, each(5, 500))
   if closed < 2 { stops[closed].road = :closed } else { route.road = :closed }
-  expect verdict(route, each([], List.filled(6, hour([100, 100]))), stops) == :road_closed
+  expect verdict(route, each([], List.filled(6, hour([100, 100]))), stops)
+    == :ruled_out(:road_closed)
 }
 
-expect verdict(link(0, 1, 500), []) == :too_far
+expect verdict(link(0, 1, 500), []) == :ruled_out(:too_far)
 
 test "a link's best trip matches a search of both ways, every start and every split" (seed: u32) {
   var rng = random.new(seed)

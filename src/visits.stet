@@ -7,8 +7,11 @@ import ./score { Percent }
 // `points` adds up the stop's score over each minute of the stay.
 pub data Visit { arrive: Minute, points: Int }
 
+// Why a stop allows no visit, or a link no trip.
+pub type Obstacle = road_closed | too_far | not_dark
+
 // The best visit that a stop allows, or why it allows none.
-pub type Verdict = visit(Visit) | road_closed | too_far | not_dark
+pub type Verdict = visit(Visit) | ruled_out(Obstacle)
 
 // A stop's sky in one hour.
 pub data Sky { score: Percent, is_dark: Bool, has_gap: Bool }
@@ -109,17 +112,17 @@ pub fn best_visit(plan: Plan, forecast: Forecast, stop: Stop) -> Verdict {
   require stop.is_on(forecast)
   claim is_best_before(plan, forecast, stop, result, 60 * night.hours)
 
-  if stop.road is :closed { return :road_closed }
+  if stop.road is :closed { return :ruled_out(:road_closed) }
   stay = plan.tour.stay_minutes
   first_arrival = plan.tour.depart.minute + stop.drive_minutes
   last_arrival = plan.tour.return_by.minute - stop.drive_minutes - stay
-  if first_arrival > last_arrival { return :too_far }
+  if first_arrival > last_arrival { return :ruled_out(:too_far) }
 
   // The arrivals from `from` up to `to` all have stays that begin in one hour and end in another.
   // Each minute's delay swaps the first hour's score for the last's, so the best is at one end.
   hours = skies(plan, forecast, stop)
   proof sums_agree(plan, forecast, stop, hours)
-  var best = Verdict.not_dark, from = first_arrival
+  var best = Verdict.ruled_out(:not_dark), from = first_arrival
   while from <= last_arrival {
     invariant is_best_before(plan, forecast, stop, best, from)
 

@@ -21,12 +21,13 @@ test "the bus leaves the best sky to be back on time" {
 
 test "a stop may be just near enough" {
   expect verdict(135, scoring([50; 6])) == visit("22:15", 90 * 50)
-  expect verdict(each(136, 1 << 56), scoring([50; 6])) == :too_far
+  expect verdict(each(136, 1 << 56), scoring([50; 6])) == :ruled_out(:too_far)
 }
 
 test "a closed road rules out a perfect sky" {
   closed = Stop { ..stop(1, 20), road: :closed }
-  expect best_visit(plan_with([]), evening(1, scoring([100; 6])), closed) == :road_closed
+  expect best_visit(plan_with([]), evening(1, scoring([100; 6])), closed)
+    == :ruled_out(:road_closed)
 }
 
 test "the sun and the glow may be just at their limits" {
@@ -35,6 +36,6 @@ test "the sun and the glow may be just at their limits" {
 
 test "no minute of a stay is in an hour that may not be dark" {
   doubtful = each(doubtful_hours())
-  expect verdict(0, [hour([100]), doubtful, hour([100])]) == :not_dark
+  expect verdict(0, [hour([100]), doubtful, hour([100])]) == :ruled_out(:not_dark)
   expect verdict(0, [hour([100]), doubtful, hour([40]), hour([40])]) == visit("22:00", 90 * 40)
 }
