@@ -13,6 +13,7 @@ import ./maps
 import ./placement
 import ./plan { Plan }
 import ./plan_file
+import ./reasons
 import ./report
 import ./score
 import ./source
@@ -137,9 +138,9 @@ fn print_advice(plan: Plan, tonight: Forecast, width: maps.Width) {
   io.with_stdout(add => {
     add(maps.draw(plan, tonight, advised, width))
     add("\n")
-    add(report.stop_table(plan, tonight, advised))
+    add(reasons.stop_table(plan, tonight, advised))
     add("\n")
-    add(report.link_lines(plan, advised))
+    add(reasons.link_lines(plan, advised))
     add(report.decision(plan, tonight, advised))
   })
 }

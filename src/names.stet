@@ -1,4 +1,4 @@
-// Stops' names, as a person reads them.
+// Stops' names, as a person reads them: which are the same, and how they're printed.
 import unicode
 
 pub type Name = Text where not as_seen(it).is_empty(), "can't be blank"
@@ -16,3 +16,8 @@ fn as_seen(name: Str) -> Text {
 
   unicode.words(seen).join(" ")
 }
+
+// The name as the table of stops prints it: without direction marks that can't be seen, and with a
+// replacement for what could break a line. `format_table` does that cleaning for the table, so a
+// table of one cell is what keeps the advice and the links' lines the same as it.
+pub fn as_in_table(name: Str) -> Text { unicode.format_table([[name]], []).trim_suffix("\n") }
