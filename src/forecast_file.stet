@@ -4,7 +4,7 @@ import ./grids { Layer }
 import ./hour_line
 import ./night { Time }
 import ./row
-import ./script { Script }
+import ./proofs/script { Script }
 import ./survey { Request, Survey }
 
 pub data Invalid { line: Int, message: Text }

@@ -5,10 +5,10 @@
 import cores
 import io
 import system
-import ./cuts
+import ./proofs/cuts
 import ./forecast { Forecast }
 import ./forecast_file { Invalid, Reader }
-import ./script { Script }
+import ./proofs/script { Script }
 import ./survey { OutOfOrder, Request }
 
 const byte_order_mark = "\u{feff}"

@@ -9,7 +9,7 @@ import ./forecast { Forecast, Frame, Heading, Hour, Place }
 import ./grids { Layer }
 import ./night
 import ./score { Percent, Weights }
-import ./sheet { Layers, Section, Sheet, grid_that_counts }
+import ./proofs/sheet { Layers, Section, Sheet, grid_that_counts }
 import ./tally { Tally }
 import ./tiles { Layout, Side }
 

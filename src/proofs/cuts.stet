@@ -1,7 +1,7 @@
 // Why a forecast may be cut at its "hour" lines, and each part read after the opening alone. Only
 // proofs use it.
-import ./forecast { Forecast }
-import ./night
+import ../forecast { Forecast }
+import ../night
 import ./script { Script, heading_in, lines_follow_on }
 import ./sheet { Section, Sheet }
 

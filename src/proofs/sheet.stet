@@ -1,8 +1,8 @@
 // What a forecast says, with every reading kept. Only proofs use it.
-import ./forecast { Forecast, Heading, Hour }
-import ./grids { Layer }
-import ./night
-import ./score
+import ../forecast { Forecast, Heading, Hour }
+import ../grids { Layer }
+import ../night
+import ../score
 
 // A grid's readings, row by row.
 pub spec data Given { readings: List<u8> }

@@ -1,10 +1,10 @@
 // What a forecast's text says, line by line. Only proofs use it. It doesn't say which texts are
 // refused.
-import ./forecast { Forecast, Heading }
-import ./grids { Layer }
-import ./hour_line
-import ./night { Time }
-import ./row
+import ../forecast { Forecast, Heading }
+import ../grids { Layer }
+import ../hour_line
+import ../night { Time }
+import ../row
 import ./sheet { Sheet }
 
 // What the lines so far have said. `widths` has the length of each row.

@@ -1,11 +1,11 @@
 // Neither more cloud nor a gap in the forecast can make a visit, a trip or the advice better.
-import ./advice { Advice, advise }
-import ./forecast { Forecast }
-import ./night
-import ./plan { Link, Plan, Stop }
-import ./score
-import ./trips
-import ./visits { is_allowed, is_dark_at, points_until, score_at, worth }
+import ../advice { Advice, advise }
+import ../forecast { Forecast }
+import ../night
+import ../plan { Link, Plan, Stop }
+import ../score
+import ../trips
+import ../visits { is_allowed, is_dark_at, points_until, score_at, worth }
 
 // Whether the forecasts are the same, except that any of the cloud readings may be higher.
 pub spec fn has_more_cloud(cloudier: Forecast, clearer: Forecast) -> Bool {
