@@ -114,19 +114,25 @@ fn Reader.add_line(edit self, whole_line: [u8]) {
   if @has_ended { fail @invalid(`there's more after "end"`) }
   if not first.is_letter() { return @add_row(line) }
 
-  // This may have been meant as a row, so it doesn't show where the grid ends.
-  if words != "end" and layer_named(words) is none and words.words().first() != "hour" {
-    fail @invalid("expected hour, low, middle, high, glow, aurora, end or a row of numbers")
-  }
+  // An unknown line may have been meant as a row, so it doesn't show where the grid ends.
+  keyword = keyword_of(words)
+    else fail @invalid("expected hour, low, middle, high, glow, aurora, end or a row of numbers")
 
   @close_grid()
-  if words == "end" {
-    @has_ended = true
-  } else if layer_named(words) is some(layer) {
-    @open_grid(layer)
-  } else {
-    @add_hour(hour_line.read(words) catch e { fail @invalid(e.message) })
+  match keyword {
+    :end => @has_ended = true
+    :grid(layer) => @open_grid(layer)
+    :hour => @add_hour(hour_line.read(words) catch e { fail @invalid(e.message) })
   }
+}
+
+// The kinds of line that aren't rows.
+type Keyword = end | grid(Layer) | hour
+
+fn keyword_of(words: [u8]) -> Keyword? {
+  if words == "end" { return :end }
+  if layer_named(words) is some(layer) { return :grid(layer) }
+  if words.words().first() == "hour" { :hour } else { none }
 }
 
 fn layer_named(name: [u8]) -> Layer? {
