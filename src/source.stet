@@ -45,37 +45,33 @@ pub fn read(path: Path?, request: Request) -> Forecast {
 
   claim if succeeds { request.is_answered_by(result) }
 
+  // Standard input isn't opened if it's a pipe, or a file that's partly read or open for writing.
   opened = if path is some(name) { io.open(name) } else { io.open_stdin() }
-  file = opened else return read_rest_of_stdin(request)
-  before = file.stat()
-  if before.kind is not :file { return read_in_order(file.reader(), request) }
+  before = first_stat(opened)
+  is_file = before?.kind == :file
+  tonight = match opened {
+    some(file) if is_file => read_file(file, request)
+    some(file) => read_in_order(file.reader(), request)
+    none => read_in_order(io.stdin(), request)
+  }
 
   // A download that wrote over the file meanwhile would leave us with parts of two forecasts.
-  tonight = read_file(file, request)
-  if file.stat() != before { fail file.error(:changed) }
+  if is_file and stat(opened) != before {
+    fail io.Error { path: opened?.name else "standard input", reason: :changed }
+  }
+
   tonight
 }
 
-// Standard input has to be read in order if it's a pipe, but also if it's a file that's been partly
-// read or is open for writing too. Such a file can only be looked at by its name in /dev.
-fn read_rest_of_stdin(request: Request) -> Forecast {
-  claim never uses files except [files.read]
-  claim every contents: List<u8> {
-    if succeeds and (every io.stdin returned input { io.holds(input.name, contents) }) {
-      is_read_from(contents, result)
-    }
-  }
+// Standard input that isn't opened can only be looked at by its name in /dev.
+fn stat(opened: io.File?) -> io.Stat? {
+  if opened is some(file) { file.stat() } else { io.stat("/dev/stdin") }
+}
 
-  claim if succeeds { request.is_answered_by(result) }
-
-  // Where the system won't show us the file, it's no worse than a pipe.
-  before = io.stat("/dev/stdin") catch io.Error { reason: :denied, .. } { none }
-  tonight = read_in_order(io.stdin(), request)
-  if before?.kind == :file and io.stat("/dev/stdin") != before {
-    fail io.Error { path: "standard input", reason: :changed }
-  }
-
-  tonight
+// Where the system won't show us standard input, it's no worse than a pipe.
+fn first_stat(opened: io.File?) -> io.Stat? {
+  if opened is not none { return stat(opened) }
+  stat(none) catch io.Error { reason: :denied, .. } { none }
 }
 
 fn read_file(file: io.File, request: Request) -> Forecast {
