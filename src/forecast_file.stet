@@ -1,4 +1,5 @@
-// Reads a forecast, a few lines at a time. README.md describes the format.
+// Reads a forecast, a few lines at a time. README.md describes the format, and source.stet how
+// a Reader fits in with the rest.
 import ./forecast { Forecast, Heading }
 import ./grids { Layer }
 import ./hour_line
@@ -6,6 +7,9 @@ import ./night { Time }
 import ./row
 import ./proofs/script { Script }
 import ./survey { Request, Survey }
+
+// A file may begin with this, which is skipped before its lines come here.
+pub const byte_order_mark = "\u{feff}"
 
 pub data Invalid { line: Int, message: Text }
 

@@ -1,5 +1,5 @@
-// Reads the plan and the forecast, and prints the advice. Only this module and source.stet use
-// files or the terminal.
+// Reads the plan and the forecast, and prints the advice. Only this module, source.stet and
+// those in source/ use files or the terminal.
 import cli
 import cores
 import io
@@ -13,6 +13,7 @@ import ./maps
 import ./placement
 import ./plan { Plan }
 import ./plan_file
+import ./proofs/script
 import ./reasons
 import ./report
 import ./score
@@ -40,7 +41,7 @@ fn read_forecast(file: cli.FileOrDash, request: Request) -> Forecast {
   claim never uses files except [files.read]
   claim every contents: List<u8> {
     if succeeds and source.is_held_by(file.path(), contents) {
-      source.is_read_from(contents, result)
+      script.is_read_from(contents, result)
     }
   }
 

@@ -1,6 +1,7 @@
 // What a forecast's text says, line by line. Only proofs use it. It doesn't say which texts are
 // refused.
 import ../forecast { Forecast, Heading }
+import ../forecast_file { byte_order_mark }
 import ../grids { Layer }
 import ../hour_line
 import ../night { Time }
@@ -70,6 +71,16 @@ pub spec fn Script.is_told_by(self, forecast: Forecast) -> Bool {
 
 pub spec fn Script.is_as_wide_as(self, columns: Int) -> Bool {
   every width in @widths { width == columns }
+}
+
+// Whether the forecast has just what a file with these contents says.
+pub spec fn is_read_from(contents: [u8], forecast: Forecast) -> Bool {
+  Script {}.after_lines(contents[text_start(contents)..]).is_told_by(forecast)
+}
+
+// The lines begin after any byte-order mark.
+pub spec fn text_start(contents: [u8]) -> Int {
+  if contents.starts_with(byte_order_mark) { byte_order_mark.size } else { 0 }
 }
 
 // Text may be passed on in pieces, if they're cut at the ends of lines.

@@ -1,15 +1,16 @@
 import random
 import system { FakeDisk }
-import ./generated
-import ./model { Summary }
-import ./plain_file
-import ./samples
+import ../generated
+import ../model { Summary }
+import ../plain_file
+import ../samples
+import ./cutting { probe_size }
 
 with Fs, Disk, FileInfo, FileControl = FakeDisk.new()
 
 fn in_parts(text: [u8], parts: Int, request: Request) -> Summary? {
   io.save("sky", text)
-  read_in_parts(io.open("sky"), text.size, parts, request).map(tonight => model.kept(tonight))
+  read(io.open("sky"), text.size, parts, request).map(tonight => model.kept(tonight))
 }
 
 // Comments of about a probe's size before each hour, so that every one of them can be a cut.
@@ -62,24 +63,5 @@ test "a row may be longer than the buffer" {
 test "a file that's cut short while it's read is an error" {
   text = "hour 21:00 sun -20 moon 0\nlow\n1\nend\n"
   io.save("sky", text)
-  expect read_in_parts(io.open("sky"), text.size + 1, 1, any_request) fails io.Error {
-    reason: :busy,
-    ..,
-  }
-}
-
-test "a cut is found on either side, within reach" {
-  rows = "0\n".repeat(2 * probe_size)
-  io.save("sky", "{rows}hour\n{rows}")
-  file = io.open("sky")
-  middle = rows.size + each(-2 * probe_size + 9, -9, 9, 2 * probe_size - 9)
-  expect hour_line_near(file, middle, 2 * probe_size) == rows.size
-  expect hour_line_near(file, 9, probe_size) is none
-}
-
-test first_hour_line {
-  "hour"                       => 0
-  "1 2\n \thour 21:00\nhour"   => 4
-  "# hour hour\n1 #hour\nhour" => 20
-  "low\n# hour"                => none
+  expect read(io.open("sky"), text.size + 1, 1, any_request) fails io.Error { reason: :busy, .. }
 }
