@@ -29,13 +29,11 @@
 - A file that's replaced by a rename while it's read is read as it was when it was opened.
 
 ### The advice
-- The first and second choices each go from the depot to one stop and back.
 - The bus leaves just in time to arrive, and may be back at exactly `return_by`, even after staying on.
 - A plan with no stops gives CANCEL.
 - A name is printed as it's spelled in `stops`, and alike in the table, the links' lines and the advice. Invisible direction marks are left out, and a control character or a direction override becomes �.
 
 ### The maps and the table
-- A grid that's too large for `--width`, across or down, is drawn as averages of square blocks. The advice always uses the stop's own cell.
 - A tile of a map shows the first two of 1, 2, A and B that it holds, ahead of o and x.
-- Only the table's `*` shows a missing forecast. There's none for an all-night grid, or for a missing `lit` unless the moon is above the horizon.
+- The table has no `*` for an all-night grid, or for a missing `lit` unless the moon is above the horizon.
 - A link that has no trip is given the first that applies of `road closed`, `too far to be back on time` and `not dark for long enough`.

@@ -1,10 +1,16 @@
 # Tonight's Aurora Stops
-Scores tonight's sky from forecasts of cloud, darkness, moonlight and aurora, and says where and when a tour bus should stop, or advises canceling.
+This command helps a tour operator decide whether tonight's northern lights tour will run. You give it a plan, with your stops and times, and a forecast of cloud, darkness, moonlight and aurora. It scores the sky from 0 to 100 for every cell of the forecast's grid and every hour. Then it says where and when the bus should stop, or advises canceling.
+
+## Running it
+Build it, and run it on the example's plan and forecast, from this folder.
 
     stet build -o tmp/aurora
     tmp/aurora example/plan.json example/forecast.txt
 
-That prints a map for each hour, a table of the stops, and then the advice. [example/advice.txt](example/advice.txt) has all of it.
+It prints a map for each hour, a table of the stops, and then the advice. [example/advice.txt](example/advice.txt) has all of it.
+
+### The advice
+The advice comes last, and is either GO or CANCEL. Each choice is a *visit*, which goes from the depot to one stop and back. The second choice is the best visit to another stop.
 
     GO
     First choice:  Hvalfjörður, score 83
@@ -12,26 +18,67 @@ That prints a map for each hour, a table of the stops, and then the advice. [exa
     Second choice: Þingvellir, score 72
       Depart at 22:30, watch from 23:15 to 00:45, and be back at 01:30.
 
-`--width 120` fits the maps to a wider terminal, `--scores` prints every cell's score instead, and `-` reads the forecast from standard input. The exit code is 0 for GO and for CANCEL, 2 for bad input, 3 if the output couldn't be written, and 141 if it went to a pipe that was closed.
+### The maps
+Each map shows one hour's scores, with the forecast's first row at the top. These are two of the example's six.
+
+    ┌ 22:00 ─────────────────────────┐ ┌ 23:00 ─────────────────────────┐
+    │▒▒▓▓▓▓▓▓▓▓▓▓▓▓▓▓▓▓▓▓▓▓▒▒x ▒▒▒▒▒▒│ │░░▒▒▒▒▓▓████████████████x ▓▓▓▓▓▓│
+    │▒▒▓▓▓▓▓▓▓▓▓▓▓▓▓▓▓▓1 ▒▒▒▒▒▒░░▒▒▒▒│ │··░░▒▒▓▓██████████1 ██▓▓▓▓▓▓▓▓▒▒│
+    │░░▒▒▓▓▓▓▒▒▓▓▒▒▓▓▓▓▒▒▒▒▒▒░░░░░░░░│ │··░░▒▒▒▒▓▓▓▓▓▓▓▓████▓▓▓▓▓▓▒▒▒▒▒▒│
+    │··░░▒▒▒▒▒▒░░░░▒▒▒▒▒▒▒▒2 ░░░░░░░░│ │····░░▒▒▓▓▒▒▒▒▓▓▓▓▓▓▓▓2 ▓▓▒▒▒▒░░│
+    │  ····░░░░o ··░░▒▒▒▒▒▒░░░░░░░░o │ │  ··░░░░▒▒o ░░▒▒▓▓▓▓▓▓▓▓▒▒▒▒░░o │
+    │  o ··░░░░····░░▒▒▒▒▒▒░░░░░░░░░░│ │  o ····░░░░░░▒▒▓▓▓▓▓▓▓▓▒▒▒▒░░░░│
+    │    ········░░░░░░▒▒░░░░░░░░░░▒▒│ │        ··░░▒▒▓▓▓▓▓▓▓▓▒▒▒▒▒▒▒▒░░│
+    │      ····o ··░░░░░░░░░░░░░░▒▒▒▒│ │          o ▒▒▓▓▓▓▓▓▒▒▒▒▒▒▒▒▒▒▒▒│
+    └────────────────────────────────┘ └────────────────────────────────┘
+
+Each tile is two characters wide. The more solid it is, the better the sky is there, and a blank one scores 0. A tile that has a stop shows a mark instead. Two lines under the maps give the key.
+
+    Score  ·· 1-19  ░░ 20-39  ▒▒ 40-59  ▓▓ 60-79  ██ 80-100
+    Stops  1 first choice  2 second choice  o other  x road closed
+
+If the grid is too large to fit, across or down, each tile is the average of a square block of cells. The advice always uses the stop's own cell.
+
+### The table
+The table gives the reasons for the advice. It has each stop's score in each hour that the forecast or the tour covers.
+
+    Stop         20:00  21:00  22:00  23:00  00:00  01:00  Best visit
+    Grótta        (0)    (7)   (22)   (40)   (17)    (0)   not dark for long enough
+    Garðskagi      0      0      0 *    0      0      0    0 from 20:55, too low
+    Kleifarvatn    0      0      8     23     12      0    19 from 23:00, too low
+    Hvalfjörður   16     29     62     85     81     64    83 from 23:00
+    Þingvellir    19     21     36     70     74     58    72 from 23:15
+    Kaldidalur    35     34     52     81     81     65    road closed
+    Háifoss       25     40     35     30     51     50    too far to be back on time
+    ( ) not known to be dark enough   * a cautious value stands in for a missing forecast
+
+- A score in brackets can't be used, because the sun or the town glow isn't known to be within your limits. The moon only lowers a score.
+- A `*` means that a forecast for that stop and hour is missing, so the worst was assumed. Nothing else in the output shows that.
+- The last column has the score of the stop's best visit and the time that the watching begins, or else why there's no visit. `too low` means that the score is under your `min_score`.
+
+### Options and exit codes
+`--width 120` fits the maps to a terminal that's wider than the usual 80 columns. `--scores` prints every cell's score, in place of all the above. A `-` in place of the forecast's name reads it from standard input.
+
+The exit code is 0 for GO and for CANCEL, 2 for bad input, 3 if the output couldn't be written, and 141 if it went to a pipe that was closed.
 
 ## The plan
-A JSON file like [example/plan.json](example/plan.json), in which every field but `extra_minutes`, `grid` and `two_stops` is needed.
+The plan is a JSON file like [example/plan.json](example/plan.json), in which every field but `extra_minutes`, `grid` and `two_stops` is needed.
 
 | Field | What it holds |
 |-|-|
-| `weights` | `twilight`, `moon`, `low`, `middle`, `high`, `glow` and `aurora`, each from 0 (ignore it) to 100 (at its worst, it leaves nothing to see) |
-| `limits` | `min_score`, the least that's worth a trip, from 1 to 100. `max_sun`, from -90 to 0 degrees, and `max_glow`, from 0 to 100, say what's dark enough |
-| `tour` | `depart`, the earliest that the bus may leave, `return_by`, and `stay_minutes` at the stop. For `extra_minutes`, see [Staying on](#staying-on) |
-| `stops` | For each, its `name`, its `column` and `row` counted from 1 at the top left, `drive_minutes` one way, and `road`, which is `open` or `closed` |
-| `grid` | The `columns` and `rows` of the forecast that the stops were placed on, both from 1 |
-| `two_stops` | Lets the bus move on to a second stop. See [Two stops](#two-stops) |
+| `weights` | It has `twilight`, `moon`, `low`, `middle`, `high`, `glow` and `aurora`. Each goes from 0, which ignores that hindrance, to 100, which leaves nothing to see when it's at its worst. |
+| `limits` | `min_score` is the least that's worth going out for, from 1 to 100. `max_sun`, from -90 to 0 degrees, and `max_glow`, from 0 to 100, say what's dark enough. |
+| `tour` | The bus may leave at `depart` or later, watches for `stay_minutes`, and has to be back by `return_by`. For `extra_minutes`, see [Staying on](#staying-on). |
+| `stops` | Each has a `name`, a `column` and a `row` counted from 1 at the top left, `drive_minutes` one way, and a `road`, which is `open` or `closed`. |
+| `grid` | It has the `columns` and `rows` of the forecast that the stops were placed on, both from 1. |
+| `two_stops` | It lets the bus move on to a second stop. See [Two stops](#two-stops). |
 
 A night runs from noon to noon, so 01:30 is after 20:00.
 
 A stop is only a column and a row, so a finer forecast would give it another place's weather. With `"grid": { "columns": 16, "rows": 8 }`, a forecast of any other size is refused, except by `--scores`. A grid that moves but keeps its size goes unnoticed.
 
 ## The forecast
-A text file like [example/forecast.txt](example/forecast.txt). This one has two hours and 3 by 2 cells. It scores poorly, because it leaves some grids out.
+The forecast is a text file like [example/forecast.txt](example/forecast.txt). This smaller one, [example/small_forecast.txt](example/small_forecast.txt), has two hours and 3 by 2 cells.
 
     glow        # A grid before the first hour serves each hour that lacks its own.
     0 20 90
@@ -52,16 +99,30 @@ A text file like [example/forecast.txt](example/forecast.txt). This one has two 
 
     end
 
+The example's stops don't fit on so small a grid, but `--scores` doesn't use them.
+
+    tmp/aurora example/plan.json example/small_forecast.txt --scores
+
+The scores are poor, because the forecast leaves some grids out.
+
+    hour 23:00
+      9   8   3
+      6   7   0
+    hour 00:00
+      0   0   0
+      0   0   0
+
+These are the format's rules.
 - The grids are `low`, `middle` and `high` cloud, town `glow` and `aurora` strength. They're all the same size, and hold whole numbers from 0 to 100.
 - Hours go in order. Each one's figures apply for the 60 minutes from its start, so toward dawn, give the sun's highest point in that hour.
 - Heights are in degrees, with up to two decimals. `lit` is the percentage of the moon that's lit, and 100 if it's left out.
 - A `?`, or a grid that's left out and has no all-night one, is a missing forecast. It counts as the worst that it could be.
 - The last line is `end`, so that a file that was cut short is refused.
 - A file that changes while it's read is refused too, whether it's named or on standard input. Standard input is read from where your script left off.
-- Some changes can't be seen, and can give advice from parts of two forecasts. So download to another name, and then rename it.
-  - Any change to a file that comes through a pipe, as in `cat live.txt | aurora plan.json -`, or a socket.
-  - A write that had already begun, or that leaves the file's size and time as they were.
-  - A change to standard input that's partly read or open for writing, on a system that has no `/dev/stdin` or denies access to it.
+- Some changes can't be seen, and can give advice from parts of two forecasts. So download to another name, and then rename it. A change is missed in these cases:
+  - The file comes through a socket or a pipe, as in `cat example/forecast.txt | tmp/aurora example/plan.json -`.
+  - The write had already begun, or it leaves the file's size and time as they were.
+  - Standard input is partly read or open for writing, and the system has no `/dev/stdin` or denies access to it.
 
 ## The score
 A cell starts with 100 points. Each hindrance in turn takes away *weight × amount / 100* percent of what's left. That percentage, and then the points, are rounded to the nearest whole number, with halves going up.
@@ -76,33 +137,53 @@ A cell starts with 100 points. Each hindrance in turn takes away *weight × amou
 A visit's score is its average over the minutes of the stay, rounded down. Each stop is tried at every minute.
 
 ## Two stops
-When cloud drifts, the bus can follow the clear sky. Add this to the plan, with every field.
+When cloud drifts, the bus can follow the clear sky. A *trip* watches at two stops, and the road between them is a *link*. [example/two_stops.json](example/two_stops.json) is the example's plan with this added. All of its fields are needed.
 
     "two_stops": { "min_stay_minutes": 30, "min_gain": 5, "links": [
       { "between": ["Hvalfjörður", "Þingvellir"], "drive_minutes": 25, "road": "open" } ] }
 
 | Field | What it holds |
 |-|-|
-| `min_stay_minutes` | The least time at each stop, from 1 to half of `stay_minutes` |
-| `min_gain` | How far a trip's score has to be above the first choice's, from 1 to 100 |
-| `links` | For each, the two stops that it's `between`, `drive_minutes`, which may be 0, and `road`. It serves both ways, so list a pair only once |
+| `min_stay_minutes` | It's the least time at each stop, from 1 to half of `stay_minutes`. |
+| `min_gain` | It's how far a trip's score has to be above the first choice's, from 1 to 100. |
+| `links` | Each has the two stops that it's `between`, `drive_minutes`, which may be 0, and a `road`. It serves both ways, so list a pair only once. |
 
 A trip drives to one end of a link, watches, drives the link, watches, and drives home. It never waits, and its two stays add up to `stay_minutes`. All three roads have to be open and both stays dark, but the drive between needs no forecast. Both directions, every start and every split are considered, and the score is the average over the minutes watched, rounded down.
 
 After the table, each link has a line with its best trip, or why it has none. The best of all is offered after the second choice, and marked A and B on the maps, if it reaches `min_score` and gains `min_gain` on any first choice. An offer is GO even if no single stop will do.
 
+On the first example's night, no trip beats staying at Hvalfjörður, so the advice ends with "none, as no move is worth making". Here is a night on which a gap in the cloud drifts from one stop to the other.
+
+    tmp/aurora example/two_stops.json example/drifting_cloud.txt
+
+The link's line and the advice are then these.
+
+    Hvalfjörður, then Þingvellir: 81 from 22:00
+
+    GO
+    First choice:  Þingvellir, score 57
+      Depart at 21:45, watch from 22:30 to 00:00, and be back at 00:45.
+    Second choice: Hvalfjörður, score 57
+      Depart at 21:10, watch from 22:00 to 23:30, and be back at 00:20.
     Two stops:     Hvalfjörður, then Þingvellir, score 81
-      Depart at 21:10, and watch from 22:00 to 23:00.
-      Drive on, watch from 23:25 to 23:55, and be back at 00:40.
+      Depart at 21:10, and watch from 22:00 to 22:35.
+      Drive on, watch from 23:00 to 23:55, and be back at 00:40.
 
 ## Staying on
-For when the guests beg for more, add `extra_minutes` to the plan's `tour`. It's the most that you'd add to a stay, from 1 to 180. Each choice, and any two-stop offer, then gets one more line.
+If the guests may beg for more, add `extra_minutes` to the plan's `tour`. It's the most that you'd add to a stay, from 1 to 180. [example/staying_on.json](example/staying_on.json) is the example's plan with `"extra_minutes": 45`.
 
-    First choice:  Hvalfjörður, score 86
-      Depart at 21:10, watch from 22:00 to 23:30, and be back at 00:20.
-      If it's lively, stay on until 00:00, and be back at 00:50.
+    tmp/aurora example/staying_on.json example/forecast.txt
 
-Staying on begins when the planned watching ends, at the same stop, which for a two-stop trip is the second. It lasts while each minute's own hour reaches `min_score` there, with no averaging. An hour that's left out or isn't dark enough ends it too, and it always ends in time to be back by `return_by`. If not one minute can be added, the line is `Don't stay on.`
+Each choice, and any two-stop offer, then gets one more line. Here the bus is due back at 01:30, which leaves only ten minutes at Hvalfjörður, and none at Þingvellir.
+
+    First choice:  Hvalfjörður, score 83
+      Depart at 22:10, watch from 23:00 to 00:30, and be back at 01:20.
+      If it's lively, stay on until 00:40, and be back at 01:30.
+    Second choice: Þingvellir, score 72
+      Depart at 22:30, watch from 23:15 to 00:45, and be back at 01:30.
+      Don't stay on.
+
+Staying on begins when the planned watching ends, at the same stop, which for a two-stop trip is the second. It lasts while each minute's own hour reaches `min_score` there, with no averaging. An hour that's left out or isn't dark enough ends it too, and it always ends in time to be back by `return_by`. If not one minute can be added, the line is `Don't stay on.` Neither line says what ended it.
 
 ## Speed
 A night of 16 hours in 1,000 by 700 cells (a 126 MB forecast), with 300 stops, takes this on four cores of a recent Xeon. [bench/midwinter.py](bench/midwinter.py) makes that night and times it.
