@@ -17,7 +17,7 @@
 - A stop that's listed twice is an error. So is a link to an unknown stop, from a stop to itself, or between a pair that's already linked either way.
 - `--scores` refuses a bad plan too, but it accepts a stop that's outside the grid, which is otherwise an error.
 - A forecast of another size than `grid` is reported after any mistake in the forecast itself, and before a stop that's outside.
-- A whole number that's out of range, by however much, is told `must be 0 to 100` for a weight or `max_glow`, `must be 1 to 100` for `min_score` or `min_gain`, and `must be at least 1` for a stay's minutes and any column or row. Above 2^56, the last adds "and not too large".
+- A whole number that's out of range, by however much, is told `must be 0 to 100` for a weight or `max_glow`, `must be 1 to 100` for `min_score` or `min_gain`, and `must be at least 1` for a stay's minutes and any column or row. Above 2^56, the last adds "and not too large". A number that overflows in any other field, such as a 20-digit `drive_minutes`, is told only `is out of range`.
 - Two names, in `stops` or in a link, are the same if they differ only in capitals, in how wide their spaces are, in spaces at either end, in characters that can't be seen, or in how an accent was typed. Accents count, so Vík isn't Vik. A name with nothing to see is an error.
 
 ### The forecast
@@ -25,8 +25,8 @@
 - A `?` in an hour's own grid stays missing, even if an all-night grid has that cell.
 - The forecast has no date, so yesterday's is accepted.
 - A forecast with no hours or no grids is an error.
-- A line that begins with a letter from A to Z, and isn't an hour, a grid's name or `end`, is an error at its own line, before its grid's height is judged.
-- A file that's replaced by a rename while it's read is read as it was when it was opened.
+- A line that begins with a letter from A to Z, and isn't an hour, a grid's name or `end`, is an error at its own line, before its grid's height is judged. One that begins with any other letter, such as Þ, is refused as a bad row.
+- A file that's replaced by a rename while it's read is read as it was when it was opened. One that changes so that the mixture is malformed is refused for that mistake, and not for the change.
 
 ### The advice
 - The bus leaves just in time to arrive, and may be back at exactly `return_by`, even after staying on.

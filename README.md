@@ -198,7 +198,17 @@ With a 16-hour tour and a 180-minute stay, 1,000 links add about 0.15 s to the a
 Reading and scoring both use SIMD, and take about twice as long without AVX-512. Each grid is scored as it's read, and a large file's hours are shared among the cores. A pipe is read on one core, so naming the file is about four times as quick. It's also quickest, and smallest, if each hour's grids come in the order low, middle, high, glow, aurora.
 
 ## What's proved, and what's tested
-These are proved for any plan, once it's been read, and any forecast that's accepted, as long as its file doesn't change while it's read. They say that an answer is right, and not that there always is one: that the program doesn't hang or crash is only tested.
+The compiler proves some things for every input, and the rest is only tried on examples and random inputs. In short, this is proved:
+
+- Every cell's score is exactly the one that a plain version gives for the forecast's readings.
+- The bus is only sent along open roads, only watches where it's dark enough, and is back on time.
+- The first choice is the best visit that your plan allows, and any two-stop offer is the best trip. The advice is CANCEL only if none of either reaches `min_score`.
+- More cloud, or a missing forecast, never improves a score or turns CANCEL into GO.
+
+Reading your plan and the sun's and the moon's figures is only tested. So are refusing bad input, drawing the maps and the table, and that the plain version is the formula above. Nothing can check that the forecast is right, or that it's tonight's.
+
+### What's proved, in full
+These are proved for any plan, once it's been read, and any forecast that's accepted, as long as its file doesn't change while it's read. They say that an answer is right, and not that there always is one. That the program doesn't hang or crash is only tested.
 
 Visits and trips are ranked by their averages before rounding. So two that print the same score may not tie, and the one with the longer drive can win. `min_gain` goes by the printed scores.
 
@@ -208,7 +218,7 @@ Visits and trips are ranked by their averages before rounding. So two that print
 - Every hour has all of its cells, and the SIMD code gives each exactly the plain version's score, with your weights. Those are the scores that `--scores` is given to print.
 - A stop gets the readings of the cell at its own column and row, and is only said to be outside the grid if it is.
 
-**The advice** (`advise`, `report.decision`, `Plan.check_grid_is_that_of` and `run`)
+**The advice** (`advise`, `report.decision`, `placement.check_grid` and `run`)
 - With `grid`, no advice is given from a forecast of another size. One that matches passes that check, and `grid` never changes the choices or the offer. That the rest of the output stays the same is only tested.
 - Only an *allowed* visit is recommended. Its road is open, the bus leaves no earlier than `depart` and is back by `return_by`, and the stay is *dark*: each hour that it touches has a forecast for the sun and for the stop's own glow, and both are within your limits.
 - The first choice reaches `min_score`, and no allowed visit scores more. The same goes for the second choice among the other stops.
@@ -229,18 +239,36 @@ Visits and trips are ranked by their averages before rounding. So two that print
 - With `extra_minutes`, each choice and any offer is followed by a line that says when staying on ends and when the bus is then back, or else not to stay on. For a two-stop trip, that's at the second stop. Without `extra_minutes`, there's no such line.
 - `extra_minutes` never changes the choices or the offer, or their scores and planned times. That the rest of the output stays the same is only tested.
 
-**A worse sky** (src/score.stet and src/worse_sky.stet)
+**A worse sky** (src/score.stet and src/proofs/worse_sky.stet)
 - More cloud never improves a cell's score, a visit's, a two-stop trip's, or that of the first or the second choice, and never turns CANCEL into GO.
 - The same goes for a missing reading, height, `lit` or whole hour, compared with any real one. But an all-night grid is a forecast and not a gap, so leaving out an hour's own grid can raise a score and turn CANCEL into GO, if the all-night one is better.
 - A worse sky can still change the rest of the advice. It can bring a two-stop offer, if the first choice loses more than the trip does. It can also move a visit earlier, and so leave time to stay on.
 
-The proofs stop at these, which are only tested:
+### What's only tested
+The proofs stop at these.
+
 - **Which forecasts are refused,** and with what message. No claim says that a valid one is accepted, or that one with no `end` line, or with an hour or a grid twice, isn't. Both are compared with a plain reader, on generated and damaged forecasts. That the SIMD reader takes ordinary rows itself, and doesn't leave them to the slow one, is tested too. So is refusing a file that changes while it's read, by name or on standard input.
-- **Reading the plan, and the figures on an `hour` line.** The claims take whatever those readers return. They tell stops apart by their place in the list, so refusing one that's listed twice is only tested. So is finding a link's stops by name, and refusing a bad `grid`, `two_stops` or `extra_minutes`, and the range that an error gives. A time that's written as the advice prints it is proved to read back.
+- **Reading the plan, and the figures on an `hour` line.** The claims take whatever those readers return. They tell stops apart by their position in the list, so refusing one that's listed twice is only tested. So is finding a link's stops by name, and refusing a bad `grid`, `two_stops` or `extra_minutes`, and the range that an error gives. A time that's written as the advice prints it is proved to read back.
 - **That the plain version is the formula above,** including the amounts of twilight and moon. Separate versions in Stet and Python are compared with it, the second on 4.2 million scores, the advice for 1,000 stops and the trips along 1,000 links from the built program.
 - **How a name is cleaned for printing.** The claims on the advice use the same function as the code. That it gives the name as it is in the table, and on one line, is tested.
 - **The rest of what's printed:** the digits and lines of `--scores`, the table of stops with its `*` marks, the links' lines, and the maps with their marks. A map's tiles are proved to be made from the plain version's scores, but averaging and drawing them is only tested.
 
 Indexes and sums that aren't proved safe are checked as the program runs. So is that each layer has one reading for every cell, and that a large file's parts have the same size and their hours in order.
 
-The program never holds a whole night's grids, so the proofs keep them, at no cost when it runs. src/script.stet and src/sheet.stet say what a forecast's text means, and src/cuts.stet and src/proofs/ only have proofs.
+## The code
+`stet test --scripts` runs the tests, and `stet prove` checks the proofs.
+
+| In src/ | What it does |
+|-|-|
+| main.stet | It's the command, and calls the rest. |
+| plan.stet | It has the plan's types. plan_file.stet reads them, placement.stet checks them against the forecast, and bad_plan.stet words each refusal. |
+| source.stet | It reads the forecast. Its heading says how the modules that do so fit together. |
+| score.stet | It's the plain version of a score, and grids.stet has the SIMD one. |
+| advice.stet | It chooses among what visits.stet and trips.stet find. staying_on.stet finds how long the bus could stay on. |
+| report.stet | It puts the advice in words. maps.stet, reasons.stet and listing.stet print the maps, the table with the links' lines, and `--scores`. |
+| proofs/ | These files serve only proofs, and cost nothing when the program runs. |
+| end_to_end/ | These tests run the whole command on a simulated machine, with a file for each subject. |
+
+The other tests are beside their modules, and texts.tests, samples.tests and generated.tests make the tests' inputs. The scripts in test/ run the built program.
+
+The spec functions, model.tests, plain_file.tests and the Python versions may look like copies of the code that they check. Keep them apart from it, so that one slip can't change both.
