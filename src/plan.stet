@@ -6,15 +6,15 @@ import ./names { Name }
 import ./night { Time }
 import ./score { Percent, Weights }
 
-// If you add or rename a field that's a Positive, a ScoreLimit or a Percent, or change its type,
-// change true_range.stet's list of fields too. Otherwise its errors may give a false range.
+// The errors for these two types, and for Percent, are reworded by the field's name. So if you add
+// or rename such a field, or change its type, change the list in true_range.stet too.
 pub type Positive = Size where it >= 1
+pub type ScoreLimit = u8 where 1 <= it <= 100  // Nobody goes out for a score of 0.
 
 pub type Road = open | closed
 
-// No sky is dark while the sun is up, and nobody goes out for a score of 0.
+// No sky is dark while the sun is up.
 pub type SunLimit = Degrees where -90 <= it <= 0
-pub type ScoreLimit = u8 where 1 <= it <= 100
 
 pub data Limits { min_score: ScoreLimit, max_sun: SunLimit, max_glow: Percent }
 

@@ -3,13 +3,13 @@
 // A cell starts with 100 points. Seven hindrances then each take away a share of what's left, and
 // the points are rounded to a whole number after each.
 
+// true_range.stet lists the plan's fields that have this type, to give their range in errors.
 pub type Percent = u8 where it <= 100
 
 // A grid holds one byte for each cell. It's a percentage, or above 100 if the forecast is missing.
 pub const missing: u8 = 255
 
-// The share of the points that each hindrance takes away when it's at its worst. true_range.stet
-// takes every weight to be a Percent.
+// The share of the points that each hindrance takes away when it's at its worst.
 pub data Weights {
   twilight: Percent,
   moon: Percent,
